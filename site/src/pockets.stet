@@ -1,0 +1,64 @@
+// The pockets that glue divides a gap into, and the two ways of measuring one.
+import ./stack { Stack }
+
+// A pocket runs from joint `from` to joint `to`, so it holds the cells `from..to`.
+pub data Pocket { gap: Int, from: Int, to: Int }
+
+pub type Measure = length | neighbors
+
+pub fn Pocket.has_cell(self, gap: Int, cell: Int) -> Bool { gap == @gap and @from <= cell < @to }
+
+// Two pockets border each other if they share a stretch of the same sheet.
+pub fn Pocket.borders(self, other: Pocket) -> Bool {
+  (@gap - other.gap).abs() == 1 and @from < other.to and other.from < @to
+}
+
+// A pocket has glue or the paper's edge at each end, and no glue in between.
+pub spec fn is_pocket(stack: Stack, pocket: Pocket) -> Bool {
+  0 <= pocket.from < pocket.to <= stack.cells
+    and (pocket.from == 0 or stack.is_glued(pocket.gap, pocket.from))
+    and (pocket.to == stack.cells or stack.is_glued(pocket.gap, pocket.to))
+    and every joint in pocket.from + 1..pocket.to { not stack.is_glued(pocket.gap, joint) }
+}
+
+pub fn pocket_at(stack: Stack, gap: Int, cell: Int) -> Pocket {
+  require 0 <= cell < stack.cells
+  claim is_pocket(stack, result) and result.has_cell(gap, cell)
+
+  var from = cell, to = cell + 1
+  while from > 0 and not stack.is_glued(gap, from) { from -= 1 }
+  while to < stack.cells and not stack.is_glued(gap, to) { to += 1 }
+  Pocket { gap, from, to }
+}
+
+// The pockets of one gap, from left to right.
+pub fn pockets_in(stack: Stack, gap: Int) -> List<Pocket> {
+  var found = List<Pocket>()
+  for cell in 0..stack.cells {
+    if cell == 0 or stack.is_glued(gap, cell) { found.push(pocket_at(stack, gap, cell)) }
+  }
+
+  found
+}
+
+// Counts the glue spots of a gap that are strictly between two joints.
+pub fn glue_between(stack: Stack, gap: Int, from: Int, to: Int) -> Int {
+  decreases to - from
+  claim result >= 0
+
+  if to - from <= 1 { return 0 }
+  glue_between(stack, gap, from, to - 1) + Int(stack.is_glued(gap, to - 1))
+}
+
+pub fn measure(stack: Stack, pocket: Pocket, what: Measure) -> Int {
+  match what {
+    :length => pocket.to - pocket.from
+    :neighbors =>
+      bordering(stack, pocket, pocket.gap - 1) + bordering(stack, pocket, pocket.gap + 1)
+  }
+}
+
+// A pocket borders one pocket of the next gap, and one more for each glue spot that it passes.
+fn bordering(stack: Stack, pocket: Pocket, gap: Int) -> Int {
+  if 0 <= gap < stack.gaps { 1 + glue_between(stack, gap, pocket.from, pocket.to) } else { 0 }
+}
