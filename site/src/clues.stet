@@ -1,11 +1,11 @@
 // What it takes to solve a puzzle, and which pockets show it when a stack falls short.
 import ./pockets { Measure, Pocket, glue_between, measure, pocket_at }
-import ./stack { Stack }
+import ./stack { Position, Stack }
 
 pub const min_glue = 2
 
 // A clue sits in a cell, and gives one measure of the pocket that the cell belongs to.
-pub data Clue { gap: Int, cell: Int, what: Measure, number: Int }
+pub data Clue { gap: Position, cell: Position, what: Measure, number: Int }
 
 // A gaping pocket reaches too far, and a pinched one not far enough.
 pub type Flaw = gaping | pinched
@@ -17,7 +17,8 @@ pub type Rule = clue(Clue) | enough_glue(gap: Int)
 pub data Fault { pocket: Pocket, flaw: Flaw, rule: Rule, found: Int }
 
 pub spec fn keeps(stack: Stack, clue: Clue) -> Bool {
-  0 <= clue.cell < stack.cells
+  clue.gap < stack.gaps
+    and clue.cell < stack.cells
     and measure(stack, pocket_at(stack, clue.gap, clue.cell), clue.what) == clue.number
 }
 
@@ -28,6 +29,7 @@ pub spec fn solves(stack: Stack, clues: [Clue]) -> Bool {
 
 // Finds what's wrong from the clues alone. It never sees the answer, so it can't give it away.
 pub fn faults(stack: Stack, clues: [Clue]) -> List<Fault> {
+  require every clue in clues { clue.gap < stack.gaps }
   claim result.is_empty() == solves(stack, clues)
 
   var all = List<Fault>()

@@ -1,8 +1,8 @@
 // The pockets that glue divides a gap into, and the two ways of measuring one.
-import ./stack { Stack }
+import ./stack { Position, Stack }
 
 // A pocket runs from joint `from` to joint `to`, so it holds the cells `from..to`.
-pub data Pocket { gap: Int, from: Int, to: Int }
+pub data Pocket { gap: Position, from: Position, to: Position }
 
 pub type Measure = length | neighbors
 
@@ -21,7 +21,7 @@ pub spec fn is_pocket(stack: Stack, pocket: Pocket) -> Bool {
     and every joint in pocket.from + 1..pocket.to { not stack.is_glued(pocket.gap, joint) }
 }
 
-pub fn pocket_at(stack: Stack, gap: Int, cell: Int) -> Pocket {
+pub fn pocket_at(stack: Stack, gap: Position, cell: Int) -> Pocket {
   require 0 <= cell < stack.cells
   claim is_pocket(stack, result) and result.has_cell(gap, cell)
 
@@ -32,7 +32,7 @@ pub fn pocket_at(stack: Stack, gap: Int, cell: Int) -> Pocket {
 }
 
 // The pockets of one gap, from left to right.
-pub fn pockets_in(stack: Stack, gap: Int) -> List<Pocket> {
+pub fn pockets_in(stack: Stack, gap: Position) -> List<Pocket> {
   var found = List<Pocket>()
   for cell in 0..stack.cells {
     if cell == 0 or stack.is_glued(gap, cell) { found.push(pocket_at(stack, gap, cell)) }
@@ -42,9 +42,9 @@ pub fn pockets_in(stack: Stack, gap: Int) -> List<Pocket> {
 }
 
 // Counts the glue spots of a gap that are strictly between two joints.
-pub fn glue_between(stack: Stack, gap: Int, from: Int, to: Int) -> Int {
+pub fn glue_between(stack: Stack, gap: Int, from: Position, to: Position) -> Int {
   decreases to - from
-  claim result >= 0
+  claim 0 <= result <= to
 
   if to - from <= 1 { return 0 }
   glue_between(stack, gap, from, to - 1) + Int(stack.is_glued(gap, to - 1))

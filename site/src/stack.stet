@@ -8,7 +8,11 @@ pub type Mark = blank | glue | dry
 
 pub data Spot { gap: Int, joint: Int }
 
-pub type Extent = Int where 1 <= it <= 16
+// No stack has more gaps or cells than this, since a larger one wouldn't fit on a screen.
+const max_extent = 16
+
+pub type Extent = Int where 1 <= it <= max_extent
+pub type Position = Int where 0 <= it <= max_extent
 
 pub type Stack { pub readonly gaps: Extent, pub readonly cells: Extent, rows: List<List<Mark>> }
   claim @rows.size == @gaps and every row in @rows { row.size == @cells }
