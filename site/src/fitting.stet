@@ -7,7 +7,7 @@ import ./stack { Position, Stack }
 pub spec fn agrees(known: Stack, full: Stack) -> Bool {
   known.gaps == full.gaps and known.cells == full.cells and every gap in 0..known.gaps {
     every joint in 1..known.cells {
-      known.mark(gap, joint) == :blank or known.is_glued(gap, joint) == full.is_glued(gap, joint)
+      known.is_undecided(gap, joint) or known.is_glued(gap, joint) == full.is_glued(gap, joint)
     }
   }
 }

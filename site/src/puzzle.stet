@@ -1,0 +1,51 @@
+// A puzzle, which can only be made from clues that force every spot.
+import ./clues { Clue, faults, solves }
+import ./fitting { agrees }
+import ./solver { deduce }
+import ./stack { Extent, Stack }
+
+pub spec fn has_same_glue(a: Stack, b: Stack) -> Bool {
+  every gap in 0..a.gaps {
+    every joint in 1..a.cells { a.is_glued(gap, joint) == b.is_glued(gap, joint) }
+  }
+}
+
+pub type Puzzle { pub readonly clues: List<Clue>, pub readonly answer: Stack }
+  claim solves(@answer, @clues)
+  // No other way of gluing the stack fits the clues.
+  claim every other: Stack {
+    if other.gaps == @answer.gaps and other.cells == @answer.cells and solves(other, @clues) {
+      has_same_glue(@answer, other)
+    }
+  }
+
+// It's none unless the solver gets all the way to an answer without guessing.
+pub fn Puzzle.from_clues(gaps: Extent, cells: Extent, take clues: List<Clue>) -> Puzzle? {
+  answer = deduce(gaps, cells, clues)
+  if not is_decided(answer) or not faults(answer, clues).is_empty() { return none }
+  Puzzle { clues, answer }
+}
+
+fn is_decided(stack: Stack) -> Bool {
+  claim every full: Stack {
+    if result and agrees(stack, full) { has_same_glue(stack, full) }
+  }
+
+  for gap in 0..stack.gaps {
+    for joint in 1..stack.cells {
+      if stack.is_undecided(gap, joint) { return false }
+    }
+  }
+
+  true
+}
+
+pub fn Puzzle.blank(self) -> Stack { Stack(@answer.gaps, @answer.cells) }
+
+// However the player's glue differs from the answer, some pocket gapes or is pinched.
+pub proof fn every_mistake_shows(puzzle: Puzzle, marked: Stack) {
+  require marked.gaps == puzzle.answer.gaps, marked.cells == puzzle.answer.cells
+  claim if faults(marked, puzzle.clues) returns found {
+    has_same_glue(puzzle.answer, marked) or not found.is_empty()
+  }
+}
