@@ -1,0 +1,131 @@
+// Draws the stack edge on.
+import browser
+import ./board_layout { board_height, board_width, x_of, y_of }
+import ./clues { Clue }
+import ./honeycomb { steps_per_cell }
+import ./inks { glue_brown, ink, mix, neighbor_green, paper }
+import ./ornaments { Ornament }
+import ./drawing { Pen, Point, circle, fill, fresh_pen, path_through, stroke }
+import ./pockets { Pocket }
+import ./stack { Spot, Stack }
+
+pub data BoardScene {
+  ornament: Ornament,
+  marked: Stack,
+  clues: List<Clue>,
+  sheets: List<List<F64>>,
+}
+
+pub fn BoardScene.draw(self, canvas: HTMLCanvasElement) {
+  pen = fresh_pen(canvas, board_width(@marked), board_height(@marked)) else return
+  @draw_tissue(pen)
+  @draw_sheets(pen)
+  for spot in @marked.spots() { @draw_spot(pen, spot) }
+  for clue in @clues { @draw_clue(pen, clue) }
+}
+
+fn BoardScene.draw_tissue(self, pen: Pen) {
+  for gap in 0..@marked.gaps {
+    paleness = if gap % 2 == 0 { 0.42 } else { 0.66 }
+    dye = pen.create_linear_gradient(0, 0, board_width(@marked), 0)
+    dye.add_color_stop(0, "{mix(@ornament.top, paper, paleness)}")
+    dye.add_color_stop(1, "{mix(@ornament.foot, paper, paleness)}")
+    @outline(pen, Pocket { gap, from: 0, to: @marked.cells })
+    pen.fill_style = dye
+    pen.fill()
+  }
+}
+
+fn BoardScene.draw_sheets(self, pen: Pen) {
+  for sheet in 0..@sheets.size {
+    path_through(pen, @along(sheet, 0, @marked.cells))
+    stroke(pen, mix(@ornament.foot, ink, 0.45), 2.0)
+  }
+}
+
+fn BoardScene.draw_spot(self, pen: Pen, spot: Spot) {
+  center = @spot_center(spot)
+  if @marked.is_glued(spot.gap, spot.joint) {
+    draw_glue(pen, center)
+  } else if @marked.is_undecided(spot.gap, spot.joint) {
+    circle(pen, center, 4.5)
+    fill(pen, paper)
+    stroke(pen, ink.with_alpha(150), 1.3)
+  } else if @marked.mark(spot.gap, spot.joint) == :dry {
+    cross(pen, center, 4.5)
+    stroke(pen, ink, 2.2)
+  } else {
+    // Glue above or below has ruled this spot out, but it still helps in counting cells.
+    cross(pen, center, 3.0)
+    stroke(pen, ink.with_alpha(90), 1.5)
+  }
+}
+
+fn draw_glue(pen: Pen, center: Point) {
+  circle(pen, center, 9.5)
+  fill(pen, glue_brown)
+  stroke(pen, paper, 1.5)
+  circle(pen, Point { x: center.x - 3.2, y: center.y - 3.4 }, 2.2)
+  fill(pen, paper.with_alpha(200))
+}
+
+fn cross(pen: Pen, center: Point, reach: F64) {
+  pen.begin_path()
+  for slant in [-reach, reach] {
+    pen.move_to(center.x - reach, center.y - slant)
+    pen.line_to(center.x + reach, center.y + slant)
+  }
+}
+
+// A length is on a light tag that lies along its pocket. A count of neighbors is on a dark
+// diamond that points up and down.
+fn BoardScene.draw_clue(self, pen: Pen, clue: Clue) {
+  Point { x, y } = @middle(clue.gap, clue.cell * steps_per_cell + steps_per_cell / 2)
+  match clue.what {
+    :length => {
+      pen.begin_path()
+      pen.round_rect(x - 17.0, y - 13.0, 34, 26, 13)
+      fill(pen, paper)
+      stroke(pen, ink, 1.3)
+      pen.fill_style = "{ink}"
+    }
+    :neighbors => {
+      corners = [(0.0, -23.0), (18.0, 0.0), (0.0, 23.0), (-18.0, 0.0)]
+      path_through(pen, corners.map(((dx, dy)) => Point { x: x + dx, y: y + dy }))
+      fill(pen, neighbor_green)
+      pen.fill_style = "{paper}"
+    }
+  }
+
+  pen.font = "700 20px system-ui, sans-serif"
+  pen.text_align = :center
+  pen.fill_text("{clue.number}", x, y + 7.0)
+}
+
+fn BoardScene.outline(self, pen: Pen, pocket: Pocket) {
+  above = @along(pocket.gap, pocket.from, pocket.to)
+  below = @along(pocket.gap + 1, pocket.from, pocket.to)
+  path_through(pen, above + below.reversed())
+  pen.close_path()
+}
+
+// The points of a sheet from one joint to another.
+fn BoardScene.along(self, sheet: Int, from: Int, to: Int) -> List<Point> {
+  List.filled_by((to - from) * steps_per_cell + 1, i => {
+    step = from * steps_per_cell + i
+    point_at(step, @sheets[sheet][step])
+  })
+}
+
+fn BoardScene.spot_center(self, spot: Spot) -> Point {
+  @middle(spot.gap, spot.joint * steps_per_cell)
+}
+
+// The point halfway between the two sheets of a gap.
+fn BoardScene.middle(self, gap: Int, step: Int) -> Point {
+  point_at(step, (@sheets[gap][step] + @sheets[gap + 1][step]) / 2.0)
+}
+
+fn point_at(step: Int, height: F64) -> Point {
+  Point { x: x_of(F64(step) / F64(steps_per_cell)), y: y_of(height) }
+}

@@ -1,0 +1,24 @@
+// The colors that the pictures share.
+import colors { Color }
+import ./honeycomb { blend }
+
+pub const ink = hex(0x33261c)
+pub const paper = hex(0xfffaf0)
+pub const glue_brown = hex(0xa8480d)
+pub const neighbor_green = hex(0x14534f)
+
+pub fn hex(rgb: u32) -> Color {
+  colors.rgb(u8.wrap(rgb >> 16), u8.wrap(rgb >> 8), u8.wrap(rgb))
+}
+
+pub fn mix(from: Color, to: Color, share: F64) -> Color {
+  colors.rgb(
+    mix_channel(from.red(), to.red(), share),
+    mix_channel(from.green(), to.green(), share),
+    mix_channel(from.blue(), to.blue(), share),
+  )
+}
+
+fn mix_channel(from: u8, to: u8, share: F64) -> u8 {
+  u8(blend(F64(from), F64(to), share).round().to_int_clamped(0, 255))
+}
