@@ -4,6 +4,7 @@
 
 :root {
   --font-heading: "Iowan Old Style", "Palatino Linotype", Palatino, Georgia, "Liberation Serif", serif;
+  --font-size: 15px;
   --wall: #0f3836;
   --paper: #fffaf0;
   --ink: #33261c;
@@ -22,6 +23,10 @@ body {
   color: var(--paper);
   background: none;
 }
+
+.page :is(h1, h2, p) { margin: 0; }
+
+canvas { user-select: none; -webkit-tap-highlight-color: transparent; }
 
 .masthead { padding: 1.25rem 0; }
 .masthead h1 { font-size: clamp(1.5rem, 3vw, 2.3rem); font-weight: 600; }
@@ -46,7 +51,24 @@ main {
   box-shadow: 0 1rem 3rem #0005;
 }
 
-.worktop h2 { font-size: 1.45rem; }
+.worktop > header,
+.worktop > footer {
+  display: flex;
+  flex-wrap: wrap;
+  gap: 0.5rem;
+  align-items: center;
+  justify-content: space-between;
+}
+
+.worktop > footer { min-height: 4.25rem; padding-top: 0.75rem; border-top: 1px solid #e6dac4; }
+.worktop h2 { font-family: var(--font-heading); font-size: 1.45rem; }
 .worktop h2 small { font-size: 1rem; font-weight: 400; }
 
-#board { display: block; width: 100%; }
+.toolbar { display: flex; gap: 0.15rem; align-items: center; }
+.toolbar .segmented { margin-right: 0.4rem; }
+
+/* A finger can still scroll the page from the board, since strokes only go sideways. */
+#board { display: block; width: 100%; border-radius: 0.5rem; cursor: pointer; touch-action: pan-y pinch-zoom; }
+
+#readout { min-height: 1.5em; margin-top: -0.5rem; text-align: center; color: #6d5c4b; }
+#status { flex: 1 1 16rem; }

@@ -1,17 +1,25 @@
+import widgets/tooltips
 import ./board { Board }
+import ./controls { Toolbar, press_shortcut }
 import ./game
+import ./status { Status }
 
 view Page() {
-  <div class="page dark">
+  <div class="page dark" on.keydown={press_shortcut(event)}>
     <header class="masthead">
       <h1>"Glue for a " <em>"Paper Pineapple"</em></h1>
       <p>"Find the hidden glue from the pockets it makes, then fan the ornament open."</p>
     </header>
     <main>
       <section class="worktop light" aria-label="Puzzle">
-        <header><h2>"{game.ornament.title} " <small>"No. {game.number}"</small></h2></header>
+        <header>
+          <h2>"{game.ornament.title} " <small>"No. {game.number}"</small></h2>
+          <Toolbar/>
+        </header>
         <Board/>
+        <footer><Status/></footer>
       </section>
     </main>
+    <tooltips.Tooltips/>
   </div>
 }

@@ -1,4 +1,4 @@
-import test_tabs { open_tab }
+import test_tabs { css, open_tab }
 import ./ornaments { Ornament }
 import ./playing { Player }
 
@@ -16,4 +16,75 @@ test "each clue is drawn in its own cell, on a tag or a diamond by its kind" {
   }
 
   expect drawn == Ornament.pineapple.puzzle(1).clues.map(it => "{it.gap} {it.cell} {it.what.name}")
+}
+
+test "a press glues a spot, a second lifts it, and the other button or tool crosses out" {
+  player = Player { tab: open_tab("/") }
+  player.glue("o.o...o")
+  player.press(0, 3)
+  player.point(0, 4.0)
+  player.tab.right_click(css("#board"))
+  player.tab.click("Cross out")
+  player.press(0, 5)
+  expect player.drawn(0) == "o..xx.o"
+}
+
+test "glue below glue is refused, and the page says why" {
+  player = Player { tab: open_tab("/") }
+  player.glue(".o..... .o.....")
+  expect player.drawn(1) == "......."
+  expect player.status() == "Glue never sits directly above or below other glue."
+  expect player.color(0, 2.0 - 13.0 / 60.0) == (209, 20, 60)
+  player.tab.click("Undo")
+  expect player.drawn(0) == "......." and player.status().starts_with("Press a dot")
+}
+
+test "a drag is one step to undo and redo, and so is clearing" {
+  player = Player { tab: open_tab("/") }
+  player.press(2, 3)
+  player.point(2, 2.0)
+  player.tab.pointer_down()
+  player.point(3, 5.0)
+  player.tab.pointer_up()
+  expect player.drawn(2) == ".xoxx.." and player.drawn(3) == "......."
+  player.tab.press("ctrl+z")
+  expect player.drawn(2) == "..o...."
+  player.tab.click("Redo")
+  player.tab.click("Clear the marks")
+  expect player.drawn(2) == "......."
+  player.tab.click("Undo")
+  expect player.drawn(2) == ".xoxx.."
+}
+
+test "a touch that's interrupted leaves no mark" {
+  player = Player { tab: open_tab("/") }
+  (x, y) = player.place(1, 3.0)
+  player.tab.finger_down(css("#board"), x, y)
+  expect player.drawn(1) == "..o...."
+  player.tab.cancel_touch()
+  expect player.drawn(1) == "......." and player.tab.is_disabled("Undo")
+}
+
+test "the keys move and mark, and stop at the edge" {
+  player = Player { tab: open_tab("/") }
+  player.tab.focus(css("#board"))
+  for key in ["down", "left", "down", "x", "right", "right", "space"] { player.tab.press(key) }
+  expect player.drawn(1) == "x.o...."
+  expect player.tab.texts(css("#cursor")) == ["Gap 2, after cell 3: glue."]
+}
+
+test "pointing at a pocket measures it" {
+  player = Player { tab: open_tab("/") }
+  player.glue(".o.o... o...o.. ..o..o.")
+  player.point(1, 2.5)
+  expect player.tab.texts(css("#readout")) == ["This pocket is 4 cells long and borders 5 pockets."]
+  player.point(0, 2.5)
+  expect player.tab.texts(css("#readout")) == ["This pocket is 2 cells long and borders 1 pocket."]
+}
+
+test "each gap is also given in words" {
+  player = Player { tab: open_tab("/") }
+  player.glue("....... ....... .o...o.")
+  expect player.tab.texts(css("#gaps li"))[2]
+    == "Gap 3 has 8 cells. Cell 3: length 4. Cell 7: length 2. Cell 8: neighbors 3. Glue after cell 2. Glue after cell 6."
 }

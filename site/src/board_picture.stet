@@ -1,12 +1,13 @@
 // Draws the stack edge on.
 import browser
-import ./board_layout { board_height, board_width, x_of, y_of }
+import colors { Color }
+import ./board_layout { Cursor, board_height, board_width, x_of, y_of }
 import ./clues { Clue }
 import ./honeycomb { steps_per_cell }
-import ./inks { glue_brown, ink, mix, neighbor_green, paper }
+import ./inks { alarm_red, glue_brown, ink, mix, neighbor_green, paper }
 import ./ornaments { Ornament }
 import ./drawing { Pen, Point, circle, fill, fresh_pen, path_through, stroke }
-import ./pockets { Pocket }
+import ./pockets { Pocket, pocket_at, pockets_in }
 import ./stack { Spot, Stack }
 
 pub data BoardScene {
@@ -14,14 +15,19 @@ pub data BoardScene {
   marked: Stack,
   clues: List<Clue>,
   sheets: List<List<F64>>,
+  cursor: Cursor? = none,
+  refused: Spot? = none,
 }
 
 pub fn BoardScene.draw(self, canvas: HTMLCanvasElement) {
   pen = fresh_pen(canvas, board_width(@marked), board_height(@marked)) else return
   @draw_tissue(pen)
+  if @cursor is some(cursor) { @light_pockets(pen, cursor) }
   @draw_sheets(pen)
   for spot in @marked.spots() { @draw_spot(pen, spot) }
   for clue in @clues { @draw_clue(pen, clue) }
+  if @cursor is some(cursor) { @ring(pen, cursor.spot, ink) }
+  if @refused is some(spot) { @ring_blockers(pen, spot) }
 }
 
 fn BoardScene.draw_tissue(self, pen: Pen) {
@@ -34,6 +40,30 @@ fn BoardScene.draw_tissue(self, pen: Pen) {
     pen.fill_style = dye
     pen.fill()
   }
+}
+
+// Lights the pocket under the cursor, and shades those that border it.
+fn BoardScene.light_pockets(self, pen: Pen, cursor: Cursor) {
+  pointed = pocket_at(@marked, cursor.spot.gap, cursor.cell)
+  @outline(pen, pointed)
+  fill(pen, paper.with_alpha(190))
+  for gap in 0..@marked.gaps {
+    for pocket in pockets_in(@marked, gap).filter(it => it.borders(pointed)) {
+      @outline(pen, pocket)
+      fill(pen, neighbor_green.with_alpha(50))
+    }
+  }
+}
+
+fn BoardScene.ring_blockers(self, pen: Pen, spot: Spot) {
+  for gap in [spot.gap - 1, spot.gap + 1] {
+    if @marked.is_glued(gap, spot.joint) { @ring(pen, Spot { ..spot, gap }, alarm_red) }
+  }
+}
+
+fn BoardScene.ring(self, pen: Pen, spot: Spot, color: Color) {
+  circle(pen, @spot_center(spot), 13.0)
+  stroke(pen, color, 2.5)
 }
 
 fn BoardScene.draw_sheets(self, pen: Pen) {

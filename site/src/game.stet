@@ -1,5 +1,8 @@
 // The puzzle that's on the table, and what the player has done to it.
+import extra/undo { History }
 import ./ornaments { Ornament }
+import ./stack { Spot, Stack }
+import ./strokes { Stroke, Tool }
 
 pub var ornament = Ornament.pineapple
 pub var number: u32 = 1
@@ -7,4 +10,55 @@ pub var number: u32 = 1
 live puzzle = @ornament.puzzle(@number)
 pub live clues = @puzzle.clues
 
-pub var marked = @puzzle.blank()
+// A stroke shows at once, but changes nothing until it ends, so it can always be dropped.
+var settled = @puzzle.blank()
+var stroke: Stroke? = none
+pub live marked = if @stroke is some(stroke) { stroke.applied_to(@settled) } else { @settled }
+
+var history = History<Stack>.new()
+pub live can_undo = @history.can_undo()
+pub live can_redo = @history.can_redo()
+pub live has_marks = @settled != @puzzle.blank()
+
+pub var tool = Tool.glue
+
+// Where the player last tried to put glue above or below glue.
+pub var refused: Spot? = none
+
+pub fn choose_tool(chosen: Tool) { @tool = chosen }
+
+pub fn begin_stroke(with_tool: Tool, start: Spot) {
+  @stroke = Stroke { tool: with_tool, start, end: start.joint }
+}
+
+pub fn extend_stroke(joint: Int) {
+  if edit @stroke is some(stroke) { stroke.end = joint }
+}
+
+pub fn drop_stroke() { @stroke = none }
+
+pub fn end_stroke() {
+  ended = @stroke.take() else return
+  settle(ended.applied_to(@settled))
+  if ended.is_refused_by(@settled) { @refused = ended.start }
+}
+
+pub fn clear() { settle(@puzzle.blank()) }
+
+pub fn step_back() {
+  if @history.undo(edit @settled) { after_change() }
+}
+
+pub fn step_forward() {
+  if @history.redo(edit @settled) { after_change() }
+}
+
+fn settle(take stack: Stack) {
+  if stack != @settled { @history.record(replace(edit @settled, stack)) }
+  after_change()
+}
+
+fn after_change() {
+  @stroke = none
+  @refused = none
+}

@@ -6,6 +6,7 @@ pub const ink = hex(0x33261c)
 pub const paper = hex(0xfffaf0)
 pub const glue_brown = hex(0xa8480d)
 pub const neighbor_green = hex(0x14534f)
+pub const alarm_red = hex(0xd1143c)
 
 pub fn hex(rgb: u32) -> Color {
   colors.rgb(u8.wrap(rgb >> 16), u8.wrap(rgb >> 8), u8.wrap(rgb))

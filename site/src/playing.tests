@@ -15,3 +15,39 @@ pub fn Player.color(self, gap: Int, across: F64) -> (Int, Int, Int) {
   pixel = @tab.color_at(css("#board"), x, y)
   (pixel.r, pixel.g, pixel.b)
 }
+
+pub fn Player.point(self, gap: Int, across: F64) {
+  (x, y) = @place(gap, across)
+  @tab.point_at(css("#board"), x, y)
+}
+
+pub fn Player.press(self, gap: Int, joint: Int) {
+  @point(gap, F64(joint))
+  @tab.pointer_down()
+  @tab.pointer_up()
+}
+
+// Presses each "o" of a stack that's written as in `Stack.written`.
+pub fn Player.glue(self, text: Str) {
+  for gap, word in text.split(' ').list() {
+    for i, letter in word.bytes {
+      if letter == 'o' { @press(gap, i + 1) }
+    }
+  }
+}
+
+// Reads the glue and the player's crosses in a gap back from the pixels.
+pub fn Player.drawn(self, gap: Int) -> Text {
+  var text = ""
+  for joint in 1..@cells {
+    text.add(match @color(gap, F64(joint)) {
+      (168, 72, 13) => "o"
+      (51, 38, 28) => "x"
+      else => "."
+    })
+  }
+
+  text
+}
+
+pub fn Player.status(self) -> Text { @tab.texts(css("#status")).join("") }

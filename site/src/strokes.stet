@@ -1,0 +1,44 @@
+// What one press or drag does to the marks.
+import ./stack { Mark, Spot, Stack }
+
+pub table Tool | mark: Mark | label: Str {
+  glue         | :glue      | "Glue"
+  cross        | :dry       | "Cross out"
+}
+
+// A stroke keeps to the gap where it starts, and has got as far as joint `end`.
+pub data Stroke { tool: Tool, start: Spot, end: Int }
+
+// A press toggles the tool's mark. A drag crosses out the spots that it passes, whatever the tool.
+pub fn Stroke.applied_to(self, take marked: Stack) -> Stack {
+  claim result.gaps == marked.gaps and result.cells == marked.cells
+
+  // A slip of the hand can't add or remove glue anywhere but at the spot that's pressed.
+  claim every gap in 0..marked.gaps {
+    every joint in 1..marked.cells {
+      is_pressed = @end == @start.joint and gap == @start.gap and joint == @start.joint
+      is_pressed or result.is_glued(gap, joint) == marked.is_glued(gap, joint)
+    }
+  }
+
+  var stack = marked
+  Spot { gap, joint } = @start
+  first = stack.mark(gap, joint)
+  if @end == joint {
+    _ = stack.put(@start, if first == @tool.mark { :blank } else { @tool.mark })
+    return stack
+  }
+
+  is_erasing = @tool == :cross and first == :dry
+  for passed in min(joint, @end)..=max(joint, @end) {
+    if stack.is_glued(gap, passed) { continue }
+    _ = stack.put(Spot { gap, joint: passed }, if is_erasing { :blank } else { :dry })
+  }
+
+  stack
+}
+
+// Whether the stroke asks for glue directly above or below glue.
+pub fn Stroke.is_refused_by(self, marked: Stack) -> Bool {
+  @tool == :glue and @end == @start.joint and marked.is_blocked(@start.gap, @start.joint)
+}

@@ -1,0 +1,21 @@
+import ./samples { stack_of }
+
+fn after(text: Str, tool: Tool, from: Int, to: Int) -> Text {
+  Stroke { tool, start: Spot { gap: 0, joint: from }, end: to }.applied_to(stack_of(text)).written()
+}
+
+test "a press toggles its own mark, and replaces the other" {
+  expect after(each("...", ".x."), :glue, 2, 2) == ".o."
+  expect after(".o.", :glue, 2, 2) == "..."
+  expect after(".o.", :cross, 2, 2) == ".x."
+}
+
+test "a drag crosses out in either direction, and leaves glue alone" {
+  expect after("o.o..", each(Tool.glue, Tool.cross), 1, 4) == "oxox."
+  expect after("..o..", :glue, 5, 2) == ".xoxx"
+}
+
+test "a drag that starts on a cross rubs crosses out, but only with that tool" {
+  expect after("xxox.", :cross, 2, 5) == "x.o.."
+  expect after("xxox.", :glue, 2, 5) == "xxoxx"
+}
