@@ -72,3 +72,11 @@ main {
 
 #readout { min-height: 1.5em; margin-top: -0.5rem; text-align: center; color: #6d5c4b; }
 #status { flex: 1 1 16rem; }
+
+/* These match the colors that inks.stet gives the pockets. */
+.tally { padding: 0.1em 0.55em; border-radius: 1em; color: white; white-space: nowrap; }
+.tally.gaping { background: #b0179b; }
+.tally.pinched { background: #1f6fe5; }
+
+.actions { display: flex; gap: 0.5rem; }
+.actions button { min-height: 2.75rem; padding-inline: 1.1rem; }

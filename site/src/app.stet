@@ -1,6 +1,6 @@
 import widgets/tooltips
 import ./board { Board }
-import ./controls { Toolbar, press_shortcut }
+import ./controls { Actions, Toolbar, press_shortcut }
 import ./game
 import ./status { Status }
 
@@ -17,7 +17,10 @@ view Page() {
           <Toolbar/>
         </header>
         <Board/>
-        <footer><Status/></footer>
+        <footer>
+          <Status/>
+          <Actions/>
+        </footer>
       </section>
     </main>
     <tooltips.Tooltips/>

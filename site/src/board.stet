@@ -1,9 +1,10 @@
 // The board, where the player marks the glue.
 import browser
+import ./animation
 import ./board_layout { Cursor, board_height, board_width, cursor_near }
 import ./board_picture { BoardScene }
 import ./game
-import ./honeycomb { sheets_of }
+import ./honeycomb { sheets_of, warped }
 import ./readout { Readout }
 import ./stack { Spot }
 import ./strokes { Tool }
@@ -23,8 +24,10 @@ live scene = BoardScene {
   ornament: game.ornament,
   marked: game.marked,
   clues: game.clues,
-  sheets: sheets_of(game.marked, 0.0),
-  cursor: @cursor,
+  sheets: warped(sheets_of(game.marked, animation.fan), game.flawed, animation.severity),
+  flawed: game.flawed,
+  stretch: animation.fan,
+  cursor: if game.is_open { none } else { @cursor },
   refused: game.refused,
 }
 

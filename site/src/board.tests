@@ -1,11 +1,11 @@
-import test_tabs { css, open_tab }
+import test_tabs { css }
 import ./ornaments { Ornament }
-import ./playing { Player }
+import ./playing { new_player }
 
 with test_tabs
 
 test "each clue is drawn in its own cell, on a tag or a diamond by its kind" {
-  player = Player { tab: open_tab("/") }
+  player = new_player()
   var drawn = List<Text>()
   for gap in 0..4 {
     for cell in 0..8 {
@@ -19,7 +19,7 @@ test "each clue is drawn in its own cell, on a tag or a diamond by its kind" {
 }
 
 test "a press glues a spot, a second lifts it, and the other button or tool crosses out" {
-  player = Player { tab: open_tab("/") }
+  player = new_player()
   player.glue("o.o...o")
   player.press(0, 3)
   player.point(0, 4.0)
@@ -30,7 +30,7 @@ test "a press glues a spot, a second lifts it, and the other button or tool cros
 }
 
 test "glue below glue is refused, and the page says why" {
-  player = Player { tab: open_tab("/") }
+  player = new_player()
   player.glue(".o..... .o.....")
   expect player.drawn(1) == "......."
   expect player.status() == "Glue never sits directly above or below other glue."
@@ -40,7 +40,7 @@ test "glue below glue is refused, and the page says why" {
 }
 
 test "a drag is one step to undo and redo, and so is clearing" {
-  player = Player { tab: open_tab("/") }
+  player = new_player()
   player.press(2, 3)
   player.point(2, 2.0)
   player.tab.pointer_down()
@@ -57,7 +57,7 @@ test "a drag is one step to undo and redo, and so is clearing" {
 }
 
 test "a touch that's interrupted leaves no mark" {
-  player = Player { tab: open_tab("/") }
+  player = new_player()
   (x, y) = player.place(1, 3.0)
   player.tab.finger_down(css("#board"), x, y)
   expect player.drawn(1) == "..o...."
@@ -66,7 +66,7 @@ test "a touch that's interrupted leaves no mark" {
 }
 
 test "the keys move and mark, and stop at the edge" {
-  player = Player { tab: open_tab("/") }
+  player = new_player()
   player.tab.focus(css("#board"))
   for key in ["down", "left", "down", "x", "right", "right", "space"] { player.tab.press(key) }
   expect player.drawn(1) == "x.o...."
@@ -74,7 +74,7 @@ test "the keys move and mark, and stop at the edge" {
 }
 
 test "pointing at a pocket measures it" {
-  player = Player { tab: open_tab("/") }
+  player = new_player()
   player.glue(".o.o... o...o.. ..o..o.")
   player.point(1, 2.5)
   expect player.tab.texts(css("#readout")) == ["This pocket is 4 cells long and borders 5 pockets."]
@@ -83,7 +83,7 @@ test "pointing at a pocket measures it" {
 }
 
 test "each gap is also given in words" {
-  player = Player { tab: open_tab("/") }
+  player = new_player()
   player.glue("....... ....... .o...o.")
   expect player.tab.texts(css("#gaps li"))[2]
     == "Gap 3 has 8 cells. Cell 3: length 4. Cell 7: length 2. Cell 8: neighbors 3. Glue after cell 2. Glue after cell 6."

@@ -2,9 +2,9 @@
 import browser
 import colors { Color }
 import ./board_layout { Cursor, board_height, board_width, x_of, y_of }
-import ./clues { Clue }
+import ./clues { Clue, Fault }
 import ./honeycomb { steps_per_cell }
-import ./inks { alarm_red, glue_brown, ink, mix, neighbor_green, paper }
+import ./inks { alarm_red, flaw_color, glue_brown, ink, mix, neighbor_green, paper }
 import ./ornaments { Ornament }
 import ./drawing { Pen, Point, circle, fill, fresh_pen, path_through, stroke }
 import ./pockets { Pocket, pocket_at, pockets_in }
@@ -15,6 +15,8 @@ pub data BoardScene {
   marked: Stack,
   clues: List<Clue>,
   sheets: List<List<F64>>,
+  stretch: F64 = 0.0,
+  flawed: List<Fault> = [],
   cursor: Cursor? = none,
   refused: Spot? = none,
 }
@@ -24,6 +26,7 @@ pub fn BoardScene.draw(self, canvas: HTMLCanvasElement) {
   @draw_tissue(pen)
   if @cursor is some(cursor) { @light_pockets(pen, cursor) }
   @draw_sheets(pen)
+  for fault in @flawed { @draw_fault(pen, fault) }
   for spot in @marked.spots() { @draw_spot(pen, spot) }
   for clue in @clues { @draw_clue(pen, clue) }
   if @cursor is some(cursor) { @ring(pen, cursor.spot, ink) }
@@ -73,11 +76,24 @@ fn BoardScene.draw_sheets(self, pen: Pen) {
   }
 }
 
+fn BoardScene.draw_fault(self, pen: Pen, fault: Fault) {
+  @outline(pen, fault.pocket)
+  fill(pen, mix(flaw_color(fault.flaw), paper, 0.62))
+  stroke(pen, flaw_color(fault.flaw), 2.5)
+}
+
 fn BoardScene.draw_spot(self, pen: Pen, spot: Spot) {
   center = @spot_center(spot)
-  if @marked.is_glued(spot.gap, spot.joint) {
-    draw_glue(pen, center)
-  } else if @marked.is_undecided(spot.gap, spot.joint) {
+  if @marked.is_glued(spot.gap, spot.joint) { return draw_glue(pen, center) }
+
+  // The notes fade as the stack opens, which leaves just paper and glue.
+  pen.global_alpha = 1.0 - @stretch
+  @draw_note(pen, spot, center)
+  pen.global_alpha = 1
+}
+
+fn BoardScene.draw_note(self, pen: Pen, spot: Spot, center: Point) {
+  if @marked.is_undecided(spot.gap, spot.joint) {
     circle(pen, center, 4.5)
     fill(pen, paper)
     stroke(pen, ink.with_alpha(150), 1.3)

@@ -63,6 +63,17 @@ fn longer_end(stack: Stack, gap: Int) -> Pocket {
 }
 
 // A pocket can break several rules at once, and shows the first.
+pub fn one_per_pocket(all: [Fault]) -> List<Fault> {
+  claim result.is_empty() == all.is_empty()
+
+  var kept = List<Fault>()
+  for fault in all {
+    if not kept.any(other => other.pocket == fault.pocket) { kept.push(fault) }
+  }
+
+  kept
+}
+
 pub fn flaw_at(all: [Fault], gap: Int, cell: Int) -> Flaw? {
   all.first_where(fault => fault.pocket.has_cell(gap, cell))?.flaw
 }

@@ -4,9 +4,10 @@ import widgets/shortcuts { Command }
 import ./game
 import ./strokes { Tool }
 
-pub type Action = undo | redo
+pub type Action = open | undo | redo
 
 pub const commands: List<Command<Action>> = [
+  Command { id: Action.open, label: "Fan it open, or fold it shut", keys: "o" },
   Command { id: Action.undo, label: "Undo", keys: "mod+z" },
   Command { id: Action.redo, label: "Redo", keys: "mod+shift+z" },
 ]
@@ -16,6 +17,7 @@ var listener = shortcuts.Listener()
 pub fn press_shortcut(key: KeyEvent) {
   chosen = @listener.press(key, commands) else return
   match chosen {
+    :open => game.toggle_open()
     :undo => game.step_back()
     :redo => game.step_forward()
   }
@@ -40,6 +42,14 @@ pub view Toolbar() {
     <IconButton label="Clear the marks" disabled={not game.has_marks} on.click={game.clear()}>
       <Icon name={icons.eraser}/>
     </IconButton>
+  </div>
+}
+
+pub view Actions() {
+  <div class="actions">
+    <button class="primary" on.click={game.toggle_open()}>
+      if game.is_open { "Fold it shut" } else { "Fan it open" }
+    </button>
   </div>
 }
 

@@ -1,5 +1,6 @@
 // The puzzle that's on the table, and what the player has done to it.
 import extra/undo { History }
+import ./clues { Fault, faults, one_per_pocket }
 import ./ornaments { Ornament }
 import ./stack { Spot, Stack }
 import ./strokes { Stroke, Tool }
@@ -13,7 +14,12 @@ pub live clues = @puzzle.clues
 // A stroke shows at once, but changes nothing until it ends, so it can always be dropped.
 var settled = @puzzle.blank()
 var stroke: Stroke? = none
-pub live marked = if @stroke is some(stroke) { stroke.applied_to(@settled) } else { @settled }
+
+pub live marked = if @stroke is some(stroke) and not @is_open {
+  stroke.applied_to(@settled)
+} else {
+  @settled
+}
 
 var history = History<Stack>.new()
 pub live can_undo = @history.can_undo()
@@ -24,6 +30,25 @@ pub var tool = Tool.glue
 
 // Where the player last tried to put glue above or below glue.
 pub var refused: Spot? = none
+
+pub var is_open = false
+
+live current_faults = faults(@marked, @clues)
+pub live is_finished = @is_open and @current_faults.is_empty()
+
+// Only opening the ornament reveals a fault, but it then stays in sight until it changes.
+var revealed = List<Fault>()
+pub live flawed = one_per_pocket(@current_faults.filter(fault => @revealed.has(fault)))
+
+pub fn open() {
+  shut()
+  @revealed = @current_faults
+  @is_open = true
+}
+
+pub fn toggle_open() {
+  if @is_open { shut() } else { open() }
+}
 
 pub fn choose_tool(chosen: Tool) { @tool = chosen }
 
@@ -39,6 +64,9 @@ pub fn drop_stroke() { @stroke = none }
 
 pub fn end_stroke() {
   ended = @stroke.take() else return
+
+  // The spots have moved in an open stack, so a press there only shuts it.
+  if @is_open { return shut() }
   settle(ended.applied_to(@settled))
   if ended.is_refused_by(@settled) { @refused = ended.start }
 }
@@ -46,19 +74,21 @@ pub fn end_stroke() {
 pub fn clear() { settle(@puzzle.blank()) }
 
 pub fn step_back() {
-  if @history.undo(edit @settled) { after_change() }
+  if @history.undo(edit @settled) { shut() }
 }
 
 pub fn step_forward() {
-  if @history.redo(edit @settled) { after_change() }
+  if @history.redo(edit @settled) { shut() }
 }
 
 fn settle(take stack: Stack) {
   if stack != @settled { @history.record(replace(edit @settled, stack)) }
-  after_change()
+  shut()
 }
 
-fn after_change() {
+// Every change to the marks ends here, since what was being shown no longer applies.
+pub fn shut() {
   @stroke = none
   @refused = none
+  @is_open = false
 }

@@ -1,5 +1,6 @@
 // The colors that the pictures share.
 import colors { Color }
+import ./clues { Flaw }
 import ./honeycomb { blend }
 
 pub const ink = hex(0x33261c)
@@ -7,6 +8,11 @@ pub const paper = hex(0xfffaf0)
 pub const glue_brown = hex(0xa8480d)
 pub const neighbor_green = hex(0x14534f)
 pub const alarm_red = hex(0xd1143c)
+
+pub table flaw_color(flaw: Flaw) -> Color {
+  :gaping  => hex(0xb0179b)
+  :pinched => hex(0x1f6fe5)
+}
 
 pub fn hex(rgb: u32) -> Color {
   colors.rgb(u8.wrap(rgb >> 16), u8.wrap(rgb >> 8), u8.wrap(rgb))

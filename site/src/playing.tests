@@ -1,8 +1,18 @@
 // Steps for page tests to share. They work out places on the board for themselves.
-import test_tabs { BrowserTab, css }
+import test_tabs { BrowserTab, css, open_tab }
+
+// The glue of the puzzle that the page starts with.
+pub const first_answer = ".o..oo. ..oo... .o...o. ...o..o"
 
 // A page with the size of the stack that it's showing.
 pub data Player { tab: BrowserTab, cells: Int = 8 }
+
+// Few frames are enough, and each one takes real time to draw.
+pub fn new_player() -> Player {
+  tab = open_tab("/")
+  tab.set_frame_rate(4)
+  Player { tab }
+}
 
 // A place on the board in pixels, from a number of cells across and a gap.
 pub fn Player.place(self, gap: Int, across: F64) -> (F64, F64) {
