@@ -80,3 +80,5 @@ main {
 
 .actions { display: flex; gap: 0.5rem; }
 .actions button { min-height: 2.75rem; padding-inline: 1.1rem; }
+
+#stage { display: block; width: 100%; max-width: 30rem; margin: 0 auto; }

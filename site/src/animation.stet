@@ -5,6 +5,7 @@ import ./motion { Motion }
 var current = Motion {}
 pub live fan = @current.fan
 pub live severity = @current.severity
+pub live turn = @current.turn
 
 task animate {
   var last_frame = await Window.next_frame()

@@ -2,6 +2,7 @@ import widgets/tooltips
 import ./board { Board }
 import ./controls { Actions, Toolbar, press_shortcut }
 import ./game
+import ./stage { Stage }
 import ./status { Status }
 
 view Page() {
@@ -22,6 +23,7 @@ view Page() {
           <Actions/>
         </footer>
       </section>
+      <section class="stage" aria-label="Ornament"><Stage/></section>
     </main>
     <tooltips.Tooltips/>
   </div>

@@ -4,7 +4,7 @@ import colors { Color }
 import ./board_layout { Cursor, board_height, board_width, x_of, y_of }
 import ./clues { Clue, Fault }
 import ./honeycomb { steps_per_cell }
-import ./inks { alarm_red, flaw_color, glue_brown, ink, mix, neighbor_green, paper }
+import ./inks { alarm_red, flaw_color, glue_brown, ink, mint, mix, neighbor_green, paper }
 import ./ornaments { Ornament }
 import ./drawing { Pen, Point, circle, fill, fresh_pen, path_through, stroke }
 import ./pockets { Pocket, pocket_at, pockets_in }
@@ -53,7 +53,7 @@ fn BoardScene.light_pockets(self, pen: Pen, cursor: Cursor) {
   for gap in 0..@marked.gaps {
     for pocket in pockets_in(@marked, gap).filter(it => it.borders(pointed)) {
       @outline(pen, pocket)
-      fill(pen, neighbor_green.with_alpha(50))
+      fill(pen, mint.with_alpha(185))
     }
   }
 }
@@ -83,16 +83,16 @@ fn BoardScene.draw_fault(self, pen: Pen, fault: Fault) {
 }
 
 fn BoardScene.draw_spot(self, pen: Pen, spot: Spot) {
-  center = @spot_center(spot)
-  if @marked.is_glued(spot.gap, spot.joint) { return draw_glue(pen, center) }
+  if @marked.is_glued(spot.gap, spot.joint) { return draw_glue(pen, @spot_center(spot)) }
 
   // The notes fade as the stack opens, which leaves just paper and glue.
   pen.global_alpha = 1.0 - @stretch
-  @draw_note(pen, spot, center)
+  @draw_note(pen, spot)
   pen.global_alpha = 1
 }
 
-fn BoardScene.draw_note(self, pen: Pen, spot: Spot, center: Point) {
+fn BoardScene.draw_note(self, pen: Pen, spot: Spot) {
+  center = Point { x: x_of(F64(spot.joint)), y: y_of(F64(spot.gap) + 0.5) }
   if @marked.is_undecided(spot.gap, spot.joint) {
     circle(pen, center, 4.5)
     fill(pen, paper)

@@ -7,6 +7,10 @@ pub type Pen = CanvasRenderingContext2D
 
 pub data Point { x: F64, y: F64 }
 
+pub fn Point.toward(self, other: Point, share: F64) -> Point {
+  Point { x: @x + (other.x - @x) * share, y: @y + (other.y - @y) * share }
+}
+
 // Wipes a canvas, and returns a pen that's scaled so that a picture of this size fills it sharply.
 pub fn fresh_pen(canvas: HTMLCanvasElement, width: F64, height: F64) -> Pen? {
   scale = F64(canvas.client_width) * window.device_pixel_ratio / width

@@ -1,13 +1,10 @@
 import test_tabs { wait }
-import ./playing { first_answer, new_player }
+import ./playing { first_answer, new_player, one_slip }
 
 with test_tabs
 
 const gaping_tint = (225, 164, 208)
 const pinched_tint = (170, 197, 236)
-
-// The answer, but with the first spot of the last gap one place too far to the right.
-const one_slip = ".o..oo. ..oo... .o...o. ....o.o"
 
 test "the right glue is only declared right when it's opened" {
   player = new_player()

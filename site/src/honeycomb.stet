@@ -48,16 +48,16 @@ fn shut_pull(held: [Anchor], x: F64) -> F64 {
   near.pull * (1.0 - (near.joint - x).abs() / dent_reach).pow(2.6)
 }
 
-// A sheet snakes from one anchor to the next, and bows away between two that pull the same way.
+// A sheet runs nearly straight between anchors, but bows away between two that pull the same way.
 fn open_pull(held: [Anchor], x: F64) -> F64 {
   next = max(1, held.partition_point(anchor => anchor.joint < x))
   (left, right) = (held[next - 1], held[next])
   span = right.joint - left.joint
   along = (x - left.joint) / span
   if left.pull == right.pull {
-    left.pull * (1.0 - min(1.5, 0.6 * span) * (pi * along).sin().pow(2.0))
+    left.pull * (1.0 - min(1.0, 0.25 + 0.25 * span) * (pi * along).sin())
   } else {
-    blend(left.pull, right.pull, (1.0 - (pi * along).cos()) / 2.0)
+    blend(left.pull, right.pull, blend(along, (1.0 - (pi * along).cos()) / 2.0, 0.3))
   }
 }
 

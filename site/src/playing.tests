@@ -4,6 +4,9 @@ import test_tabs { BrowserTab, css, open_tab }
 // The glue of the puzzle that the page starts with.
 pub const first_answer = ".o..oo. ..oo... .o...o. ...o..o"
 
+// The answer, but with the first spot of the last gap one place too far to the right.
+pub const one_slip = ".o..oo. ..oo... .o...o. ....o.o"
+
 // A page with the size of the stack that it's showing.
 pub data Player { tab: BrowserTab, cells: Int = 8 }
 

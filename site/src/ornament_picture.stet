@@ -1,0 +1,132 @@
+// Draws the ornament, as a ring of sheets that fan out from an upright spine.
+import browser
+import colors { Color }
+import math { pi, tau }
+import ./clues { Fault, flaw_at }
+import ./drawing { Pen, Point, fill, path_through, stroke }
+import ./honeycomb { blend }
+import ./inks { flaw_color, hex, mix, multiply, paper }
+import ./ornaments { Ornament }
+import ./outlines { outline_of }
+import ./ring { Ring, levels_per_cell }
+
+// A shut ornament hangs a little ajar, so that the player can see the glue take hold.
+const ajar = 1.5
+
+// It's seen from slightly above, so what's nearer is drawn lower.
+const tilt = 0.1
+
+pub data OrnamentScene {
+  ornament: Ornament,
+  ring: Ring,
+  flawed: List<Fault> = [],
+  fan: F64 = 1.0,
+  turn: F64 = 0.0,
+}
+
+pub fn OrnamentScene.draw(self, pen: Pen) {
+  if @fan < 1.0 { @draw_promise(pen) }
+  for sheet in @back_to_front() { @draw_sheet(pen, sheet) }
+  for gap in 0..@ring.gaps.size {
+    if @heading(gap).cos() + @heading(gap + 1).cos() > 0.2 { @deepen(pen, gap) }
+  }
+}
+
+// The sheets at the back of a fully open ornament can't be seen, and are left out.
+fn OrnamentScene.back_to_front(self) -> List<Int> {
+  var sheets = List.filled_by(@ring.sheets.size, sheet => sheet)
+  sheets.retain(sheet => @fan < 1.0 or @heading(sheet).cos() > -0.4)
+  sheets.sort_with((a, b) => @heading(a).cos() < @heading(b).cos())
+  sheets
+}
+
+// A dotted line shows the shape that the ornament will have.
+fn OrnamentScene.draw_promise(self, pen: Pen) {
+  side = List.filled_by(41, i => @rim_point(F64(i) / 40.0, pi / 2.0))
+  path_through(pen, side + side.reversed().map(point => Point { ..point, x: -point.x }))
+  pen.close_path()
+  pen.save()
+  pen.global_alpha = 0.5 * (1.0 - @fan)
+  pen.set_line_dash([1.0, 8.0])
+  stroke(pen, paper, 2.0)
+  pen.restore()
+}
+
+fn OrnamentScene.draw_sheet(self, pen: Pen, sheet: Int) {
+  rim = @rim(sheet)
+  spine = [Point { x: 0.0, y: outline_of(@ornament).height }, Point { x: 0.0, y: 0.0 }]
+  path_through(pen, rim + spine)
+  pen.fill_style = @lit_face(pen, sheet, rim)
+  pen.fill()
+  @draw_edge(pen, rim)
+}
+
+// Shades a gap that faces the viewer. It's deepest beside the rim that's nearer.
+fn OrnamentScene.deepen(self, pen: Pen, gap: Int) {
+  is_on_right = @heading(gap).cos() < @heading(gap + 1).cos()
+  near = @rim(if is_on_right { gap + 1 } else { gap })
+  far = @rim(if is_on_right { gap } else { gap + 1 })
+  for share in [0.75, 0.55, 0.36, 0.18] {
+    var band = List.filled_by(near.size, i => near[i].toward(far[i], share)).reversed()
+    band.extend(near)
+    path_through(pen, band)
+    fill(pen, shaded(@ornament.foot).with_alpha(52))
+  }
+
+  @draw_edge(pen, near)
+  @draw_edge(pen, far)
+}
+
+fn OrnamentScene.draw_edge(self, pen: Pen, rim: [Point]) {
+  path_through(pen, rim)
+  stroke(pen, mix(@ornament.top, paper, 0.55), 1.3)
+}
+
+// Light falls from above, so a sheet is bright where it slopes up to it and dark where it hangs.
+fn OrnamentScene.lit_face(self, pen: Pen, sheet: Int, rim: [Point]) -> CanvasGradient {
+  places = @ring.sheets[sheet]
+  is_on_right = @heading(sheet).sin() > 0.0
+  facing_gap = @ring.gaps.get(if is_on_right { sheet } else { sheet - 1 })
+  (top, foot) = (rim[0].y, rim[rim.size - 1].y)
+  face = pen.create_linear_gradient(0, top, 0, foot)
+  for level in 1..places.size - 1 {
+    flaw = if facing_gap is some(gap) { flaw_at(@flawed, gap, @ring.cells[level]) } else { none }
+    dye = flaw.map(flaw_color)
+      else mix(@ornament.top, @ornament.foot, F64(level) / F64(places.size))
+    slope = (places[level + 1] - places[level - 1]) * F64(@ring.gaps.size * levels_per_cell) / 2.0
+    light = (if is_on_right { slope } else { -slope }) * blend(0.6, 1.0, @fan)
+    face.add_color_stop(((rim[level].y - top) / (foot - top)).clamp(0.0, 1.0), "{lit(dye, light)}")
+  }
+
+  face
+}
+
+fn lit(dye: Color, light: F64) -> Color {
+  strength = min(light.abs(), 1.2)
+  if light > 0.0 { mix(dye, paper, 0.3 * strength) } else { mix(dye, shaded(dye), 0.5 * strength) }
+}
+
+// Light in the depths has passed through more tissue, so it's richer as well as darker.
+fn shaded(dye: Color) -> Color { multiply(multiply(dye, dye), hex(0xa08c96)) }
+
+fn OrnamentScene.rim(self, sheet: Int) -> List<Point> {
+  places = @ring.sheets[sheet]
+  List.filled_by(places.size, level => {
+    @rim_point(F64(level) / F64(places.size - 1), @angle(places[level]))
+  })
+}
+
+fn OrnamentScene.rim_point(self, share: F64, angle: F64) -> Point {
+  outline = outline_of(@ornament)
+  radius = outline.radius(share)
+  Point { x: radius * angle.sin(), y: outline.height * share + tilt * radius * angle.cos() }
+}
+
+// The angle of a place in the ring, where 0 points at the viewer. The first cover starts on the
+// right, and the last one swings round the front to meet it.
+fn OrnamentScene.angle(self, place: F64) -> F64 {
+  pi / 2.0 + @turn - place * blend(ajar, tau, @fan)
+}
+
+// The angle that a sheet would have without any glue.
+fn OrnamentScene.heading(self, sheet: Int) -> F64 { @angle(F64(sheet) / F64(@ring.gaps.size)) }

@@ -1,0 +1,51 @@
+// The stage, where the ornament hangs.
+import browser
+import ./animation
+import ./drawing { Point, fresh_pen, path_through, stroke }
+import ./game
+import ./honeycomb { sheets_of, warped }
+import ./ornament_picture { OrnamentScene }
+import ./ring { ring_of }
+
+const stage_width = 460.0
+const stage_height = 600.0
+
+live stretched = sheets_of(game.marked, 1.0)
+live shown_ring = ring_of(warped(@stretched, game.flawed, animation.severity))
+
+live scene = OrnamentScene {
+  ornament: game.ornament,
+  ring: @shown_ring,
+  flawed: game.flawed,
+  fan: animation.fan,
+  turn: animation.turn,
+}
+
+var resizes = 0
+
+fn keep_drawn(canvas: HTMLCanvasElement) {
+  ResizeObserver(_ => @resizes += 1).observe(canvas)
+  loop {
+    drawn = (@scene, @resizes)
+    draw(canvas)
+    await until (@scene, @resizes) != drawn
+  }
+}
+
+fn draw(canvas: HTMLCanvasElement) {
+  pen = fresh_pen(canvas, stage_width, stage_height) else return
+  pen.translate(stage_width / 2.0, 210)
+  @scene.draw(pen)
+}
+
+pub view Stage() {
+  live state = if game.is_open { "fanned open" } else { "folded shut" }
+
+  <canvas
+    id="stage"
+    role="img"
+    aria-label="{game.ornament.title}, {@state}"
+    style.aspect-ratio="{stage_width} / {stage_height}"
+    on.mount={await keep_drawn(element)}
+  ></canvas>
+}

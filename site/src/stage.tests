@@ -1,0 +1,50 @@
+import test_tabs { TestColor, css, wait }
+import ./playing { Player, first_answer, new_player, one_slip }
+
+with test_tabs
+
+// Pixels across the left half of the ornament, at a share of the way down its body.
+fn left_half(player: Player, down: F64) -> List<TestColor> {
+  scale = player.tab.bounding_box(css("#stage")).width / 460.0
+  List.filled_by(24, i => {
+    player.tab.color_at(
+      css("#stage"),
+      (125.0 + 4.0 * F64(i)) * scale,
+      (210.0 + 330.0 * down) * scale,
+    )
+  })
+}
+
+fn has_purple(pixels: [TestColor]) -> Bool { pixels.any(it => it.b > it.g and it.r > it.g) }
+
+test "the ornament swings round to fill its outline, and folds back" {
+  player = new_player()
+  player.glue(first_answer)
+  expect left_half(player, 0.5).all(pixel => pixel.a == 0)
+  player.tab.click("Fan it open")
+  wait(5s)
+  expect left_half(player, 0.5).all(pixel => pixel.a == 255)
+  expect not has_purple(left_half(player, 0.2))
+  player.tab.click("Fold it shut")
+  wait(2s)
+  expect left_half(player, 0.5).all(pixel => pixel.a == 0)
+}
+
+test "a gaping pocket shows on the ornament at its own height" {
+  player = new_player()
+  player.glue(one_slip)
+  player.tab.click("Fan it open")
+  wait(2s)
+  expect has_purple(left_half(player, 0.2)) and not has_purple(left_half(player, 0.5))
+}
+
+test "with reduced motion, it opens at once and stays still" {
+  player = new_player()
+  player.tab.set_reduced_motion(true)
+  player.glue(first_answer)
+  player.tab.click("Fan it open")
+  wait(300ms)
+  opened = left_half(player, 0.5)
+  wait(1s)
+  expect opened.all(pixel => pixel.a == 255) and left_half(player, 0.5) == opened
+}
