@@ -9,6 +9,10 @@ import ./inks { flaw_color, hex, mix, multiply, paper }
 import ./ornaments { Ornament }
 import ./outlines { outline_of }
 import ./ring { Ring, levels_per_cell }
+import ./trimmings { draw_behind, draw_in_front }
+
+pub const picture_width = 460.0
+pub const picture_height = 600.0
 
 // A shut ornament hangs a little ajar, so that the player can see the glue take hold.
 const ajar = 1.5
@@ -25,7 +29,16 @@ pub data OrnamentScene {
 }
 
 pub fn OrnamentScene.draw(self, pen: Pen) {
+  pen.save()
+  pen.translate(picture_width / 2.0, outline_of(@ornament).headroom)
   if @fan < 1.0 { @draw_promise(pen) }
+  draw_behind(pen, @ornament)
+  @draw_body(pen)
+  draw_in_front(pen, @ornament)
+  pen.restore()
+}
+
+fn OrnamentScene.draw_body(self, pen: Pen) {
   for sheet in @back_to_front() { @draw_sheet(pen, sheet) }
   for gap in 0..@ring.gaps.size {
     if @heading(gap).cos() + @heading(gap + 1).cos() > 0.2 { @deepen(pen, gap) }
@@ -79,7 +92,7 @@ fn OrnamentScene.deepen(self, pen: Pen, gap: Int) {
 
 fn OrnamentScene.draw_edge(self, pen: Pen, rim: [Point]) {
   path_through(pen, rim)
-  stroke(pen, mix(@ornament.top, paper, 0.55), 1.3)
+  stroke(pen, mix(@ornament.top, paper, 0.55), blend(0.5, 1.3, @fan))
 }
 
 // Light falls from above, so a sheet is bright where it slopes up to it and dark where it hangs.

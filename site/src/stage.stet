@@ -4,11 +4,8 @@ import ./animation
 import ./drawing { Point, fresh_pen, path_through, stroke }
 import ./game
 import ./honeycomb { sheets_of, warped }
-import ./ornament_picture { OrnamentScene }
+import ./ornament_picture { OrnamentScene, picture_height, picture_width }
 import ./ring { ring_of }
-
-const stage_width = 460.0
-const stage_height = 600.0
 
 live stretched = sheets_of(game.marked, 1.0)
 live shown_ring = ring_of(warped(@stretched, game.flawed, animation.severity))
@@ -33,8 +30,7 @@ fn keep_drawn(canvas: HTMLCanvasElement) {
 }
 
 fn draw(canvas: HTMLCanvasElement) {
-  pen = fresh_pen(canvas, stage_width, stage_height) else return
-  pen.translate(stage_width / 2.0, 210)
+  pen = fresh_pen(canvas, picture_width, picture_height) else return
   @scene.draw(pen)
 }
 
@@ -45,7 +41,7 @@ pub view Stage() {
     id="stage"
     role="img"
     aria-label="{game.ornament.title}, {@state}"
-    style.aspect-ratio="{stage_width} / {stage_height}"
+    style.aspect-ratio="{picture_width} / {picture_height}"
     on.mount={await keep_drawn(element)}
   ></canvas>
 }
