@@ -28,12 +28,51 @@ body {
 
 canvas { user-select: none; -webkit-tap-highlight-color: transparent; }
 
-.masthead { padding: 1.25rem 0; }
+.masthead {
+  display: flex;
+  gap: 0 1.5rem;
+  align-items: center;
+  justify-content: space-between;
+  padding-bottom: 0.75rem;
+}
+
 .masthead h1 { font-size: clamp(1.5rem, 3vw, 2.3rem); font-weight: 600; }
 .masthead em { color: var(--gold); }
 .masthead p { margin-top: 0.25rem; color: #b9d6cf; }
 
-main {
+/* The garland's cord is its top border, and each picture brings its own string. */
+.garland {
+  display: flex;
+  flex: none;
+  gap: 0;
+  padding: 0;
+  border: 0;
+  border-top: 2px solid #fffaf088;
+  box-shadow: none;
+  overflow: visible;
+}
+
+.garland [role="tab"] {
+  display: flex;
+  flex-direction: column;
+  gap: 0;
+  justify-content: start;
+  min-width: 4.75rem;
+  height: auto;
+  padding: 0 0.4rem 0.35rem;
+  border: 0;
+  border-radius: 0 0 0.7rem 0.7rem;
+  box-shadow: none;
+  color: #b9d6cf;
+  font-size: 0.78rem;
+}
+
+.garland [role="tab"]:hover { background: #ffffff10; }
+.garland [role="tab"][aria-selected="true"] { color: var(--gold); background: #ffffff1c; }
+.garland canvas { width: 4rem; }
+.garland [aria-selected="false"]:not(:hover) .unfinished { opacity: 0.6; }
+
+.table {
   display: grid;
   grid-template-columns: minmax(0, 8fr) minmax(0, 5fr);
   gap: 1.5rem;

@@ -1,30 +1,43 @@
+import widgets/dialog
+import widgets/tabs
 import widgets/tooltips
 import ./board { Board }
 import ./controls { Actions, Toolbar, press_shortcut }
 import ./game
+import ./garland { Garland }
 import ./stage { Stage }
 import ./status { Status }
 
 view Page() {
-  <div class="page dark" on.keydown={press_shortcut(event)}>
+  <div class="page light" on.keydown={press_shortcut(event)}>
     <header class="masthead">
-      <h1>"Glue for a " <em>"Paper Pineapple"</em></h1>
-      <p>"Find the hidden glue from the pockets it makes, then fan the ornament open."</p>
+      <hgroup>
+        <h1>"Glue for a " <em>"Paper Pineapple"</em></h1>
+        <p>"Find the hidden glue from the pockets it makes, then fan the ornament open."</p>
+      </hgroup>
+      <Garland/>
     </header>
     <main>
-      <section class="worktop light" aria-label="Puzzle">
-        <header>
-          <h2>"{game.ornament.title} " <small>"No. {game.number}"</small></h2>
-          <Toolbar/>
-        </header>
-        <Board/>
-        <footer>
-          <Status/>
-          <Actions/>
-        </footer>
-      </section>
-      <section class="stage" aria-label="Ornament"><Stage/></section>
+      <tabs.Panel id="garland" class="table">
+        <Worktop/>
+        <Stage/>
+      </tabs.Panel>
     </main>
     <tooltips.Tooltips/>
+    <dialog.ConfirmDialog/>
   </div>
+}
+
+view Worktop() {
+  <section class="worktop" aria-label="Puzzle">
+    <header>
+      <h2>"{game.ornament.title} " <small>"No. {game.number}"</small></h2>
+      <Toolbar/>
+    </header>
+    <Board/>
+    <footer>
+      <Status/>
+      <Actions/>
+    </footer>
+  </section>
 }

@@ -1,5 +1,6 @@
 // The buttons around the board, and their keys.
 import icons { Icon }
+import widgets/dialog
 import widgets/shortcuts { Command }
 import ./game
 import ./strokes { Tool }
@@ -23,6 +24,22 @@ pub fn press_shortcut(key: KeyEvent) {
   }
 }
 
+action new_puzzle() {
+  skip if running
+
+  if game.has_unfinished_marks {
+    is_sure = await dialog.confirm(
+      "Leave this puzzle?",
+      detail: "Your marks on it will be lost.",
+      accept: "Start a new one",
+      decline: "Keep working",
+    )
+    if not is_sure { return }
+  }
+
+  game.next_puzzle()
+}
+
 pub view Toolbar() {
   <div class="toolbar">
     <div class="segmented" role="group" aria-label="What a press marks">
@@ -42,14 +59,22 @@ pub view Toolbar() {
     <IconButton label="Clear the marks" disabled={not game.has_marks} on.click={game.clear()}>
       <Icon name={icons.eraser}/>
     </IconButton>
+    <IconButton label="New puzzle" on.click={new_puzzle()}><Icon name={icons.shuffle}/></IconButton>
   </div>
 }
 
 pub view Actions() {
   <div class="actions">
-    <button class="primary" on.click={game.toggle_open()}>
+    <button class.primary={not game.is_finished} on.click={game.toggle_open()}>
       if game.is_open { "Fold it shut" } else { "Fan it open" }
     </button>
+    if game.is_finished {
+      if game.next_ornament is some(next) {
+        <button class="primary" on.click={game.choose(next)}>"Next: {next.title}"</button>
+      } else {
+        <button class="primary" on.click={game.next_puzzle()}>"Make another"</button>
+      }
+    }
   </div>
 }
 

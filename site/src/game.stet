@@ -1,30 +1,38 @@
 // The puzzle that's on the table, and what the player has done to it.
+import storage
 import extra/undo { History }
 import ./clues { Fault, faults, one_per_pocket }
 import ./ornaments { Ornament }
+import ./progress { Progress, Work, read_stack }
 import ./stack { Spot, Stack }
 import ./strokes { Stroke, Tool }
 
-pub var ornament = Ornament.pineapple
-pub var number: u32 = 1
+// After another tab has saved, undoing here could erase its work.
+live saved = storage.slot("paper-pineapple", Progress {}, on.outside_change: start_afresh())
+pub live progress = @saved.value
 
+pub var ornament = Ornament.from_name(@progress.latest) else Ornament.pineapple
+pub live next_ornament = Ornament.all.first_where(it => @progress.hung(it) is none)
+
+live work = @progress.work_on(@ornament)
+pub live number = @work.number
 live puzzle = @ornament.puzzle(@number)
 pub live clues = @puzzle.clues
 
 // A stroke shows at once, but changes nothing until it ends, so it can always be dropped.
-var settled = @puzzle.blank()
+live settled = read_stack(@ornament, @work.marks) else @puzzle.blank()
 var stroke: Stroke? = none
 
-pub live marked = if @stroke is some(stroke) and not @is_open {
-  stroke.applied_to(@settled)
-} else {
-  @settled
+pub live marked = match @stroke {
+  some(stroke) if not @is_open => stroke.applied_to(@settled)
+  else => @settled
 }
 
 var history = History<Stack>.new()
 pub live can_undo = @history.can_undo()
 pub live can_redo = @history.can_redo()
 pub live has_marks = @settled != @puzzle.blank()
+pub live has_unfinished_marks = @has_marks and @work.marks != @work.hung
 
 pub var tool = Tool.glue
 
@@ -40,10 +48,23 @@ pub live is_finished = @is_open and @current_faults.is_empty()
 var revealed = List<Fault>()
 pub live flawed = one_per_pocket(@current_faults.filter(fault => @revealed.has(fault)))
 
+pub fn choose(chosen: Ornament) {
+  if chosen == @ornament { return }
+  start_afresh()
+  @ornament = chosen
+  @saved.change(it => it.latest = chosen.name)
+}
+
+pub fn next_puzzle() {
+  start_afresh()
+  save(Work { number: @number +% 1, hung: @work.hung })
+}
+
 pub fn open() {
   shut()
   @revealed = @current_faults
   @is_open = true
+  if @is_finished { save(Work { ..@work, hung: @work.marks }) }
 }
 
 pub fn toggle_open() {
@@ -74,20 +95,38 @@ pub fn end_stroke() {
 pub fn clear() { settle(@puzzle.blank()) }
 
 pub fn step_back() {
-  if @history.undo(edit @settled) { shut() }
+  var marks = copy @settled
+  if @history.undo(edit marks) { save_marks(marks) }
 }
 
 pub fn step_forward() {
-  if @history.redo(edit @settled) { shut() }
+  var marks = copy @settled
+  if @history.redo(edit marks) { save_marks(marks) }
 }
 
-fn settle(take stack: Stack) {
-  if stack != @settled { @history.record(replace(edit @settled, stack)) }
+fn settle(marks: Stack) {
+  if marks != @settled { @history.record(@settled) }
+  save_marks(marks)
+}
+
+fn save_marks(marks: Stack) {
   shut()
+  save(Work { ..@work, marks: marks.written() })
 }
 
-// Every change to the marks ends here, since what was being shown no longer applies.
-pub fn shut() {
+fn save(changed: Work) {
+  name = @ornament.name
+  @saved.change(it => it.works[name] = copy changed)
+}
+
+fn start_afresh() {
+  shut()
+  @history.clear()
+  @revealed.clear()
+}
+
+// Every change to the marks comes here, since what was being shown no longer applies.
+fn shut() {
   @stroke = none
   @refused = none
   @is_open = false

@@ -7,6 +7,7 @@ pub view Status() {
     if game.is_finished {
       <strong>"Every pocket holds."</strong>
       " Your {game.ornament.title.lower_ascii()} is finished."
+      if game.next_ornament is none { " The whole garland is up!" }
     } else if game.refused is not none {
       "Glue never sits directly above or below other glue."
     } else if game.flawed.first() is some(fault) {

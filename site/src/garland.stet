@@ -1,0 +1,46 @@
+// The garland, where the player picks an ornament, and where the finished ones hang open.
+import browser
+import widgets/tabs
+import ./drawing { fresh_pen }
+import ./game
+import ./honeycomb { sheets_of }
+import ./ornament_picture { OrnamentScene, picture_height, picture_width }
+import ./ornaments { Ornament }
+import ./ring { ring_of }
+import ./stack { Stack }
+
+pub view Garland() {
+  <tabs.Tabs
+    id="garland"
+    class="garland"
+    aria-label="Ornaments"
+    items={Ornament.all}
+    selected={game.ornament}
+    on.select={game.choose(value)}
+  >
+    view label(ornament) {
+      hung = game.progress.hung(ornament)
+      <canvas
+        key={hung?.written() else ""}
+        class.unfinished={hung is none}
+        style.aspect-ratio="{picture_width} / {picture_height}"
+        on.mount={keep_drawn(element, ornament)}
+      ></canvas>
+      <span>
+        {ornament.title}
+        if hung is not none { <span class="sr-only">", finished"</span> }
+      </span>
+    }
+  </tabs.Tabs>
+}
+
+fn keep_drawn(canvas: HTMLCanvasElement, ornament: Ornament) {
+  ResizeObserver(_ => draw(canvas, ornament)).observe(canvas)
+}
+
+fn draw(canvas: HTMLCanvasElement, ornament: Ornament) {
+  pen = fresh_pen(canvas, picture_width, picture_height) else return
+  hung = game.progress.hung(ornament)
+  ring = ring_of(sheets_of(hung else Stack(ornament.gaps, ornament.cells), 1.0))
+  OrnamentScene { ornament, ring, fan: if hung is none { 0.0 } else { 1.0 } }.draw(pen)
+}

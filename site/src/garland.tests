@@ -1,0 +1,90 @@
+import test_tabs { css, role }
+import ./ornaments { Ornament }
+import ./playing { Player, first_answer, new_player, one_slip }
+
+with test_tabs
+
+fn heading(player: Player) -> Text { player.tab.texts(css("h2")).join("") }
+
+fn is_first_drawn_open(player: Player) -> Bool {
+  miniature = css("[role=tab]:first-child canvas")
+  box = player.tab.bounding_box(miniature)
+  player.tab.color_at(miniature, 0.35 * box.width, 0.6 * box.height).a > 200
+}
+
+test "only a sound ornament is hung, and it stays through a new puzzle and a reload" {
+  player = new_player()
+  player.glue(one_slip)
+  player.tab.click("Fan it open")
+  expect not is_first_drawn_open(player)
+  player.tab.click("Clear the marks")
+  player.glue(first_answer)
+  player.tab.click("Fan it open")
+  expect is_first_drawn_open(player) and player.tab.is_visible("Next: Strawberry")
+  player.tab.click("New puzzle")
+  player.tab.reload()
+  expect heading(player) == "Pineapple No. 2" and player.drawn(0) == "......."
+  expect is_first_drawn_open(player)
+}
+
+test "each ornament keeps its own marks, and undo doesn't cross between them" {
+  player = new_player()
+  player.press(0, 2)
+  player.tab.click(role(:tab, "Strawberry"))
+  expect player.drawn(0) == "......." and player.tab.is_disabled("Undo")
+  player.press(4, 7)
+  player.tab.reload()
+  expect heading(player) == "Strawberry No. 1" and player.drawn(4) == "......o"
+  player.tab.click(role(:tab, "Pineapple"))
+  expect player.drawn(0) == ".o....."
+}
+
+test "a new puzzle asks before it throws marks away" {
+  player = new_player()
+  player.press(0, 2)
+  player.tab.click("New puzzle")
+  player.tab.click("Keep working")
+  expect heading(player) == "Pineapple No. 1" and player.drawn(0) == ".o....."
+  player.tab.click("New puzzle")
+  player.tab.click("Start a new one")
+  expect heading(player) == "Pineapple No. 2" and player.tab.is_disabled("Undo")
+}
+
+test "the whole garland can be finished by following Next" {
+  set_time_limit(120s)
+  tab = new_player().tab
+  for ornament in Ornament.all {
+    if ornament != :pineapple { tab.click("Next: {ornament.title}") }
+    Player { tab, cells: ornament.cells }.glue(ornament.puzzle(1).answer.written())
+    tab.click("Fan it open")
+  }
+
+  expect tab.has_text(css("#status"), "The whole garland is up!")
+  tab.click("Make another")
+  expect heading(Player { tab }) == "Queen pineapple No. 2"
+}
+
+test "two tabs share their marks, and neither can undo the other's" {
+  (one, other) = (new_player(), new_player())
+  one.press(0, 2)
+  other.press(0, 5)
+  expect one.drawn(0) == ".o..o.." and one.tab.is_disabled("Undo")
+}
+
+test "saved marks that don't fit are ignored" {
+  player = new_player()
+  marks = each("o. .o", "o...... o...... ....... .......", "nonsense")
+  player.tab.store(
+    :local,
+    "paper-pineapple",
+    `{"works":{"pineapple":{"number":7,"marks":"` + marks + `"}}}`,
+  )
+  expect heading(player) == "Pineapple No. 7" and player.drawn(0) == "......."
+}
+
+test "it can still be played when nothing can be saved" {
+  player = new_player()
+  player.tab.set_storage_full(true)
+  player.glue(".o..o..")
+  expect player.drawn(0) == ".o..o.."
+}
