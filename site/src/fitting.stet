@@ -1,6 +1,6 @@
 // Whether a rule could still be kept, in a stack that's only partly marked.
 import ./clues { Clue, Rule, min_glue, solves }
-import ./pockets { Pocket, glue_between, measure, pocket_at }
+import ./pockets { Measure, Pocket, glue_between, measure, pocket_at }
 import ./stack { Position, Stack }
 
 // Whether `full` is one way to finish what `known` has begun.
@@ -26,7 +26,7 @@ pub fn could_keep(known: Stack, clues: [Clue], rule: Rule) -> Bool {
   }
 }
 
-// Tries each pocket that could still form around a clue.
+// Tries each pocket that could still form around a clue, starting with the short ones.
 fn has_fitting_pocket(known: Stack, clues: [Clue], clue: Clue) -> Bool {
   spec limit = pocket_at(known, clue.gap, clue.cell)
   claim result or every from in limit.from..=clue.cell {
@@ -36,7 +36,7 @@ fn has_fitting_pocket(known: Stack, clues: [Clue], clue: Clue) -> Bool {
   }
 
   widest = pocket_at(known, clue.gap, clue.cell)
-  for from in widest.from..=clue.cell {
+  for from in reverse widest.from..=clue.cell {
     for to in clue.cell + 1..=widest.to {
       if fits(known, clues, Pocket { gap: clue.gap, from, to }) { return true }
     }
@@ -46,23 +46,28 @@ fn has_fitting_pocket(known: Stack, clues: [Clue], clue: Clue) -> Bool {
 }
 
 // A pocket fits if it can be closed at both ends, and can suit every clue that it takes in.
+// Lengths go first, since they're quick to check and rule out most pockets.
 fn fits(known: Stack, clues: [Clue], pocket: Pocket) -> Bool {
   (pocket.from == 0 or may_glue(known, pocket.gap, pocket.from))
     and (pocket.to == known.cells or may_glue(known, pocket.gap, pocket.to))
-    and clues.all(
-      clue => not pocket.has_cell(clue.gap, clue.cell) or could_suit(known, pocket, clue)
-    )
+    and could_suit_all(known, pocket, clues, :length)
+    and could_suit_all(known, pocket, clues, :neighbors)
 }
 
-fn could_suit(known: Stack, pocket: Pocket, clue: Clue) -> Bool {
-  least = measure(known, pocket, clue.what)
-  most = match clue.what {
-    :length => least
-    :neighbors =>
-      most_bordering(known, pocket, pocket.gap - 1) + most_bordering(known, pocket, pocket.gap + 1)
-  }
+fn could_suit_all(known: Stack, pocket: Pocket, clues: [Clue], what: Measure) -> Bool {
+  clues.all(clue => {
+    is_relevant = pocket.has_cell(clue.gap, clue.cell) and clue.what == what
+    not is_relevant or could_suit(known, pocket, clue)
+  })
+}
 
-  least <= clue.number <= most
+// More glue in the next gaps can give a pocket more neighbors, but never fewer.
+fn could_suit(known: Stack, pocket: Pocket, clue: Clue) -> Bool {
+  so_far = measure(known, pocket, clue.what)
+  if clue.what == :length or so_far >= clue.number { return so_far == clue.number }
+  above = most_bordering(known, pocket, pocket.gap - 1)
+  below = most_bordering(known, pocket, pocket.gap + 1)
+  clue.number <= above + below
 }
 
 fn most_bordering(known: Stack, pocket: Pocket, gap: Int) -> Int {

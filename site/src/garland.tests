@@ -1,6 +1,8 @@
+import json
 import test_tabs { css, role }
 import ./ornaments { Ornament }
 import ./playing { Player, first_answer, new_player, one_slip }
+import ./progress { Progress, Work }
 
 with test_tabs
 
@@ -39,6 +41,14 @@ test "each ornament keeps its own marks, and undo doesn't cross between them" {
   expect player.drawn(0) == ".o....."
 }
 
+test "presses reach the corners of the largest board" {
+  player = Player { tab: new_player().tab, cells: 12 }
+  player.tab.click(role(:tab, "Queen pineapple"))
+  player.press(0, 1)
+  player.press(7, 11)
+  expect player.drawn(0) == "o.........." and player.drawn(7) == "..........o"
+}
+
 test "a new puzzle asks before it throws marks away" {
   player = new_player()
   player.press(0, 2)
@@ -53,9 +63,14 @@ test "a new puzzle asks before it throws marks away" {
 test "the whole garland can be finished by following Next" {
   set_time_limit(120s)
   tab = new_player().tab
+  var solved = Progress {}
+  for it in Ornament.all {
+    solved.works[it.name] = Work { marks: it.puzzle(1).answer.written() }
+  }
+
+  tab.store(:local, "paper-pineapple", json.encode(solved))
   for ornament in Ornament.all {
     if ornament != :pineapple { tab.click("Next: {ornament.title}") }
-    Player { tab, cells: ornament.cells }.glue(ornament.puzzle(1).answer.written())
     tab.click("Fan it open")
   }
 
