@@ -29,6 +29,7 @@ live scene = BoardScene {
   stretch: animation.fan,
   cursor: if game.is_open { none } else { @cursor },
   refused: game.refused,
+  hint: game.hint,
 }
 
 var resizes = 0

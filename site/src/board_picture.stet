@@ -3,6 +3,7 @@ import browser
 import colors { Color }
 import ./board_layout { Cursor, board_height, board_width, x_of, y_of }
 import ./clues { Clue, Fault }
+import ./hints { Hint, new_marks }
 import ./honeycomb { steps_per_cell }
 import ./inks { alarm_red, flaw_color, glue_brown, ink, mint, mix, neighbor_green, paper }
 import ./ornaments { Ornament }
@@ -19,6 +20,7 @@ pub data BoardScene {
   flawed: List<Fault> = [],
   cursor: Cursor? = none,
   refused: Spot? = none,
+  hint: Hint? = none,
 }
 
 pub fn BoardScene.draw(self, canvas: HTMLCanvasElement) {
@@ -28,8 +30,9 @@ pub fn BoardScene.draw(self, canvas: HTMLCanvasElement) {
   @draw_sheets(pen)
   for fault in @flawed { @draw_fault(pen, fault) }
   for spot in @marked.spots() { @draw_spot(pen, spot) }
-  for clue in @clues { @draw_clue(pen, clue) }
   if @cursor is some(cursor) { @ring(pen, cursor.spot, ink) }
+  if @hint is some(hint) { @draw_hint(pen, hint) }
+  for clue in @clues { @draw_clue(pen, clue) }
   if @refused is some(spot) { @ring_blockers(pen, spot) }
 }
 
@@ -54,6 +57,28 @@ fn BoardScene.light_pockets(self, pen: Pen, cursor: Cursor) {
     for pocket in pockets_in(@marked, gap).filter(it => it.borders(pointed)) {
       @outline(pen, pocket)
       fill(pen, mint.with_alpha(185))
+    }
+  }
+}
+
+fn BoardScene.draw_hint(self, pen: Pen, hint: Hint) {
+  if hint is :mistake(spot) { @ring(pen, spot, alarm_red) }
+  :step(rule, marks) = hint else return
+  if rule is :clue(clue) {
+    for radius in [24.0, 27.0, 30.0] {
+      circle(pen, @clue_center(clue), radius)
+      fill(pen, alarm_red.with_alpha(56))
+    }
+  }
+
+  for spot in new_marks(@marked, marks) {
+    circle(pen, @spot_center(spot), 12.0)
+    fill(pen, paper)
+    if marks.is_glued(spot.gap, spot.joint) {
+      @ring(pen, spot, alarm_red)
+    } else {
+      cross(pen, @spot_center(spot), 5.0)
+      stroke(pen, alarm_red, 2.5)
     }
   }
 }
@@ -126,7 +151,7 @@ fn cross(pen: Pen, center: Point, reach: F64) {
 // A length is on a light tag that lies along its pocket. A count of neighbors is on a dark
 // diamond that points up and down.
 fn BoardScene.draw_clue(self, pen: Pen, clue: Clue) {
-  Point { x, y } = @middle(clue.gap, clue.cell * steps_per_cell + steps_per_cell / 2)
+  Point { x, y } = @clue_center(clue)
   match clue.what {
     :length => {
       pen.begin_path()
@@ -161,6 +186,10 @@ fn BoardScene.along(self, sheet: Int, from: Int, to: Int) -> List<Point> {
     step = from * steps_per_cell + i
     point_at(step, @sheets[sheet][step])
   })
+}
+
+fn BoardScene.clue_center(self, clue: Clue) -> Point {
+  @middle(clue.gap, clue.cell * steps_per_cell + steps_per_cell / 2)
 }
 
 fn BoardScene.spot_center(self, spot: Spot) -> Point {

@@ -5,10 +5,11 @@ import widgets/shortcuts { Command }
 import ./game
 import ./strokes { Tool }
 
-pub type Action = open | undo | redo
+pub type Action = open | hint | undo | redo
 
 pub const commands: List<Command<Action>> = [
   Command { id: Action.open, label: "Fan it open, or fold it shut", keys: "o" },
+  Command { id: Action.hint, label: "Show a hint, or carry it out", keys: "h" },
   Command { id: Action.undo, label: "Undo", keys: "mod+z" },
   Command { id: Action.redo, label: "Redo", keys: "mod+shift+z" },
 ]
@@ -19,6 +20,7 @@ pub fn press_shortcut(key: KeyEvent) {
   chosen = @listener.press(key, commands) else return
   match chosen {
     :open => game.toggle_open()
+    :hint => game.ask_for_hint()
     :undo => game.step_back()
     :redo => game.step_forward()
   }
@@ -65,6 +67,16 @@ pub view Toolbar() {
 
 pub view Actions() {
   <div class="actions">
+    if not game.is_finished {
+      <button class="hint" on.click={game.ask_for_hint()}>
+        <Icon name={icons.lightbulb}/>
+        match game.hint {
+          some(:step(_, _)) => "Mark it"
+          some(:mistake(_)) => "Remove it"
+          some(:all_found) | none => "Hint"
+        }
+      </button>
+    }
     <button class.primary={not game.is_finished} on.click={game.toggle_open()}>
       if game.is_open { "Fold it shut" } else { "Fan it open" }
     </button>

@@ -2,6 +2,7 @@
 import storage
 import extra/undo { History }
 import ./clues { Fault, faults, one_per_pocket }
+import ./hints { Hint, hint_for }
 import ./ornaments { Ornament }
 import ./progress { Progress, Work, read_stack }
 import ./stack { Spot, Stack }
@@ -39,6 +40,8 @@ pub var tool = Tool.glue
 // Where the player last tried to put glue above or below glue.
 pub var refused: Spot? = none
 
+pub var hint: Hint? = none
+
 pub var is_open = false
 
 live current_faults = faults(@marked, @clues)
@@ -71,9 +74,25 @@ pub fn toggle_open() {
   if @is_open { shut() } else { open() }
 }
 
+// Asking once shows a hint, and asking again carries it out.
+pub fn ask_for_hint() {
+  match copy @hint {
+    some(:step(_, marks)) => settle(marks)
+    some(:mistake(spot)) => {
+      var marks = copy @settled
+      if marks.put(spot, :blank) { settle(marks) }
+    }
+    some(:all_found) | none => {
+      shut()
+      @hint = hint_for(@puzzle, @settled)
+    }
+  }
+}
+
 pub fn choose_tool(chosen: Tool) { @tool = chosen }
 
 pub fn begin_stroke(with_tool: Tool, start: Spot) {
+  @hint = none
   @stroke = Stroke { tool: with_tool, start, end: start.joint }
 }
 
@@ -129,5 +148,6 @@ fn start_afresh() {
 fn shut() {
   @stroke = none
   @refused = none
+  @hint = none
   @is_open = false
 }

@@ -55,3 +55,30 @@ test "a press on an open stack shuts it without marking, and so does undo" {
   player.tab.click("Undo")
   expect player.tab.is_visible("Fan it open")
 }
+
+test "a hint shows its spots and says why, and marks them as one step" {
+  player = new_player()
+  player.tab.click("Hint")
+  expect player.status().starts_with("The glowing clue's pocket has to be 1 cell long,")
+  expect player.status().ends_with("Every way to do that needs glue at the red rings.")
+  expect player.color(0, 5.0 - 13.0 / 60.0) == (209, 20, 60) and player.drawn(0) == "......."
+  player.tab.click("Mark it")
+  expect player.drawn(0) == "....oo."
+  player.tab.press("h")
+  expect player.status().ends_with("needs glue at the red ring and leaves the red crosses dry.")
+  expect player.color(1, 2.0) == (209, 20, 60)
+  player.tab.press("h")
+  expect player.drawn(1) == "xxo...."
+  player.tab.click("Undo")
+  expect player.drawn(0) == "....oo." and player.drawn(1) == "......."
+}
+
+test "a hint goes when the marks change, and then points out a mistake" {
+  player = new_player()
+  player.tab.click("Hint")
+  player.press(2, 1)
+  player.tab.click("Hint")
+  expect player.status() == "The ringed glue doesn't belong."
+  player.tab.click("Remove it")
+  expect player.drawn(2) == "......."
+}

@@ -1,0 +1,26 @@
+import ./ornaments { Ornament }
+import ./samples { stack_of }
+
+test "hints finish a puzzle from any right marks" (number: u32, known: List<u8>) {
+  puzzle = Ornament.pineapple.puzzle(number)
+  var marked = puzzle.blank()
+  for pick in known {
+    spot = marked.spots()[pick % 28]
+    _ = marked.put(spot, if puzzle.answer.is_glued(spot.gap, spot.joint) { :glue } else { :dry })
+  }
+
+  while hint_for(puzzle, marked) is :step(_, marks) {
+    expect marks != marked
+    marked = marks
+  }
+
+  expect hint_for(puzzle, marked) == :all_found
+}
+
+test "wrong glue and a wrong cross are both pointed out" {
+  puzzle = Ornament.pineapple.puzzle(1)
+  wrong_glue = stack_of(".o..... ....... o...... .......")
+  wrong_cross = stack_of("xx..... ....... ....... .......")
+  expect hint_for(puzzle, wrong_glue) == :mistake(Spot { gap: 2, joint: 1 })
+  expect hint_for(puzzle, wrong_cross) == :mistake(Spot { gap: 0, joint: 2 })
+}
