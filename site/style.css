@@ -120,4 +120,14 @@ canvas { user-select: none; -webkit-tap-highlight-color: transparent; }
 .actions { display: flex; gap: 0.5rem; }
 .actions button { min-height: 2.75rem; padding-inline: 1.1rem; }
 
-#stage { display: block; width: 100%; max-width: 30rem; margin: 0 auto; }
+.stage { margin: 0; }
+.stage figcaption { margin: 0; text-align: center; color: #b9d6cf; }
+
+#stage {
+  display: block;
+  width: 100%;
+  max-width: 30rem;
+  margin: 0 auto;
+  cursor: grab;
+  touch-action: pan-y pinch-zoom;
+}

@@ -7,6 +7,16 @@ pub live fan = @current.fan
 pub live severity = @current.severity
 pub live turn = @current.turn
 
+pub fn pull(share: F64) { @current.pull(share, game.is_open) }
+
+// If a hand has fanned it far enough, it goes the rest of the way. Otherwise it springs back.
+pub fn let_go() {
+  if @current.is_held and @fan > 0.35 and not game.is_open { game.open() }
+  lose_hold()
+}
+
+pub fn lose_hold() { @current.is_held = false }
+
 task animate {
   var last_frame = await Window.next_frame()
   loop {

@@ -4,29 +4,51 @@ import math { tau }
 // An open ornament turns at this speed, in radians a second.
 const idle_spin = 0.22
 
+// Without a limit, the cover would swing across the front too quickly to see.
+const fastest_fan = 0.9
+
 pub data Motion {
   fan: F64 = 0.0,       // This goes from 0 when it's shut to 1 when it's open.
   severity: F64 = 0.0,  // How far the faults have warped the paper, from 0 to 1.
   turn: F64 = 0.0,
   spin: F64 = 0.0,
+  is_held: Bool = false,
 }
 
 pub fn Motion.advance(edit self, seconds: F64, is_open: Bool) {
   target = if is_open { 1.0 } else { 0.0 }
-  @fan = approach(@fan, target, seconds)
+  if is_open or not @is_held {
+    most = fastest_fan * seconds
+    @fan = approach(@fan, target, seconds).clamp(@fan - most, @fan + most)
+  }
+
   @severity = approach(@severity, target, seconds)
-  if is_open {
-    @spin = approach(@spin, -idle_spin, seconds / 2.0)
-    @turn += @spin * seconds
-  } else {
+  if not is_open {
     @spin = 0.0
     @turn = approach(@turn, (@turn / tau).round() * tau, seconds)
+  } else if @is_held {
+    @spin = approach(@spin, 0.0, 4.0 * seconds)
+  } else {
+    @spin = approach(@spin, -idle_spin, seconds / 2.0)
+    @turn += @spin * seconds
   }
 }
 
 // Goes straight to where `advance` is heading, for people who'd rather not see it move.
 pub fn Motion.jump(edit self, is_open: Bool) {
+  if @is_held { return }
   self = if is_open { Motion { fan: 1.0, severity: 1.0, turn: @turn } } else { Motion {} }
+}
+
+// A hand has moved right by a share of the stage. That turns an open ornament, or fans a shut one.
+pub fn Motion.pull(edit self, share: F64, is_open: Bool) {
+  @is_held = true
+  if is_open {
+    @turn += 3.0 * share
+    @spin += 30.0 * share
+  } else {
+    @fan = (@fan - 2.2 * share).clamp(0.0, 1.0)
+  }
 }
 
 // Slows as it gets near, but does arrive, so that the board can stop redrawing.

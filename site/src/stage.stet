@@ -1,5 +1,6 @@
 // The stage, where the ornament hangs.
 import browser
+import extra/gestures
 import ./animation
 import ./drawing { Point, fresh_pen, path_through, stroke }
 import ./game
@@ -34,14 +35,36 @@ fn draw(canvas: HTMLCanvasElement) {
   @scene.draw(pen)
 }
 
+var pointers = gestures.Pointers.new()
+
+fn lift(event: PointerEvent) {
+  if @pointers.lift(event) { game.toggle_open() } else { animation.let_go() }
+}
+
+fn cancel(event: PointerEvent) {
+  @pointers.cancel(event)
+  animation.lose_hold()
+}
+
 pub view Stage() {
   live state = if game.is_open { "fanned open" } else { "folded shut" }
 
-  <canvas
-    id="stage"
-    role="img"
-    aria-label="{game.ornament.title}, {@state}"
-    style.aspect-ratio="{picture_width} / {picture_height}"
-    on.mount={await keep_drawn(element)}
-  ></canvas>
+  <figure class="stage">
+    <canvas
+      id="stage"
+      role="img"
+      aria-label="{game.ornament.title}, {@state}"
+      style.aspect-ratio="{picture_width} / {picture_height}"
+      on.mount={await keep_drawn(element)}
+      on.pointerdown={if event.button == 0 { @pointers.press(event) }}
+      on.pointermove={
+        if @pointers.move(event) is some(moved) { animation.pull(moved.dx / event.width) }
+      }
+      on.pointerup={lift(event)}
+      on.pointercancel={cancel(event)}
+    ></canvas>
+    <figcaption>
+      if game.is_open { "Drag to spin it." } else { "← Pull it open whenever you like." }
+    </figcaption>
+  </figure>
 }

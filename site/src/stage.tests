@@ -48,3 +48,33 @@ test "with reduced motion, it opens at once and stays still" {
   wait(1s)
   expect opened.all(pixel => pixel.a == 255) and left_half(player, 0.5) == opened
 }
+
+fn pull(player: Player, from: F64, to: F64) {
+  player.tab.point_at(css("#stage"), from, 380.0)
+  player.tab.pointer_down()
+  player.tab.point_at(css("#stage"), to, 380.0)
+  player.tab.pointer_up()
+}
+
+test "a short pull springs back, a long one opens it, a spin leaves it open and a tap shuts it" {
+  player = new_player()
+  pull(player, 300.0, 270.0)
+  expect player.tab.is_visible("Fan it open")
+  pull(player, 300.0, 120.0)
+  expect player.tab.is_visible("Fold it shut")
+  pull(player, 120.0, 300.0)
+  expect player.tab.is_visible("Fold it shut")
+  pull(player, 200.0, 200.0)
+  expect player.tab.is_visible("Fan it open")
+}
+
+test "a pull that's interrupted lets the ornament fall shut" {
+  player = new_player()
+  player.tab.finger_down(css("#stage"), 330.0, 380.0)
+  player.tab.finger_move(css("#stage"), 100.0, 380.0)
+  wait(1s)
+  expect left_half(player, 0.5).all(pixel => pixel.a == 255)
+  player.tab.cancel_touch()
+  wait(2s)
+  expect left_half(player, 0.5).all(pixel => pixel.a == 0)
+}
