@@ -1,4 +1,5 @@
 // Runs the motion that the board and the ornament share.
+import ./confetti { confetti_seconds }
 import ./game
 import ./motion { Motion }
 
@@ -6,6 +7,9 @@ var current = Motion {}
 pub live fan = @current.fan
 pub live severity = @current.severity
 pub live turn = @current.turn
+
+// How many seconds a finished ornament has been celebrated for.
+pub var cheer = 0.0
 
 pub fn pull(share: F64) { @current.pull(share, game.is_open) }
 
@@ -29,7 +33,10 @@ task animate {
 fn advance(seconds: F64) {
   if Window.matches_media("(prefers-reduced-motion: reduce)") {
     @current.jump(game.is_open)
+    @cheer = 0.0
   } else {
     @current.advance(seconds, game.is_open)
+    is_cheering = game.is_finished and @fan > 0.6
+    @cheer = if is_cheering { min(@cheer + seconds, confetti_seconds) } else { 0.0 }
   }
 }

@@ -2,7 +2,8 @@
 import browser
 import extra/gestures
 import ./animation
-import ./drawing { Point, fresh_pen, path_through, stroke }
+import ./confetti { draw_confetti }
+import ./drawing { Point, fresh_pen }
 import ./game
 import ./honeycomb { sheets_of, warped }
 import ./ornament_picture { OrnamentScene, picture_height, picture_width }
@@ -24,14 +25,15 @@ var resizes = 0
 fn keep_drawn(canvas: HTMLCanvasElement) {
   ResizeObserver(_ => @resizes += 1).observe(canvas)
   loop {
-    drawn = (@scene, @resizes)
+    drawn = (@scene, animation.cheer, @resizes)
     draw(canvas)
-    await until (@scene, @resizes) != drawn
+    await until (@scene, animation.cheer, @resizes) != drawn
   }
 }
 
 fn draw(canvas: HTMLCanvasElement) {
   pen = fresh_pen(canvas, picture_width, picture_height) else return
+  draw_confetti(pen, Point { x: picture_width / 2.0, y: 260.0 }, animation.cheer)
   @scene.draw(pen)
 }
 

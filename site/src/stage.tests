@@ -78,3 +78,13 @@ test "a pull that's interrupted lets the ornament fall shut" {
   wait(2s)
   expect left_half(player, 0.5).all(pixel => pixel.a == 0)
 }
+
+test "confetti falls beside a finished ornament, but not a flawed one" {
+  player = new_player()
+  marks = each(first_answer, one_slip)
+  player.glue(marks)
+  player.tab.click("Fan it open")
+  wait(2s)
+  beside = List.filled_by(40, i => player.tab.color_at(css("#stage"), 72.0, 140.0 + 6.0 * F64(i)))
+  expect beside.any(pixel => pixel.a > 0) == (marks == first_answer)
+}
