@@ -82,8 +82,8 @@ canvas { user-select: none; -webkit-tap-highlight-color: transparent; }
 .worktop {
   display: grid;
   grid-template-columns: minmax(0, 1fr);
-  gap: 0.75rem;
-  padding: 1.1rem 1.25rem;
+  gap: 0.6rem;
+  padding: 0.9rem 1.25rem;
   border-radius: 1rem;
   color: var(--ink);
   background: var(--paper);
@@ -107,7 +107,15 @@ canvas { user-select: none; -webkit-tap-highlight-color: transparent; }
 .toolbar .segmented { margin-right: 0.4rem; }
 
 /* A finger can still scroll the page from the board, since strokes only go sideways. */
-#board { display: block; width: 100%; border-radius: 0.5rem; cursor: pointer; touch-action: pan-y pinch-zoom; }
+#board {
+  display: block;
+  width: min(100%, max(20rem, 100svh - 24.5rem) * var(--shape));
+  aspect-ratio: var(--shape);
+  margin: 0 auto;
+  border-radius: 0.5rem;
+  cursor: pointer;
+  touch-action: pan-y pinch-zoom;
+}
 
 #readout { min-height: 1.5em; margin-top: -0.5rem; text-align: center; color: #6d5c4b; }
 #status { flex: 1 1 16rem; }
@@ -126,8 +134,54 @@ canvas { user-select: none; -webkit-tap-highlight-color: transparent; }
 #stage {
   display: block;
   width: 100%;
-  max-width: 30rem;
+  max-width: clamp(18rem, (100svh - 10.5rem) * 0.76, 30rem);
   margin: 0 auto;
   cursor: grab;
   touch-action: pan-y pinch-zoom;
+}
+
+.key,
+.key ul,
+.key li { display: flex; gap: 0.25rem 0.4rem; align-items: center; margin: 0; padding: 0; }
+
+.key { flex-wrap: wrap; column-gap: 1rem; font-size: 0.85rem; }
+.key ul { display: contents; }
+.key button { margin-left: auto; font-size: inherit; text-decoration: underline; }
+
+.clue { display: grid; flex: none; place-items: center; font-size: 0.75rem; font-weight: 700; line-height: 1; }
+.clue.length { width: 1.5rem; height: 1.15rem; border: 1px solid; border-radius: 1rem; }
+.clue.glue { width: 0.85rem; height: 0.85rem; border-radius: 50%; background: #a8480d; }
+
+.clue.neighbors {
+  width: 1.35rem;
+  height: 1.65rem;
+  color: var(--paper);
+  background: #14534f;
+  clip-path: polygon(50% 0, 100% 50%, 50% 100%, 0 50%);
+}
+
+.help { width: min(38rem, 100vw - 1.5rem); max-width: none; color: var(--ink); background: var(--paper); }
+.help[open] { display: grid; gap: 0.8rem; }
+.help > * { margin: 0; }
+.help h2 { font-family: var(--font-heading); font-size: 1.45rem; outline: none; }
+.help canvas { width: min(100%, 25rem); margin: 0 auto; }
+
+@media (max-width: 56rem) {
+  .page { padding: 0 0.5rem 1rem; }
+  .masthead { flex-direction: column; gap: 0.5rem; padding-top: 0.6rem; text-align: center; }
+  .masthead p { display: none; }
+  .garland { width: 100%; }
+  .garland [role="tab"] { flex: 1; min-width: 0; padding-inline: 0; font-size: 0.68rem; line-height: 1.1; white-space: normal; }
+  .garland canvas { width: 2.6rem; }
+  .table { grid-template-columns: minmax(0, 1fr); gap: 0; }
+  .worktop { padding: 0.7rem 0.6rem; }
+  .actions { flex: 1; }
+  .actions button { flex: 1; }
+}
+
+@media (max-width: 32rem) {
+  .toolbar { flex: 1; }
+  .toolbar .segmented { margin-right: auto; }
+  .worktop { font-size: 0.85rem; }
+  #status { min-height: 4.5em; }
 }

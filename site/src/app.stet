@@ -5,6 +5,7 @@ import ./board { Board }
 import ./controls { Actions, Toolbar, press_shortcut }
 import ./game
 import ./garland { Garland }
+import ./help { Key }
 import ./stage { Stage }
 import ./status { Status }
 
@@ -34,6 +35,7 @@ view Worktop() {
       <h2>"{game.ornament.title} " <small>"No. {game.number}"</small></h2>
       <Toolbar/>
     </header>
+    <Key/>
     <Board/>
     <footer>
       <Status/>

@@ -93,7 +93,7 @@ pub view Board() {
     tabindex="0"
     role="application"
     aria-label="The stack, edge on. The arrow keys move, Space marks and X crosses out."
-    style.aspect-ratio="{board_width(game.marked)} / {board_height(game.marked)}"
+    style.--shape={board_width(game.marked) / board_height(game.marked)}
     on.mount={await keep_drawn(element)}
     on.pointerdown={press(event)}
     on.pointermove={move(event)}

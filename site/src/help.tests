@@ -1,0 +1,14 @@
+import test_tabs { css }
+import ./clues { faults }
+import ./playing { new_player }
+
+expect faults(example, example_clues).is_empty()
+
+test "the rules open and close, and keep the game's keys out meanwhile" with test_tabs {
+  tab = new_player().tab
+  tab.click("How to play")
+  expect tab.is_visible("How the paper works")
+  tab.press("o")
+  tab.click("Got it")
+  expect not tab.is_visible("How the paper works") and tab.is_visible("Fan it open")
+}
