@@ -62,12 +62,12 @@ fn longer_end(stack: Stack, gap: Int) -> Pocket {
   if measure(stack, left, :length) >= measure(stack, right, :length) { left } else { right }
 }
 
-// A pocket can break several rules at once, and shows the first.
+// A pocket can break several rules at once, and then it gapes if any of them makes it.
 pub fn one_per_pocket(all: [Fault]) -> List<Fault> {
   claim result.is_empty() == all.is_empty()
 
   var kept = List<Fault>()
-  for fault in all {
+  for fault in all.sorted_by(it => it.flaw == :pinched) {
     if not kept.any(other => other.pocket == fault.pocket) { kept.push(fault) }
   }
 

@@ -25,3 +25,8 @@ test "a gap with one spot gapes at its longer end, even with no clue in it" {
   expect flaw_at(found, 1, 2) == :gaping
   expect flaw_at(found, 1, 1) is none
 }
+
+test "a gap with no glue gapes, even though its pocket also has too few neighbors" {
+  shown = one_per_pocket(faults(stack_of("..... .o..o"), [Clue { ..neighbors_2, number: 4 }]))
+  expect shown.map(fault => fault.flaw) == [:gaping]
+}
