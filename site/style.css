@@ -11,6 +11,10 @@
   --gold: #ffd04d;
 }
 
+@media (prefers-reduced-motion: no-preference) {
+  html { scroll-behavior: smooth; }
+}
+
 body {
   min-height: 100dvh;
   background: radial-gradient(ellipse 60% 70% at 76% 50%, #1f615b, transparent) var(--wall);

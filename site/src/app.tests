@@ -1,5 +1,5 @@
-import test_tabs { css, role }
-import ./playing { new_player }
+import test_tabs { becomes_true, css, role }
+import ./playing { first_answer, new_player }
 
 with test_tabs
 
@@ -17,4 +17,20 @@ test "the largest puzzle fits a phone, a tablet and a laptop" {
 test "random use breaks nothing" {
   set_time_limit(120s)
   new_player().tab.run_random_steps(50)
+}
+
+test "on a phone, a finished ornament is brought into sight" {
+  player = new_player()
+  player.tab.resize(390, 800)
+  player.glue(first_answer)
+  expect player.tab.bounding_box(css("#stage")).y > 600.0
+  player.tab.click("Fan it open")
+  expect becomes_true(10s, () => player.tab.bounding_box(css("#stage")).y < 330.0)
+}
+
+test "a double click on Fan it open doesn't skip past the finished ornament" {
+  player = new_player()
+  player.glue(first_answer)
+  player.tab.double_click("Fan it open")
+  expect player.status() == "Every pocket holds. Your pineapple is finished."
 }

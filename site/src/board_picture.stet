@@ -2,7 +2,7 @@
 import browser
 import colors { Color }
 import ./board_layout { Cursor, board_height, board_width, x_of, y_of }
-import ./clues { Clue, Fault }
+import ./clues { Clue, Fault, flaw_at }
 import ./hints { Hint, new_marks }
 import ./honeycomb { steps_per_cell }
 import ./inks { alarm_red, flaw_color, glue_brown, ink, mint, mix, neighbor_green, paper }
@@ -38,7 +38,7 @@ pub fn BoardScene.draw(self, canvas: HTMLCanvasElement) {
 
 fn BoardScene.draw_tissue(self, pen: Pen) {
   for gap in 0..@marked.gaps {
-    paleness = if gap % 2 == 0 { 0.42 } else { 0.66 }
+    paleness = if gap % 2 == 0 { 0.42 - 0.25 * @stretch } else { 0.66 }
     dye = pen.create_linear_gradient(0, 0, board_width(@marked), 0)
     dye.add_color_stop(0, "{mix(@ornament.top, paper, paleness)}")
     dye.add_color_stop(1, "{mix(@ornament.foot, paper, paleness)}")
@@ -151,18 +151,24 @@ fn cross(pen: Pen, center: Point, reach: F64) {
 // A length is on a light tag that lies along its pocket. A count of neighbors is on a dark
 // diamond that points up and down.
 fn BoardScene.draw_clue(self, pen: Pen, clue: Clue) {
-  Point { x, y } = @clue_center(clue)
+  center = @clue_center(clue)
+  pen.save()
+  pen.translate(center.x, center.y)
+
+  // Pockets taper as they open, so clues shrink, and those in sound pockets fade.
+  pen.scale(1.0 - 0.25 * @stretch, 1.0 - 0.25 * @stretch)
+  if flaw_at(@flawed, clue.gap, clue.cell) is none { pen.global_alpha = 1.0 - @stretch }
   match clue.what {
     :length => {
       pen.begin_path()
-      pen.round_rect(x - 17.0, y - 13.0, 34, 26, 13)
+      pen.round_rect(-17, -13, 34, 26, 13)
       fill(pen, paper)
       stroke(pen, ink, 1.3)
       pen.fill_style = "{ink}"
     }
     :neighbors => {
       corners = [(0.0, -23.0), (18.0, 0.0), (0.0, 23.0), (-18.0, 0.0)]
-      path_through(pen, corners.map(((dx, dy)) => Point { x: x + dx, y: y + dy }))
+      path_through(pen, corners.map(((x, y)) => Point { x, y }))
       fill(pen, neighbor_green)
       pen.fill_style = "{paper}"
     }
@@ -170,7 +176,8 @@ fn BoardScene.draw_clue(self, pen: Pen, clue: Clue) {
 
   pen.font = "700 20px system-ui, sans-serif"
   pen.text_align = :center
-  pen.fill_text("{clue.number}", x, y + 7.0)
+  pen.fill_text("{clue.number}", 0, 7)
+  pen.restore()
 }
 
 fn BoardScene.outline(self, pen: Pen, pocket: Pocket) {

@@ -42,6 +42,10 @@ action new_puzzle() {
   game.next_puzzle()
 }
 
+fn move_on() {
+  if game.next_ornament is some(next) { game.choose(next) } else { game.next_puzzle() }
+}
+
 pub view Toolbar() {
   <div class="toolbar">
     <div class="segmented" role="group" aria-label="What a press marks">
@@ -68,7 +72,7 @@ pub view Toolbar() {
 pub view Actions() {
   <div class="actions">
     if not game.is_finished {
-      <button class="hint" on.click={game.ask_for_hint()}>
+      <button on.click={game.ask_for_hint()}>
         <Icon name={icons.lightbulb}/>
         match game.hint {
           some(:step(_, _)) => "Mark it"
@@ -81,11 +85,9 @@ pub view Actions() {
       if game.is_open { "Fold it shut" } else { "Fan it open" }
     </button>
     if game.is_finished {
-      if game.next_ornament is some(next) {
-        <button class="primary" on.click={game.choose(next)}>"Next: {next.title}"</button>
-      } else {
-        <button class="primary" on.click={game.next_puzzle()}>"Make another"</button>
-      }
+      <button class="primary" on.click={move_on()}>
+        if game.next_ornament is some(next) { "Next: {next.title}" } else { "Make another" }
+      </button>
     }
   </div>
 }

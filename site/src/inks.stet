@@ -7,7 +7,7 @@ pub const ink = hex(0x33261c)
 pub const paper = hex(0xfffaf0)
 pub const glue_brown = hex(0xa8480d)
 pub const neighbor_green = hex(0x14534f)
-pub const mint = hex(0xb4e6d2)
+pub const mint = hex(0xa3e3b4)
 pub const alarm_red = hex(0xd1143c)
 
 pub table flaw_color(flaw: Flaw) -> Color {

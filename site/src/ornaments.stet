@@ -11,7 +11,7 @@ pub table Ornament | title: Str        | gaps: Extent | cells: Extent | top: Col
   strawberry       | "Strawberry"      | 5            | 8             | hex(0xff9a94) | hex(0xf2384f)
   lantern          | "Lantern"         | 5            | 10            | hex(0xffb347) | hex(0xff5e8a)
   bell             | "Bell"            | 6            | 10            | hex(0xf3dcff) | hex(0xb287f0)
-  balloon          | "Balloon"         | 7            | 11            | hex(0x4fd6c2) | hex(0xffe98a)
+  balloon          | "Balloon"         | 7            | 11            | hex(0xb8f4ff) | hex(0x45c4ee)
   queen            | "Queen pineapple" | 8            | 12            | hex(0xffd04d) | hex(0xff6f91)
 }
 

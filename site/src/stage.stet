@@ -37,6 +37,14 @@ fn draw(canvas: HTMLCanvasElement) {
   @scene.draw(pen)
 }
 
+// On a phone the stage is below the board, where its best moment would be missed.
+task show_off {
+  run while game.is_finished
+
+  await next_draw()
+  Window.scroll_into_view("stage")
+}
+
 var pointers = gestures.Pointers.new()
 
 fn lift(event: PointerEvent) {
