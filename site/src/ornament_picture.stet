@@ -41,7 +41,7 @@ pub fn OrnamentScene.draw(self, pen: Pen) {
 fn OrnamentScene.draw_body(self, pen: Pen) {
   for sheet in @back_to_front() { @draw_sheet(pen, sheet) }
   for gap in 0..@ring.gaps.size {
-    if @heading(gap).cos() + @heading(gap + 1).cos() > 0.2 { @deepen(pen, gap) }
+    if @heading(gap).cos() + @heading(gap + 1).cos() > 0.2 { @draw_gap(pen, gap) }
   }
 }
 
@@ -69,25 +69,41 @@ fn OrnamentScene.draw_sheet(self, pen: Pen, sheet: Int) {
   rim = @rim(sheet)
   spine = [Point { x: 0.0, y: outline_of(@ornament).height }, Point { x: 0.0, y: 0.0 }]
   path_through(pen, rim + spine)
-  pen.fill_style = @lit_face(pen, sheet, rim)
-  pen.fill()
+
+  // The inner sheets at the front are nearly covered by `draw_gap`, so they need no shading.
+  if 0 < sheet < @ring.gaps.size and @heading(sheet).cos() > 0.5 {
+    fill(pen, @ornament.foot)
+  } else {
+    pen.fill_style = @lit_face(pen, sheet, rim, @heading(sheet).sin() > 0.0)
+    pen.fill()
+  }
+
   @draw_edge(pen, rim)
 }
 
-// Shades a gap that faces the viewer. It's deepest beside the rim that's nearer.
-fn OrnamentScene.deepen(self, pen: Pen, gap: Int) {
+// In a gap that faces the viewer, the far sheet shows, and sinks into shade behind the near one.
+fn OrnamentScene.draw_gap(self, pen: Pen, gap: Int) {
   is_on_right = @heading(gap).cos() < @heading(gap + 1).cos()
   near = @rim(if is_on_right { gap + 1 } else { gap })
-  far = @rim(if is_on_right { gap } else { gap + 1 })
+  far_sheet = if is_on_right { gap } else { gap + 1 }
+  far = @rim(far_sheet)
+  band_path(pen, near, far, 1.0)
+  pen.fill_style = @lit_face(pen, far_sheet, far, is_on_right)
+  pen.fill()
   for share in [0.75, 0.55, 0.36, 0.18] {
-    var band = List.filled_by(near.size, i => near[i].toward(far[i], share)).reversed()
-    band.extend(near)
-    path_through(pen, band)
+    band_path(pen, near, far, share)
     fill(pen, shaded(@ornament.foot).with_alpha(52))
   }
 
   @draw_edge(pen, near)
   @draw_edge(pen, far)
+}
+
+// The band that reaches from one rim a share of the way to another.
+fn band_path(pen: Pen, near: [Point], far: [Point], share: F64) {
+  var band = List.filled_by(near.size, i => near[i].toward(far[i], share)).reversed()
+  band.extend(near)
+  path_through(pen, band)
 }
 
 fn OrnamentScene.draw_edge(self, pen: Pen, rim: [Point]) {
@@ -96,9 +112,8 @@ fn OrnamentScene.draw_edge(self, pen: Pen, rim: [Point]) {
 }
 
 // Light falls from above, so a sheet is bright where it slopes up to it and dark where it hangs.
-fn OrnamentScene.lit_face(self, pen: Pen, sheet: Int, rim: [Point]) -> CanvasGradient {
+fn OrnamentScene.lit_face(self, pen: Pen, sheet: Int, rim: [Point], is_on_right: Bool) -> CanvasGradient {
   places = @ring.sheets[sheet]
-  is_on_right = @heading(sheet).sin() > 0.0
   facing_gap = @ring.gaps.get(if is_on_right { sheet } else { sheet - 1 })
   (top, foot) = (rim[0].y, rim[rim.size - 1].y)
   face = pen.create_linear_gradient(0, top, 0, foot)
