@@ -107,7 +107,7 @@ proof fn true_pocket_fits(known: Stack, full: Stack, clues: [Clue], gap: Int, ce
   glue_is_bounded(known, full, gap + 1, pocket.from, pocket.to)
 }
 
-proof fn glue_is_bounded(known: Stack, full: Stack, gap: Int, from: Position, to: Position) {
+pub proof fn glue_is_bounded(known: Stack, full: Stack, gap: Int, from: Position, to: Position) {
   require agrees(known, full)
   decreases to - from
   claim glue_between(known, gap, from, to) <= glue_between(full, gap, from, to)

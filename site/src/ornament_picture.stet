@@ -112,7 +112,13 @@ fn OrnamentScene.draw_edge(self, pen: Pen, rim: [Point]) {
 }
 
 // Light falls from above, so a sheet is bright where it slopes up to it and dark where it hangs.
-fn OrnamentScene.lit_face(self, pen: Pen, sheet: Int, rim: [Point], is_on_right: Bool) -> CanvasGradient {
+fn OrnamentScene.lit_face(
+  self,
+  pen: Pen,
+  sheet: Int,
+  rim: [Point],
+  is_on_right: Bool,
+) -> CanvasGradient {
   places = @ring.sheets[sheet]
   facing_gap = @ring.gaps.get(if is_on_right { sheet } else { sheet - 1 })
   (top, foot) = (rim[0].y, rim[rim.size - 1].y)

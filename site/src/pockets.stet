@@ -45,6 +45,10 @@ pub fn pockets_in(stack: Stack, gap: Position) -> List<Pocket> {
 pub fn glue_between(stack: Stack, gap: Int, from: Position, to: Position) -> Int {
   decreases to - from
   claim 0 <= result <= to
+  claim (result >= 1) == any joint in from + 1..to { stack.is_glued(gap, joint) }
+  claim (result >= 2) == any second in from + 1..to {
+    stack.is_glued(gap, second) and any first in from + 1..second { stack.is_glued(gap, first) }
+  }
 
   if to - from <= 1 { return 0 }
   glue_between(stack, gap, from, to - 1) + Int(stack.is_glued(gap, to - 1))

@@ -1,6 +1,7 @@
 // A puzzle, which can only be made from clues that force every spot.
-import ./clues { Clue, faults, solves }
-import ./fitting { agrees }
+import ./clues { Clue, faults, keeps, solves }
+import ./fitting { agrees, glue_is_bounded }
+import ./pockets { glue_between, pocket_at }
 import ./solver { deduce }
 import ./stack { Extent, Stack }
 
@@ -48,4 +49,30 @@ pub proof fn every_mistake_shows(puzzle: Puzzle, marked: Stack) {
   claim if faults(marked, puzzle.clues) returns found {
     has_same_glue(puzzle.answer, marked) or not found.is_empty()
   }
+}
+
+// The right glue shows no faults, whichever spots have been crossed out.
+pub proof fn right_glue_holds(puzzle: Puzzle, marked: Stack) {
+  require marked.gaps == puzzle.answer.gaps, marked.cells == puzzle.answer.cells
+  require has_same_glue(puzzle.answer, marked)
+  claim if faults(marked, puzzle.clues) returns found { found.is_empty() }
+
+  prove every clue in puzzle.clues { keeps(marked, clue) } by {
+    same_glue_keeps(puzzle.answer, marked, clue)
+  }
+
+  prove every gap in 0..marked.gaps { glue_between(marked, gap, 0, marked.cells) >= 2 } by {
+    glue_is_bounded(puzzle.answer, marked, gap, 0, marked.cells)
+  }
+}
+
+proof fn same_glue_keeps(a: Stack, b: Stack, clue: Clue) {
+  require a.gaps == b.gaps, a.cells == b.cells, has_same_glue(a, b), keeps(a, clue)
+  claim keeps(b, clue)
+
+  pocket = pocket_at(a, clue.gap, clue.cell)
+  glue_is_bounded(a, b, clue.gap - 1, pocket.from, pocket.to)
+  glue_is_bounded(b, a, clue.gap - 1, pocket.from, pocket.to)
+  glue_is_bounded(a, b, clue.gap + 1, pocket.from, pocket.to)
+  glue_is_bounded(b, a, clue.gap + 1, pocket.from, pocket.to)
 }
