@@ -1,6 +1,6 @@
 import test_tabs { css }
 import ./ornaments { Ornament }
-import ./playing { new_player }
+import ./playing { Player, new_player }
 
 with test_tabs
 
@@ -80,6 +80,26 @@ test "pointing at a pocket measures it" {
   expect player.tab.texts(css("#readout")) == ["This pocket is 4 cells long and borders 5 pockets."]
   player.point(0, 2.5)
   expect player.tab.texts(css("#readout")) == ["This pocket is 2 cells long and borders 1 pocket."]
+}
+
+test "pointing at a pocket tints just the pockets that border it" {
+  player = new_player()
+  player.glue(".o.o... o...o.. ..o..o.")
+  player.point(1, 6.5)
+  expect greenness(player, 0) == "....gggg" and greenness(player, 2) == "...ggggg"
+  expect greenness(player, 3) == "........"
+}
+
+// Has a "g" for each cell that's tinted green, judging by a point that's clear of any clue.
+fn greenness(player: Player, gap: Int) -> Text {
+  var text = ""
+  for cell in 0..player.cells {
+    (x, y) = player.place(gap, F64(cell) + 0.35)
+    pixel = player.tab.color_at(css("#board"), x, y - 24.0)
+    text.add(if pixel.g > pixel.r { "g" } else { "." })
+  }
+
+  text
 }
 
 test "each gap is also given in words" {

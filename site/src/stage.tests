@@ -88,3 +88,17 @@ test "confetti falls beside a finished ornament, but not a flawed one" {
   beside = List.filled_by(40, i => player.tab.color_at(css("#stage"), 72.0, 140.0 + 6.0 * F64(i)))
   expect beside.any(pixel => pixel.a > 0) == (marks == first_answer)
 }
+
+test "the ornament takes up the player's glue as it's marked, and ignores crosses" {
+  player = new_player()
+  blank = folded_edges(player)
+  player.point(1, 3.0)
+  player.tab.right_click(css("#board"))
+  expect folded_edges(player) == blank
+  player.press(1, 3)
+  expect folded_edges(player) != blank
+}
+
+fn folded_edges(player: Player) -> List<TestColor> {
+  List.filled_by(20, i => player.tab.color_at(css("#stage"), 240.0 + 3.0 * F64(i), 280.0))
+}
