@@ -18,6 +18,27 @@ test "each clue is drawn in its own cell, on a tag or a diamond by its kind" {
   expect drawn == Ornament.pineapple.puzzle(1).clues.map(it => "{it.gap} {it.cell} {it.what.name}")
 }
 
+// How dark each point of a small grid is, over the digit on a light tag.
+fn digit_in(player: Player, gap: Int, cell: Int) -> List<Int> {
+  (x, y) = player.place(gap, F64(cell) + 0.5)
+  List.filled_by(35, i => {
+    (right, down) = (3.0 * F64(i % 5 - 2), 3.0 * F64(i / 5 - 3))
+    255 - player.tab.color_at(css("#board"), x + right, y + down).r
+  })
+}
+
+fn difference(a: [Int], b: [Int]) -> Int { List.filled_by(a.size, i => (a[i] - b[i]).abs()).sum() }
+
+// Fonts differ between machines, so digits are compared with each other.
+test "clues look alike if they have the same number, wherever they are" {
+  set_time_limit(120s)
+  player = new_player()
+  (three, other_three) = (digit_in(player, 0, 2), digit_in(player, 3, 6))
+  (four, other_four) = (digit_in(player, 2, 2), digit_in(player, 3, 1))
+  expect difference(three, other_three) < difference(three, four)
+  expect difference(four, other_four) < difference(other_three, other_four)
+}
+
 test "a press glues a spot, a second lifts it, and the other button or tool crosses out" {
   player = new_player()
   player.glue("o.o...o")

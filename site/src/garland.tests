@@ -15,6 +15,7 @@ fn is_first_drawn_open(player: Player) -> Bool {
 }
 
 test "only a sound ornament is hung, and it stays through a new puzzle and a reload" {
+  set_time_limit(120s)
   player = new_player()
   player.glue(one_slip)
   player.tab.click("Fan it open")

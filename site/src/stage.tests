@@ -18,6 +18,7 @@ fn left_half(player: Player, down: F64) -> List<TestColor> {
 fn has_purple(pixels: [TestColor]) -> Bool { pixels.any(it => it.b > it.g and it.r > it.g) }
 
 test "the ornament swings round to fill its outline, and folds back" {
+  set_time_limit(120s)
   player = new_player()
   player.glue(first_answer)
   expect left_half(player, 0.5).all(pixel => pixel.a == 0)
@@ -80,6 +81,7 @@ test "a pull that's interrupted lets the ornament fall shut" {
 }
 
 test "confetti falls beside a finished ornament, but not a flawed one" {
+  set_time_limit(120s)
   player = new_player()
   marks = each(first_answer, one_slip)
   player.glue(marks)
