@@ -22,6 +22,7 @@ pub fn hint_for(puzzle: Puzzle, marked: Stack) -> Hint {
   if faults(marked, puzzle.clues).is_empty() { return :all_found }
   var best: Hint? = none, best_merit = 0
   for rule in rules_of(marked.gaps, puzzle.clues) {
+    // Each candidate follows from marks that are right, so the best of them is right too.
     invariant if best is some(hint) { hint is :step(_, kept) and agrees(kept, puzzle.answer) }
 
     var marks = copy marked

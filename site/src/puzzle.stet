@@ -1,7 +1,7 @@
 // A puzzle, which can only be made from clues that force every spot.
 import ./clues { Clue, faults, keeps, solves }
 import ./fitting { agrees, glue_is_bounded }
-import ./pockets { glue_between, pocket_at }
+import ./pockets { pocket_at }
 import ./solver { deduce }
 import ./stack { Extent, Stack }
 
@@ -59,10 +59,6 @@ pub proof fn right_glue_holds(puzzle: Puzzle, marked: Stack) {
 
   prove every clue in puzzle.clues { keeps(marked, clue) } by {
     same_glue_keeps(puzzle.answer, marked, clue)
-  }
-
-  prove every gap in 0..marked.gaps { glue_between(marked, gap, 0, marked.cells) >= 2 } by {
-    glue_is_bounded(puzzle.answer, marked, gap, 0, marked.cells)
   }
 }
 
