@@ -1,4 +1,4 @@
-import test_tabs { css }
+import test_tabs
 import ./clues { faults }
 import ./playing { new_player }
 
