@@ -1,7 +1,7 @@
 import json
 import test_tabs { css, role }
 import ./ornaments { Ornament }
-import ./playing { Player, first_answer, new_player, one_slip }
+import ./playing { Player, first_answer, new_player, one_slip, returning_player }
 import ./progress { Progress, Work }
 
 with test_tabs
@@ -103,4 +103,17 @@ test "it can still be played when nothing can be saved" {
   player.tab.set_storage_full(true)
   player.glue(".o..o..")
   expect player.drawn(0) == ".o..o.."
+}
+
+// The puzzles are pinned in native code, but the page sets them in JavaScript.
+test "the page gives a saved number the clues that are pinned for it" {
+  set_time_limit(120s)
+  ornament = each(Ornament.all)
+  number = u32.max_value()
+  var expected = List.filled_by(ornament.gaps, gap => "Gap {gap + 1} has {ornament.cells} cells.")
+  for clue in ornament.puzzle(number).clues {
+    expected[clue.gap].add(" Cell {clue.cell + 1}: {clue.what.name} {clue.number}.")
+  }
+
+  expect returning_player(ornament, Work { number }).tab.texts(css("#gaps li")) == expected
 }

@@ -1,3 +1,7 @@
+import codec
+import sha256 { sha256 }
+import ./samples { clues_written }
+
 test "every ornament's puzzles can be set, with clues in under half of the cells" {
   ornament = each(Ornament.all)
   puzzle = ornament.puzzle(each(1, 2, 3, u32.max_value()))
@@ -8,4 +12,22 @@ test "every ornament's puzzles can be set, with clues in under half of the cells
 // Only a puzzle's number is saved, so a change here would leave saved marks on other clues.
 test "a number goes on giving the same puzzle" {
   expect Ornament.strawberry.puzzle(1).answer.written() == "xxxoxxo .o..xox oxoxx.x .o.xo.x xxoxxox"
+}
+
+// Covers every clue of an ornament's first dozen puzzles, and of some that are far along.
+fn fingerprint(name: Str) -> Text {
+  ornament = Ornament.from_name(name) else return "no such ornament"
+  numbers = List.filled_by(13, i => u32(i)) + [1000, 65536, u32.max_value()]
+  written = numbers.map(number => clues_written(ornament.puzzle(number)))
+  codec.hex(sha256(written.join("\n"))[..8])
+}
+
+// These go by name, as saves do. If one fails, mend the code and keep the fingerprint.
+test fingerprint {
+  "pineapple"  => "84d578782e526c2f"
+  "strawberry" => "a74e480844e62b38"
+  "lantern"    => "c854ebe1d1c97dfd"
+  "bell"       => "fcb2a24690465578"
+  "balloon"    => "d93c902c518a8e44"
+  "queen"      => "c8796a53f27f0b00"
 }

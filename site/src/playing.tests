@@ -1,5 +1,8 @@
 // Steps for page tests to share. They work out places on the board for themselves.
-import test_tabs { BrowserTab, css, open_tab }
+import json
+import test_tabs { BrowserTab, css, open_blank_tab, open_tab }
+import ./ornaments { Ornament }
+import ./progress { Progress, Work }
 
 // The glue of the puzzle that the page starts with.
 pub const first_answer = ".o..oo. ..oo... .o...o. ...o..o"
@@ -15,6 +18,18 @@ pub fn new_player() -> Player {
   tab = open_tab("/")
   tab.set_frame_rate(4)
   Player { tab }
+}
+
+// A player who comes back to some saved work, and has the reduced motion that keeps pictures still.
+pub fn returning_player(ornament: Ornament, work: Work) -> Player {
+  var saved = Progress { latest: ornament.name }
+  saved.works[ornament.name] = work
+  tab = open_blank_tab()
+  tab.store(:local, "paper-pineapple", json.encode(saved))
+  tab.set_reduced_motion(true)
+  tab.set_frame_rate(4)
+  tab.visit("/")
+  Player { tab, cells: ornament.cells }
 }
 
 // A place on the board in pixels, from a number of cells across and a gap.
