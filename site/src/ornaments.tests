@@ -9,6 +9,17 @@ test "every ornament's puzzles can be set, with clues in under half of the cells
   expect 2 * puzzle.clues.size < ornament.gaps * ornament.cells
 }
 
+// Each of these draws five spots in a row, which once left the setter no way to glue the next gap.
+test "puzzles whose first try walls off a gap can be set" {
+  (ornament, number) = each(
+    (Ornament.lantern, 28843),
+    (Ornament.bell, 47637),
+    (Ornament.balloon, 24447),
+    (Ornament.queen, 15807),
+  )
+  expect ornament.puzzle(u32(number)).answer.gaps == ornament.gaps
+}
+
 // Only a puzzle's number is saved, so a change here would leave saved marks on other clues.
 test "a number goes on giving the same puzzle" {
   expect Ornament.strawberry.puzzle(1).answer.written() == "xxxoxxo .o..xox oxoxx.x .o.xo.x xxoxxox"

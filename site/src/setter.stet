@@ -30,15 +30,30 @@ fn hide_glue(recipe: Recipe, edit rng: Rng) -> Stack {
   stack
 }
 
-// At most half of the cells end in glue, which always leaves room in the next gap.
 fn with_gap_glued(stack: Stack, gap: Int, edit rng: Rng) -> Stack {
   loop {
     var attempt = copy stack, joint = random_length(edit rng)
     while attempt.put(Spot { gap, joint }, :glue) { joint += random_length(edit rng) }
 
-    count = glue_between(attempt, gap, 0, stack.cells)
-    if joint == stack.cells and min_glue <= count <= stack.cells / 2 { return attempt }
+    if joint == stack.cells and is_usable(attempt, gap) { return attempt }
   }
+}
+
+// A gap needs enough glue, and has to leave the next gap some way to be glued.
+fn is_usable(stack: Stack, gap: Int) -> Bool {
+  count = glue_between(stack, gap, 0, stack.cells)
+  min_glue <= count <= stack.cells / 2 and (gap == stack.gaps - 1 or not has_wall(stack, gap))
+}
+
+// A wall is so many spots in a row that not even the longest pocket below could get past them.
+fn has_wall(stack: Stack, gap: Int) -> Bool {
+  var in_a_row = 0
+  for joint in 1..stack.cells {
+    in_a_row = if stack.is_glued(gap, joint) { in_a_row + 1 } else { 0 }
+    if in_a_row == length_weights.size { return true }
+  }
+
+  false
 }
 
 fn random_length(edit rng: Rng) -> Int {

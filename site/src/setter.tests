@@ -1,3 +1,5 @@
+import ./samples { stack_of }
+
 // A slow model that shares no code with the solver. A gap is a bit mask, with bit n for joint n.
 const cells = 6
 
@@ -55,4 +57,34 @@ test "the solver needs every clue that's kept" {
 
 test "the narrowest stack can be set" {
   expect set_puzzle(Recipe { gaps: 4, cells: 5, neighbor_share: 0.5 }, each(0..5)).answer.cells == 5
+}
+
+// Whether some run of the lengths that the setter draws would finish the second gap from a joint.
+fn can_finish(stack: Stack, from: Int) -> Bool {
+  for joint in from + 1..=from + length_weights.size {
+    if joint == stack.cells and is_usable(stack, 1) { return true }
+    var longer = copy stack
+    if longer.put(Spot { gap: 1, joint }, :glue) and can_finish(longer, joint) { return true }
+  }
+
+  false
+}
+
+// Otherwise the setter would try that next gap forever.
+test "every gap that the setter accepts leaves a way to glue the next" {
+  width = Extent(each(5..=16))
+  for mask in 0..1 << (width - 1) {
+    var stack = Stack(3, width)
+    for joint in 1..width {
+      if (mask >> (joint - 1)) & 1 == 1 { _ = stack.put(Spot { gap: 0, joint }, :glue) }
+    }
+
+    if is_usable(stack, 0) { expect can_finish(stack, 0) }
+  }
+}
+
+test "a wall is only refused where a gap follows it, so that no other puzzle changes" {
+  expect not is_usable(stack_of("..ooooo.. ........."), 0)
+  expect is_usable(stack_of("..oooo.o. ........."), 0)
+  expect is_usable(stack_of("......... ..ooooo.."), 1)
 }
