@@ -41,7 +41,7 @@ These hold for every input, whenever the code returns.
 - A hint only adds marks that are right, only objects to a mark that's wrong, and only says that you've found it all when you have (hints.stet).
 - A drag never adds or removes glue, and a press changes glue at no spot but its own (strokes.stet).
 
-The proofs count a pocket's neighbors from the glue that it passes. That this equals the number of pockets that share a sheet with it is only tested, on generated stacks.
+In these proofs a diamond counts the pockets that share a sheet with its own, each once. The code counts the glue that a pocket passes, and is proved to get the same number (pockets.stet).
 
 ## What's only tested
 

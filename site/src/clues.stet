@@ -1,5 +1,5 @@
 // What it takes to solve a puzzle, and which pockets show it when a stack falls short.
-import ./pockets { Measure, Pocket, glue_between, measure, pocket_at }
+import ./pockets { Measure, Pocket, glue_between, measure, pocket_at, true_measure }
 import ./stack { Position, Stack }
 
 pub const min_glue = 2
@@ -19,7 +19,7 @@ pub data Fault { pocket: Pocket, flaw: Flaw, rule: Rule, found: Int }
 pub spec fn keeps(stack: Stack, clue: Clue) -> Bool {
   clue.gap < stack.gaps
     and clue.cell < stack.cells
-    and measure(stack, pocket_at(stack, clue.gap, clue.cell), clue.what) == clue.number
+    and true_measure(stack, pocket_at(stack, clue.gap, clue.cell), clue.what) == clue.number
 }
 
 pub spec fn solves(stack: Stack, clues: [Clue]) -> Bool {

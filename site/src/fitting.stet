@@ -105,6 +105,9 @@ proof fn true_pocket_fits(known: Stack, full: Stack, clues: [Clue], gap: Int, ce
   pocket = pocket_at(full, gap, cell)
   glue_is_bounded(known, full, gap - 1, pocket.from, pocket.to)
   glue_is_bounded(known, full, gap + 1, pocket.from, pocket.to)
+  prove every clue in clues {
+    if pocket.has_cell(clue.gap, clue.cell) { measure(full, pocket, clue.what) == clue.number }
+  }
 }
 
 pub proof fn glue_is_bounded(known: Stack, full: Stack, gap: Int, from: Position, to: Position) {

@@ -1,7 +1,7 @@
 // A puzzle, which can only be made from clues that force every spot.
 import ./clues { Clue, faults, keeps, solves }
 import ./fitting { agrees, glue_is_bounded }
-import ./pockets { pocket_at }
+import ./pockets { measure, pocket_at }
 import ./solver { deduce }
 import ./stack { Extent, Stack }
 
@@ -71,4 +71,5 @@ proof fn same_glue_keeps(a: Stack, b: Stack, clue: Clue) {
   glue_is_bounded(b, a, clue.gap - 1, pocket.from, pocket.to)
   glue_is_bounded(a, b, clue.gap + 1, pocket.from, pocket.to)
   glue_is_bounded(b, a, clue.gap + 1, pocket.from, pocket.to)
+  prove measure(a, pocket, clue.what) == measure(b, pocket, clue.what)
 }
