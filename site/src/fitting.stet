@@ -1,5 +1,5 @@
 // Whether a rule could still be kept, in a stack that's only partly marked.
-import ./clues { Clue, Rule, min_glue, solves }
+import ./clues { Clue, Rule, keeps, min_glue }
 import ./pockets { Measure, Pocket, glue_between, measure, pocket_at }
 import ./stack { Position, Stack }
 
@@ -16,6 +16,22 @@ pub spec fn is_rule_of(rule: Rule, gaps: Int, clues: [Clue]) -> Bool {
   match rule {
     :clue(clue) => clues.has(clue)
     :enough_glue(gap) => 0 <= gap < gaps
+  }
+}
+
+// Whether a gluing keeps one rule, whatever it does about the others. As a hint puts it, a clue's
+// pocket also has to suit any other clue in it.
+pub spec fn obeys(full: Stack, clues: [Clue], rule: Rule) -> Bool {
+  match rule {
+    :clue(clue) =>
+      keeps(full, clue) and suits_its_clues(full, clues, pocket_at(full, clue.gap, clue.cell))
+    :enough_glue(gap) => glue_between(full, gap, 0, full.cells) >= 2
+  }
+}
+
+spec fn suits_its_clues(full: Stack, clues: [Clue], pocket: Pocket) -> Bool {
+  every clue in clues {
+    if pocket.has_cell(clue.gap, clue.cell) { keeps(full, clue) }
   }
 }
 
@@ -87,9 +103,9 @@ fn may_glue(known: Stack, gap: Int, joint: Int) -> Bool {
   known.is_glued(gap, joint) or known.is_undecided(gap, joint)
 }
 
-// `could_keep` never rules out marks that lead to a solution.
-pub proof fn solutions_fit(known: Stack, full: Stack, clues: [Clue], rule: Rule) {
-  require agrees(known, full), solves(full, clues), is_rule_of(rule, known.gaps, clues)
+// `could_keep` never rules out marks that lead to a gluing which keeps the rule.
+pub proof fn obedient_glue_fits(known: Stack, full: Stack, clues: [Clue], rule: Rule) {
+  require agrees(known, full), obeys(full, clues, rule)
   claim if could_keep(known, clues, rule) returns could { could }
 
   match rule {
@@ -99,7 +115,8 @@ pub proof fn solutions_fit(known: Stack, full: Stack, clues: [Clue], rule: Rule)
 }
 
 proof fn true_pocket_fits(known: Stack, full: Stack, clues: [Clue], gap: Int, cell: Int) {
-  require agrees(known, full), solves(full, clues), 0 <= cell < full.cells, 0 <= gap < full.gaps
+  require agrees(known, full), 0 <= cell < full.cells, 0 <= gap < full.gaps
+  require suits_its_clues(full, clues, pocket_at(full, gap, cell))
   claim fits(known, clues, pocket_at(full, gap, cell))
 
   pocket = pocket_at(full, gap, cell)

@@ -2,10 +2,21 @@ import ./ornaments { Ornament }
 import ./samples { stack_of }
 
 test "hints finish a puzzle from any right marks" (number: u32, known: List<u8>) {
-  puzzle = Ornament.pineapple.puzzle(number)
+  expect_hints_to_finish(Ornament.pineapple.puzzle(number), known)
+}
+
+test "hints finish every ornament, from nothing and from scattered marks" {
+  puzzle = each(Ornament.all).puzzle(each(1, 2))
+  for count in [0, 10, 30] {
+    expect_hints_to_finish(puzzle, List.filled_by(count, i => u8(i * 37 % 251)))
+  }
+}
+
+fn expect_hints_to_finish(puzzle: Puzzle, known: [u8]) {
   var marked = puzzle.blank()
+  spots = marked.spots()
   for pick in known {
-    spot = marked.spots()[pick % 28]
+    spot = spots[Int(pick) % spots.size]
     _ = marked.put(spot, if puzzle.answer.is_glued(spot.gap, spot.joint) { :glue } else { :dry })
   }
 

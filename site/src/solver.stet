@@ -1,6 +1,6 @@
 // Solves a puzzle the way a person would: one rule at a time, and without guessing.
 import ./clues { Clue, Rule, solves }
-import ./fitting { agrees, could_keep, is_rule_of, solutions_fit }
+import ./fitting { agrees, could_keep, is_rule_of, obedient_glue_fits, obeys }
 import ./pockets { pocket_at }
 import ./stack { Extent, Mark, Spot, Stack }
 
@@ -29,13 +29,23 @@ pub fn deduce(gaps: Extent, cells: Extent, clues: [Clue]) -> Stack {
   }
 }
 
+// Every mark of `before` is still there, and so is every blank that was already settled.
+pub spec fn only_adds(before: Stack, after: Stack) -> Bool {
+  before.gaps == after.gaps and before.cells == after.cells and every gap in 0..before.gaps {
+    every joint in 1..before.cells {
+      before.is_undecided(gap, joint) or after.mark(gap, joint) == before.mark(gap, joint)
+    }
+  }
+}
+
 // Marks the spots that one rule forces.
 pub fn follow(edit known: Stack, clues: [Clue], rule: Rule) {
-  proved require is_rule_of(rule, known.gaps, clues)
   claim known.gaps == old known.gaps and known.cells == old known.cells
   claim every full: Stack {
-    if solves(full, clues) and agrees(old known, full) { agrees(known, full) }
+    if obeys(full, clues, rule) and agrees(old known, full) { agrees(known, full) }
   }
+
+  claim only_adds(old known, known)
 
   for spot in undecided_near(known, rule) {
     if is_ruled_out(known, clues, rule, spot, :glue) {
@@ -47,9 +57,8 @@ pub fn follow(edit known: Stack, clues: [Clue], rule: Rule) {
 }
 
 fn is_ruled_out(known: Stack, clues: [Clue], rule: Rule, spot: Spot, mark: Mark) -> Bool {
-  proved require is_rule_of(rule, known.gaps, clues)
   claim every full: Stack {
-    if result and solves(full, clues) and agrees(known, full) {
+    if result and obeys(full, clues, rule) and agrees(known, full) {
       full.is_glued(spot.gap, spot.joint) != (mark == :glue)
     }
   }
@@ -58,9 +67,11 @@ fn is_ruled_out(known: Stack, clues: [Clue], rule: Rule, spot: Spot, mark: Mark)
   if not trial.put(spot, mark) { return false }
   could = could_keep(trial, clues, rule)
   prove every full: Stack {
-    if solves(full, clues) and agrees(trial, full) { could }
+    if obeys(full, clues, rule) and agrees(trial, full) { could }
   } by {
-    if solves(full, clues) and agrees(trial, full) { solutions_fit(trial, full, clues, rule) }
+    if obeys(full, clues, rule) and agrees(trial, full) {
+      obedient_glue_fits(trial, full, clues, rule)
+    }
   }
 
   not could
@@ -68,6 +79,8 @@ fn is_ruled_out(known: Stack, clues: [Clue], rule: Rule, spot: Spot, mark: Mark)
 
 // The spots that a rule might have something to say about.
 fn undecided_near(known: Stack, rule: Rule) -> List<Spot> {
+  claim every spot in result { known.is_undecided(spot.gap, spot.joint) }
+
   match rule {
     :enough_glue(gap) => undecided_between(known, [gap], 0, known.cells)
     :clue(clue) => {

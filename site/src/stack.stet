@@ -73,6 +73,8 @@ pub fn Stack.put(edit self, spot: Spot, mark: Mark) -> Bool {
 
 // Every spot, in reading order.
 pub fn Stack.spots(self) -> List<Spot> {
+  claim every spot: Spot { result.has(spot) == @has_spot(spot.gap, spot.joint) }
+
   var spots = List<Spot>()
   for gap in 0..@gaps {
     for joint in 1..@cells { spots.push(Spot { gap, joint }) }
