@@ -21,6 +21,19 @@ pub fn Stroke.applied_to(self, take marked: Stack) -> Stack {
     }
   }
 
+  // A press that isn't refused toggles its spot. Nothing changes off the stroke's path.
+  claim if @end == @start.joint and marked.has_spot(@start.gap, @end) {
+    was = marked.mark(@start.gap, @end)
+    toggled: Mark = if was == @tool.mark { :blank } else { @tool.mark }
+    result.mark(@start.gap, @end) == if @is_refused_by(marked) { was } else { toggled }
+  }
+
+  claim every gap in 0..marked.gaps {
+    every joint in 1..marked.cells {
+      @passes(gap, joint) or result.mark(gap, joint) == marked.mark(gap, joint)
+    }
+  }
+
   var stack = marked
   Spot { gap, joint } = @start
   first = stack.mark(gap, joint)
@@ -36,6 +49,10 @@ pub fn Stroke.applied_to(self, take marked: Stack) -> Stack {
   }
 
   stack
+}
+
+spec fn Stroke.passes(self, gap: Int, joint: Int) -> Bool {
+  gap == @start.gap and (@start.joint <= joint <= @end or @end <= joint <= @start.joint)
 }
 
 // Whether the stroke asks for glue directly above or below glue.
