@@ -21,11 +21,12 @@ pub fn new_player() -> Player {
 }
 
 // A player who comes back to some saved work, and has the reduced motion that keeps pictures still.
-pub fn returning_player(ornament: Ornament, work: Work) -> Player {
+pub fn returning_player(ornament: Ornament, work: Work, pixel_ratio: F64 = 1.0) -> Player {
   var saved = Progress { latest: ornament.name }
   saved.works[ornament.name] = work
   tab = open_blank_tab()
   tab.store(:local, "paper-pineapple", json.encode(saved))
+  tab.resize(1280, 800, pixel_ratio: pixel_ratio)
   tab.set_reduced_motion(true)
   tab.set_frame_rate(4)
   tab.visit("/")

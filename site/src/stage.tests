@@ -1,5 +1,10 @@
 import test_tabs { TestColor, css, wait }
-import ./playing { Player, first_answer, new_player, one_slip }
+import ./clues { faults, one_per_pocket }
+import ./ornaments { Ornament }
+import ./playing { Player, first_answer, new_player, one_slip, returning_player }
+import ./progress { Work }
+import ./samples { stack_of }
+import ./tracing { Picture, Spread }
 
 with test_tabs
 
@@ -103,4 +108,43 @@ test "the ornament takes up the player's glue as it's marked, and ignores crosse
 
 fn folded_edges(player: Player) -> List<TestColor> {
   List.filled_by(20, i => player.tab.color_at(css("#stage"), 240.0 + 3.0 * F64(i), 280.0))
+}
+
+const no_glue = "....... ....... ....... ......."
+const wild_guess = "o..o.x. .o...o. xx..... ..o...o"
+
+fn stage_of(player: Player, ornament: Ornament, spread: Spread) -> Picture {
+  wait(1s)
+  Picture { tab: player.tab, canvas: css("#stage"), ornament, spread }
+}
+
+test "the ornament is made from the marks and not the answer, whether folded, held or open" {
+  set_time_limit(120s)
+  marks = each(no_glue, wild_guess, one_slip)
+  player = returning_player(:pineapple, Work { marks, hung: first_answer }, pixel_ratio: 3.0)
+  folded = stage_of(player, :pineapple, :folded)
+  expect folded.is_made_from(marks) and not folded.is_made_from(first_answer)
+
+  player.tab.finger_down(css("#stage"), 330.0, 380.0)
+  player.tab.finger_move(css("#stage"), 10.0, 380.0)
+  wait(1s)
+  fanned = Picture { ..folded, spread: :fanned }
+  expect fanned.is_made_from(marks) and not fanned.is_made_from(first_answer)
+
+  player.tab.finger_up()
+  wait(1s)
+  flawed = one_per_pocket(faults(stack_of(marks), Ornament.pineapple.puzzle(1).clues))
+  expect player.tab.is_visible("Fold it shut")
+  expect fanned.is_made_from(marks, flawed: flawed)
+    and not fanned.is_made_from(first_answer, flawed: flawed)
+}
+
+test "every ornament opens with the glue that's marked" {
+  set_time_limit(120s)
+  ornament = each(Ornament.all)
+  marks = ornament.puzzle(1).answer.written()
+  player = returning_player(ornament, Work { marks }, pixel_ratio: 2.0)
+  player.tab.click("Fan it open")
+  stage = stage_of(player, ornament, :fanned)
+  expect stage.is_made_from(marks) and not stage.is_made_from(marks.replace("o", "."))
 }

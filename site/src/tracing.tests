@@ -1,0 +1,63 @@
+// Checks which glue an ornament was drawn from, by finding its sheets' edges in the pixels.
+import math { pi, tau }
+import test_tabs { BrowserTab }
+import ./clues { Fault }
+import ./honeycomb { sheets_of, warped }
+import ./inks { mix, paper }
+import ./ornaments { Ornament }
+import ./outlines { outline_of }
+import ./ring { levels_per_cell, ring_of }
+import ./samples { stack_of }
+
+// How much of a turn the sheets are spread over, in radians.
+pub table Spread | sweep: F64 {
+  folded         | 1.5
+  fanned         | tau
+}
+
+// An ornament that's still, and hasn't been spun.
+pub data Picture { tab: BrowserTab, canvas: Text, ornament: Ornament, spread: Spread = :fanned }
+
+// On the garland an edge is under a pixel wide, and blurs to as much as 150 from its own color. The
+// inside of a pocket is 280 or more from it.
+const most_blur = 210
+
+// Whether the sheets' edges cross each joint just where this glue and these faults would put them.
+pub fn Picture.is_made_from(self, marks: Str, flawed: [Fault] = []) -> Bool {
+  @misfit(marks, flawed) <= most_blur
+}
+
+// Looks at enough of the front sheets to take in every gap.
+fn Picture.misfit(self, marks: Str, flawed: [Fault]) -> Int {
+  ring = ring_of(warped(sheets_of(stack_of(marks), 1.0), flawed, 1.0))
+  scale = @tab.bounding_box(@canvas).width / 460.0
+  (reach, cells) = (@ornament.gaps - 1, @ornament.cells)
+  front = if @spread == :fanned { ring.gaps.size / 4 } else { ring.gaps.size - reach }
+  var worst = 0
+  for places in ring.sheets[front - reach..front + reach + 1] {
+    for joint in 1..cells {
+      // Each joint shows twice. A band hides the lantern's foot, and leaves hide other tops.
+      down = if @ornament == :lantern { joint } else { 2 * cells - joint }
+      (x, y) = @rim_point(F64(down) / F64(2 * cells), places[down * levels_per_cell])
+      near = [-0.2, 0.0, 0.2].map(nudge => @distance_from_edge_color(x * scale + nudge, y * scale))
+      worst = max(worst, near.sorted()[0])
+    }
+  }
+
+  worst
+}
+
+fn Picture.rim_point(self, share: F64, place: F64) -> (F64, F64) {
+  outline = outline_of(@ornament)
+  (radius, angle) = (outline.radius(share), pi / 2.0 - place * @spread.sweep)
+  (
+    230.0 + radius * angle.sin(),
+    outline.headroom + outline.height * share + 0.1 * radius * angle.cos(),
+  )
+}
+
+fn Picture.distance_from_edge_color(self, x: F64, y: F64) -> Int {
+  pixel = @tab.color_at(@canvas, x, y)
+  edge = mix(@ornament.top, paper, 0.55)
+  (pixel.r - edge.red()).abs() + (pixel.g - edge.green()).abs() + (pixel.b - edge.blue()).abs()
+}
