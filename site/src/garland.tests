@@ -1,8 +1,9 @@
 import json
-import test_tabs { css, role }
+import test_tabs { css, role, wait }
 import ./ornaments { Ornament }
 import ./playing { Player, first_answer, new_player, one_slip, returning_player }
 import ./progress { Progress, Work }
+import ./tracing { Picture }
 
 with test_tabs
 
@@ -116,4 +117,38 @@ test "the page gives a saved number the clues that are pinned for it" {
   }
 
   expect returning_player(ornament, Work { number }).tab.texts(css("#gaps li")) == expected
+}
+
+fn on_garland(player: Player, ornament: Ornament) -> Picture {
+  wait(1s)
+  canvas = css("[role=tab]:nth-of-type({Int(ornament) + 1}) canvas")
+  Picture { tab: player.tab, canvas, ornament }
+}
+
+test "each ornament hangs with the glue that finished it, though its board has moved on" {
+  set_time_limit(120s)
+  player = returning_player(:pineapple, Work {}, pixel_ratio: 5.0)
+  var saved = Progress {}
+  for it in Ornament.all {
+    saved.works[it.name] = Work { number: 2, hung: it.puzzle(1).answer.written() }
+  }
+
+  player.tab.store(:local, "paper-pineapple", json.encode(saved))
+  for ornament in Ornament.all {
+    (picture, hung) = (on_garland(player, ornament), saved.work_on(ornament).hung)
+    expect picture.is_made_from(hung) and not picture.is_made_from(hung.replace("o", "."))
+  }
+}
+
+test "a hung ornament is replaced by the next sound one, and not by a flawed one" {
+  set_time_limit(120s)
+  second_answer = Ornament.pineapple.puzzle(2).answer.written()
+  marks = each(second_answer, one_slip)
+  player =
+    returning_player(:pineapple, Work { number: 2, marks, hung: first_answer }, pixel_ratio: 5.0)
+  expect on_garland(player, :pineapple).is_made_from(first_answer)
+  player.tab.click("Fan it open")
+  picture = on_garland(player, :pineapple)
+  expect picture.is_made_from(marks) == (marks == second_answer)
+  expect picture.is_made_from(first_answer) == (marks == one_slip)
 }
