@@ -1,6 +1,9 @@
 import test_tabs { css }
+import ./digits { read_digit }
 import ./ornaments { Ornament }
-import ./playing { Player, new_player }
+import ./playing { Player, new_player, returning_player }
+import ./progress { Work }
+import ./samples { clues_written }
 
 with test_tabs
 
@@ -37,6 +40,46 @@ test "clues look alike if they have the same number, wherever they are" {
   (four, other_four) = (digit_in(player, 2, 2), digit_in(player, 3, 1))
   expect difference(three, other_three) < difference(three, four)
   expect difference(four, other_four) < difference(other_three, other_four)
+}
+
+// Reads every clue from the pixels, and writes them as `clues_written` does.
+fn read_clues(player: Player, gaps: Int) -> Text {
+  rows =
+    List.filled_by(gaps, gap => List.filled_by(player.cells, cell => read_clue(player, gap, cell)))
+  rows.map(row => row.join("")).join(" ")
+}
+
+fn read_clue(player: Player, gap: Int, cell: Int) -> Text {
+  beside_digit = player.color(gap, F64(cell) + 0.3)
+  is_diamond = beside_digit == (20, 83, 79)
+  if not is_diamond and beside_digit != (255, 250, 240) { return "." }
+  (x, y) = player.place(gap, F64(cell) + 0.5)
+  unit = (player.place(gap, F64(cell) + 1.5).0 - x) / 60.0
+  inked = List.filled_by(17, down => List.filled_by(14, right => {
+    pixel = player.tab.color_at(
+      css("#board"),
+      x + (F64(right) - 6.5) * unit,
+      y + (F64(down) - 8.5) * unit,
+    )
+    (pixel.r > 140) == is_diamond
+  }))
+
+  digit = read_digit(inked) else return "?"
+  if is_diamond { "<{digit}>" } else { "[{digit}]" }
+}
+
+test "the first puzzle's numbers can be read from the board" {
+  set_time_limit(120s)
+  expect read_clues(returning_player(:pineapple, Work {}, pixel_ratio: 3.0), 4)
+    == "..[3]..[1].. [3].<4><2>[4]<5>.. ..[4]...[2]<3> .[4]....[3]."
+}
+
+// Between them these have every length, and counts of neighbors from 1 to 5, and 7.
+test "the numbers of other puzzles can be read from the board" {
+  set_time_limit(120s)
+  number = u32(each(231, 240))
+  player = returning_player(:lantern, Work { number }, pixel_ratio: 3.0)
+  expect read_clues(player, 5) == clues_written(Ornament.lantern.puzzle(number))
 }
 
 test "a press glues a spot, a second lifts it, and the other button or tool crosses out" {
