@@ -1,9 +1,11 @@
-import test_tabs { css }
+import test_tabs { css, wait }
+import ./clues { Fault, faults, one_per_pocket }
 import ./digits { read_digit }
+import ./honeycomb { sheets_of, steps_per_cell, warped }
 import ./ornaments { Ornament }
-import ./playing { Player, new_player, returning_player }
+import ./playing { Player, first_answer, new_player, one_slip, returning_player }
 import ./progress { Work }
-import ./samples { clues_written }
+import ./samples { clues_written, stack_of }
 
 with test_tabs
 
@@ -171,4 +173,31 @@ test "each gap is also given in words" {
   player.glue("....... ....... .o...o.")
   expect player.tab.texts(css("#gaps li"))[2]
     == "Gap 3 has 8 cells. Cell 3: length 4. Cell 7: length 2. Cell 8: neighbors 3. Glue after cell 2. Glue after cell 6."
+}
+
+// A sheet is brown, or the color of a fault, or is hidden under glue.
+const sheet_colors = [(159, 102, 29), (176, 23, 155), (31, 111, 229), (168, 72, 13)]
+
+// Whether the sheets cross every joint at the heights that this glue would give them.
+fn has_sheets_of(player: Player, marks: Str, stretch: F64, flawed: [Fault]) -> Bool {
+  scale = player.tab.bounding_box(css("#board")).width / 496.0
+  warped(sheets_of(stack_of(marks), stretch), flawed, stretch).all(heights => {
+    [1, 2, 3, 4, 5, 6, 7].all(joint => {
+      (x, y) = (8.0 + 60.0 * F64(joint), 8.0 + 64.0 * heights[joint * steps_per_cell])
+      pixel = player.tab.color_at(css("#board"), x * scale, y * scale)
+      sheet_colors.has((pixel.r, pixel.g, pixel.b))
+    })
+  })
+}
+
+test "the board's sheets follow the marks and not the answer, whether shut or open" {
+  set_time_limit(120s)
+  marks = each("....... ....... ....... .......", one_slip)
+  player = returning_player(:pineapple, Work { marks }, pixel_ratio: 2.0)
+  expect has_sheets_of(player, marks, 0.0, []) and not has_sheets_of(player, first_answer, 0.0, [])
+  player.tab.click("Fan it open")
+  wait(1s)
+  flawed = one_per_pocket(faults(stack_of(marks), Ornament.pineapple.puzzle(1).clues))
+  expect has_sheets_of(player, marks, 1.0, flawed)
+  expect not has_sheets_of(player, first_answer, 1.0, flawed)
 }
