@@ -1,7 +1,8 @@
 // Reads a digit from its pixels. Fonts differ between machines, so it goes by the rough shape.
 
-// Each digit fills a box of five by seven. A 1 is there twice, since only some fonts give it a foot.
+// Each digit fills a box of five by seven. There are two 1s, since only some fonts give it a foot.
 const digits = [0, 1, 1, 2, 3, 4, 5, 6, 7, 8, 9]
+
 const shapes = [
   ".###. .###. ..### ####. ####. ..##. ####. .###. ##### .###. .###.",
   "##.## ####. ##### #..## ...## .###. ##... ##... ...## ##.## ##.##",

@@ -4,7 +4,7 @@ import extra/undo { History }
 import ./clues { Fault, faults, one_per_pocket }
 import ./hints { Hint, hint_for }
 import ./ornaments { Ornament }
-import ./progress { Progress, Work, read_stack }
+import ./progress { Progress, read_stack }
 import ./stack { Spot, Stack }
 import ./strokes { Stroke, Tool }
 
@@ -60,14 +60,14 @@ pub fn choose(chosen: Ornament) {
 
 pub fn next_puzzle() {
   start_afresh()
-  save(Work { number: @number +% 1, hung: @work.hung })
+  save(@number +% 1, "")
 }
 
 pub fn open() {
   shut()
   @revealed = @current_faults
   @is_open = true
-  if @is_finished { save(Work { ..@work, hung: @work.marks }) }
+  if @is_finished { hang(@work.marks) }
 }
 
 pub fn toggle_open() {
@@ -130,12 +130,17 @@ fn settle(marks: Stack) {
 
 fn save_marks(marks: Stack) {
   shut()
-  save(Work { ..@work, marks: marks.written() })
+  save(@number, marks.written())
 }
 
-fn save(changed: Work) {
-  name = @ornament.name
-  @saved.change(it => it.works[name] = copy changed)
+fn save(puzzle_number: u32, marks: Str) {
+  chosen = @ornament
+  @saved.change(it => it.keep_marks(chosen, puzzle_number, marks))
+}
+
+fn hang(finished: Str) {
+  chosen = @ornament
+  @saved.change(it => it.hang(chosen, finished))
 }
 
 fn start_afresh() {

@@ -152,3 +152,13 @@ test "a hung ornament is replaced by the next sound one, and not by a flawed one
   expect picture.is_made_from(marks) == (marks == second_answer)
   expect picture.is_made_from(first_answer) == (marks == one_slip)
 }
+
+test "a tab that missed another's saves doesn't take its finished ornament down" {
+  player = new_player()
+  var saved = Progress {}
+  saved.works["pineapple"] = Work { number: 2, hung: first_answer }
+  player.tab.store(:local, "paper-pineapple", json.encode(saved), is_heard: false)
+  if each(true, false) { player.press(0, 2) } else { player.tab.click("New puzzle") }
+  player.tab.reload()
+  expect is_first_drawn_open(player)
+}

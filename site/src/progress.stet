@@ -17,6 +17,21 @@ pub fn Progress.hung(self, ornament: Ornament) -> Stack? {
   read_stack(ornament, @work_on(ornament).hung)
 }
 
+// Another tab may have finished the ornament unheard, so this leaves what's hung as it finds it.
+pub fn Progress.keep_marks(edit self, ornament: Ornament, number: u32, marks: Str) {
+  claim @work_on(ornament) == Work { number, marks, hung: old @work_on(ornament).hung }
+  claim every other: Ornament { other == ornament or @work_on(other) == old @work_on(other) }
+
+  @works[ornament.name] = Work { ..@work_on(ornament), number, marks }
+}
+
+pub fn Progress.hang(edit self, ornament: Ornament, finished: Str) {
+  claim @work_on(ornament) == Work { ..old @work_on(ornament), hung: finished }
+  claim every other: Ornament { other == ornament or @work_on(other) == old @work_on(other) }
+
+  @works[ornament.name] = Work { ..@work_on(ornament), hung: finished }
+}
+
 // Saved text that isn't a stack of the right size counts as nothing.
 pub fn read_stack(ornament: Ornament, text: Str) -> Stack? {
   claim if result is some(stack) {
