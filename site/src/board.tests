@@ -139,6 +139,17 @@ test "the keys move and mark, and stop at the edge" {
   expect player.tab.texts(css("#cursor")) == ["Gap 2, after cell 3: glue."]
 }
 
+test "the first key only shows the cursor, up goes up, and the keys can redo" {
+  player = new_player()
+  player.tab.focus(css("#board"))
+  player.tab.press("space")
+  expect player.drawn(0) == "......."
+  for key in ["down", "down", "up", "enter", "ctrl+z"] { player.tab.press(key) }
+  expect player.drawn(1) == "......."
+  player.tab.press("ctrl+shift+z")
+  expect player.drawn(1) == "o......"
+}
+
 test "pointing at a pocket measures it" {
   player = new_player()
   player.glue(".o.o... o...o.. ..o..o.")

@@ -51,6 +51,11 @@ pub live is_finished = @is_open and @current_faults.is_empty()
 var revealed = List<Fault>()
 pub live flawed = one_per_pocket(@current_faults.filter(fault => @revealed.has(fault)))
 
+// The proofs are about `hint_for` and `faults`. These check that the page shows their answers for
+// the puzzle and the marks that are on the table, and not for earlier ones.
+tested claim if @hint is some(shown) { shown == hint_for(@puzzle, @marked) }
+tested claim if @is_open { @flawed == one_per_pocket(faults(@settled, @puzzle.clues)) }
+
 pub fn choose(chosen: Ornament) {
   if chosen == @ornament { return }
   start_afresh()

@@ -1,5 +1,6 @@
-import test_tabs { wait }
-import ./playing { first_answer, new_player, one_slip }
+import test_tabs { role, wait }
+import ./playing { first_answer, new_player, one_slip, returning_player }
+import ./progress { Work }
 
 with test_tabs
 
@@ -81,4 +82,32 @@ test "a hint goes when the marks change, and then points out a mistake" {
   expect player.status() == "The ringed glue doesn't belong."
   player.tab.click("Remove it")
   expect player.drawn(2) == "......."
+}
+
+test "a hint doesn't outlast its marks or its puzzle" {
+  player = new_player()
+  player.press(0, 2)
+  player.tab.click("Hint")
+  expect player.tab.is_visible("Mark it")
+  match each("undo", "clear", "ornament", "other tab") {
+    "undo" => player.tab.click("Undo")
+    "clear" => player.tab.click("Clear the marks")
+    "ornament" => player.tab.click(role(:tab, "Strawberry"))
+    else => player.tab.store(:local, "paper-pineapple", `{"works":{"pineapple":{"number":2}}}`)
+  }
+
+  player.tab.click("Hint")
+  for gap in 0..4 { expect not player.drawn(gap).has('o') }
+}
+
+test "a hint points out a wrong cross, and says when all the glue is there" {
+  player = returning_player(:pineapple, Work { marks: ".o..oo. ..oo... .o...o. ...x..o" })
+  player.tab.click("Hint")
+  expect player.status() == "The ringed spot shouldn't be crossed out."
+  expect player.color(3, 4.0 - 13.0 / 60.0) == (209, 20, 60)
+  player.tab.click("Remove it")
+  expect player.drawn(3) == "......o"
+  player.press(3, 4)
+  player.tab.click("Hint")
+  expect player.status() == "That's all the glue. Fan it open!"
 }
