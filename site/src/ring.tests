@@ -1,5 +1,7 @@
-import ./honeycomb { sheets_of }
-import ./samples { scribbled }
+import ./clues { faults, one_per_pocket }
+import ./honeycomb { sheets_of, warped }
+import ./ornaments { Ornament }
+import ./samples { scattered, scribbled }
 import ./stack { Mark, Stack }
 
 test "the gaps run back and forth, and the last leads round to the first" {
@@ -18,4 +20,25 @@ test "the ornament is joined at the marked glue, and nowhere else" (marks: List<
   }
 
   for level, place in ring.sheets[36] { expect (place - ring.sheets[0][level] - 1.0).abs() < 1e-9 }
+}
+
+test "every ornament is joined just at its glue, all the way down, however it's warped" {
+  ornament = each(Ornament.all)
+  clues = ornament.puzzle(1).clues
+  last_level = 2 * ornament.cells * levels_per_cell
+  for seed in 0..25 {
+    stack = scattered(ornament, u32(seed))
+    ring = ring_of(warped(sheets_of(stack, 1.0), one_per_pocket(faults(stack, clues)), 1.0))
+    expect Set.of(ring.gaps).size == ornament.gaps and ring.sheets[0].size == last_level + 1
+    for i, gap in ring.gaps {
+      // Neighbors on the ring are neighbors in the stack, so glue isn't stacked there either.
+      expect (gap - ring.gaps[(i + 1) % ring.gaps.size]).abs() == 1
+      for level in 0..=last_level {
+        along = min(level, last_level - level)
+        is_glued = along % levels_per_cell == 0 and stack.is_glued(gap, along / levels_per_cell)
+        opening = ring.sheets[i + 1][level] - ring.sheets[i][level]
+        expect if is_glued { opening.abs() < 1e-9 } else { opening > 1e-6 }
+      }
+    }
+  }
 }

@@ -1,4 +1,6 @@
 // Stacks for other tests to share.
+import random
+import ./ornaments { Ornament }
 import ./puzzle { Puzzle }
 import ./stack { Mark, Spot, Stack }
 
@@ -9,6 +11,20 @@ pub fn scribbled(marks: [(u8, u8, Mark)]) -> Stack {
   var stack = Stack(4, 7)
   for (gap, joint, mark) in marks {
     _ = stack.put(Spot { gap: gap % 4, joint: 1 + joint % 6 }, mark)
+  }
+
+  stack
+}
+
+// A stack of an ornament's size, whose gaps go from nearly bare to crowded with marks.
+pub fn scattered(ornament: Ornament, seed: u32) -> Stack {
+  var stack = Stack(ornament.gaps, ornament.cells), rng = random.new(seed)
+  for gap in 0..stack.gaps {
+    crowding = rng.float()
+    for joint in 1..stack.cells {
+      mark: Mark = if rng.chance(crowding) { :glue } else if rng.chance(0.3) { :dry } else { :blank }
+      _ = stack.put(Spot { gap, joint }, mark)
+    }
   }
 
   stack
