@@ -89,7 +89,6 @@ fn merit_of(rule: Rule, before: Stack, after: Stack) -> Int {
 
   added = new_marks(before, after)
   if added.is_empty() { return 0 }
-  prove added.has(added[0])
   has_glue = added.any(spot => after.is_glued(spot.gap, spot.joint))
   is_length = rule is :clue(clue) and clue.what == :length
   1 + 2 * Int(has_glue) + Int(is_length)
