@@ -1,5 +1,5 @@
-import test_tabs { role, wait }
-import ./playing { first_answer, new_player, one_slip, returning_player }
+import test_tabs { TestColor, css, role, wait }
+import ./playing { Player, first_answer, new_player, one_slip, returning_player }
 import ./progress { Work }
 
 with test_tabs
@@ -110,4 +110,44 @@ test "a hint points out a wrong cross, and says when all the glue is there" {
   player.press(3, 4)
   player.tab.click("Hint")
   expect player.status() == "That's all the glue. Fan it open!"
+}
+
+// Reads a hint's red rings as "o", and its red crosses as "x". A diamond may cover a ring's side.
+fn hinted(player: Player, gap: Int) -> Text {
+  var text = ""
+  for joint in 1..8 {
+    if is_red(player, gap, F64(joint), 0.0) {
+      text.add("x")
+    } else {
+      text.add(if is_red(player, gap, F64(joint), 13.0) { "o" } else { "." })
+    }
+  }
+
+  text
+}
+
+fn is_red(player: Player, gap: Int, across: F64, up: F64) -> Bool {
+  color_above(player, gap, across, up) == TestColor { r: 209, g: 20, b: 60, a: 255 }
+}
+
+fn color_above(player: Player, gap: Int, across: F64, up: F64) -> TestColor {
+  (x, y) = player.place(gap, across)
+  player.tab.color_at(css("#board"), x, y - up * x / (8.0 + 60.0 * across))
+}
+
+// The color just above each cell's clue, in reading order.
+fn above_clues(player: Player) -> List<TestColor> {
+  List.filled_by(32, i => color_above(player, i / 8, F64(i % 8) + 0.5, 26.0))
+}
+
+test "a step lights just its own clue, and points at just the marks that it adds" {
+  set_time_limit(120s)
+  player = returning_player(:pineapple, Work { marks: "....oo. ....... ....... ......." })
+  unlit = above_clues(player)
+  player.tab.click("Hint")
+  expect player.status().starts_with("The glowing clue's pocket has to be 3 cells long,")
+  expect [0, 1, 2, 3].map(gap => hinted(player, gap)).join(" ") == "....... xxo.... ....... ......."
+  lit = above_clues(player)
+  expect List.filled_by(32, i => i).filter(i => lit[i] != unlit[i]).map(i => (i / 8, i % 8))
+    == [(1, 0)]
 }

@@ -148,3 +148,12 @@ test "every ornament opens with the glue that's marked" {
   stage = stage_of(player, ornament, :fanned)
   expect stage.is_made_from(marks) and not stage.is_made_from(marks.replace("o", "."))
 }
+
+test "just the faulty pockets are tinted on the ornament, each by its flaw" {
+  set_time_limit(120s)
+  player = returning_player(:pineapple, Work { marks: one_slip }, pixel_ratio: 3.0)
+  player.tab.click("Fan it open")
+  flawed = one_per_pocket(faults(stack_of(one_slip), Ornament.pineapple.puzzle(1).clues))
+  expect stage_of(player, :pineapple, :fanned).tints(one_slip, flawed)
+    == "........ ........ ........ gggggpp."
+}

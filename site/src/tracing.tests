@@ -47,6 +47,25 @@ fn Picture.misfit(self, marks: Str, flawed: [Fault]) -> Int {
   worst
 }
 
+// Reads the color inside each cell of a fanned pineapple, at the front and below the waist. It has
+// a word for each gap, with "g" for a gaping cell, "p" for a pinched one and "." for plain tissue.
+pub fn Picture.tints(self, marks: Str, flawed: [Fault]) -> Text {
+  ring = ring_of(warped(sheets_of(stack_of(marks), 1.0), flawed, 1.0))
+  scale = @tab.bounding_box(@canvas).width / 460.0
+  last_level = ring.cells.size - 1
+  words = List.filled_by(@ornament.gaps, gap => {
+    sheet = 6 + gap  // The front is at sheet 9, and the gaps start again from 0 at sheet 6.
+    List.filled_by(@ornament.cells, cell => {
+      level = last_level - cell * levels_per_cell - 2
+      middle = (ring.sheets[sheet][level] + ring.sheets[sheet + 1][level]) / 2.0
+      (x, y) = @rim_point(F64(level) / F64(last_level), middle)
+      pixel = @tab.color_at(@canvas, x * scale, y * scale)
+      if pixel.b <= pixel.g { "." } else if pixel.r > pixel.g { "g" } else { "p" }
+    }).join("")
+  })
+  words.join(" ")
+}
+
 fn Picture.rim_point(self, share: F64, place: F64) -> (F64, F64) {
   outline = outline_of(@ornament)
   (radius, angle) = (outline.radius(share), pi / 2.0 - place * @spread.sweep)
