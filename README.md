@@ -33,22 +33,34 @@ A pocket gapes if it's over one of its clues, or if it's the longest in a gap th
 
 ## What's proved
 
-These hold for every input, whenever the code returns.
+These hold for every input, whenever the code returns. They're about values, and stop short of the page and of what's drawn.
 
 - No stack has glue directly above glue, whether it's an answer, your marks or a saved game (stack.stet).
-- Every puzzle's answer fits its clues and has two or more spots in each gap, and no other gluing does (puzzle.stet).
+- A diamond's count is the number of pockets that share a sheet with its own, each counted once. The code counts the glue that a pocket passes, and always gets that number (pockets.stet).
+- Every puzzle's answer fits its clues and has two or more spots in each gap, and no other gluing does (puzzle.stet). That the answer fits is checked as each puzzle is made, and no puzzle can be made without that check.
 - The check finds a fault in any glue that differs from the answer, and none in the right glue, whatever is crossed out (puzzle.stet).
-- A hint only adds marks that are right, only objects to a mark that's wrong, and only says that you've found it all when you have (hints.stet).
-- A drag never adds or removes glue, and a press changes glue at no spot but its own (strokes.stet).
+- Each broken rule gets a fault, and no other does. It's in the clue's own pocket, or the longest of a gap that's short of glue, and gapes or is pinched as the rules above say, also where a pocket has several (clues.stet).
+- A hint points out a wrong mark if there is one, and never a right one. Otherwise it says that you've found it all just when you have (hints.stet).
+- Any other hint keeps all of your marks, and adds at least one, all of them right. The one rule that it names forces them, given your marks and any other clue in the same pocket (hints.stet).
+- A press toggles its own spot, unless that would put glue above glue, and changes no other. A drag changes only the spots that it passes, and never adds or removes glue (strokes.stet).
+- Saving marks leaves what's hung alone, and neither that nor hanging an ornament changes another ornament's work (progress.stet).
 
-In these proofs a diamond counts the pockets that share a sheet with its own, each once. The code counts the glue that a pocket passes, and is proved to get the same number (pockets.stet).
+The claims and the code share the few lines that read a stack: `has_spot`, `mark`, `is_glued`, `is_blocked` and `is_undecided` in stack.stet, and `has_cell` in pockets.stet. So read those as part of the claims, along with `is_wrong` in hints.stet and `is_refused_by` in strokes.stet.
+
+## What's checked as it's built, or as it runs
+
+- The compiler lets only game.stet ask for a puzzle or a hint, and lets no view call the setter or the solver (package.stet). That game.stet doesn't pass the answer on is only tested.
+- Each time that you ask for a hint, the page checks that the marks are the size of their puzzle, and that an unfinished puzzle has a step to offer. It stops that action with an error if not.
 
 ## What's only tested
 
-- That the setter finishes, and that hints always have a next step. Small puzzles are also checked by trying every gluing, with separate code.
-- Which pocket a fault is shown in, and whether it gapes or is pinched.
-- That the sheets of the board and the ornament meet at your glue and nowhere else.
-- The page: its controls, sentences, saving and layout. Tests read the marks, clues and faults back from the canvas's pixels, though they only compare a clue's digit with other digits.
+- **That the ornament is made only from your glue (rule 7).** The sheets' shapes meet at the glue and nowhere else, on scattered stacks of all six sizes. Page tests then find those shapes in the pixels: on the board, on the stage when it's folded, held or open, and on the garland. Those are still pictures, seen from the front. A folded ornament on the garland isn't traced.
+- **That the clues are drawn as they are.** Tests read the place, kind and number of each from the pixels of three puzzles. The numbers in those go up to 7.
+- **That a saved number keeps its puzzle.** Every clue of 16 puzzles of each ornament is pinned, and one of each is also read from the page.
+- **That the setter finishes.** Every gap that it accepts is tried, and leaves a way to glue the next. Beyond that it relies on chance.
+- **That hints always have a next step,** by following them to the end on each ornament. Small puzzles are also checked for one answer by trying every gluing, with separate code.
+- **That the page shows the hint and the faults for the marks that are on the table.** game.stet's two claims check that after every event of a page test.
+- **The rest of the page:** its controls, sentences, undo, saving and layout, which spots a drag crosses out, and where hints and faults are drawn.
 
 ## The code
 
@@ -63,6 +75,8 @@ It's all in site/src.
 | State | game, progress, animation |
 | Views | app, board, readout, stage, garland, controls, status, help |
 
-A saved game has its puzzle's number and not its clues. So a change to the setter, or to what the solver can deduce, would leave saved marks on a different puzzle. A test pins one puzzle to catch that.
+A saved game has its puzzle's number and not its clues. So a change to the setter, to what the solver can deduce, or to the ornaments' order would leave saved marks on a different puzzle. The fingerprints in ornaments.tests are there to catch that.
+
+Tabs share one save. If a tab misses another's changes, its next mark replaces that ornament's puzzle and marks, but not what's hung.
 
 The page uses Stet's look, icons, tabs, dialog, tooltips, shortcuts, extra/undo and extra/gestures. It leaves out toasts, because each message is about something on the board and has to stay beside it. The board doesn't use extra/gestures, since a stroke starts at the press and goes by spots and not by distance.

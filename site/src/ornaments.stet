@@ -15,7 +15,8 @@ pub table Ornament | title: Str        | gaps: Extent | cells: Extent | top: Col
   queen            | "Queen pineapple" | 8            | 12            | hex(0xffd04d) | hex(0xff6f91)
 }
 
-// Each ornament has an endless series of puzzles, which are the same for everyone.
+// Each ornament has an endless series of puzzles, which are the same for everyone. They depend on
+// its place in the table, so a new ornament has to go last.
 pub fn Ornament.puzzle(self, number: u32) -> Puzzle {
   neighbor_share = 0.4 + 0.07 * F64(Int(self))
   seed = Int(number) * 100 + Int(self)

@@ -7,7 +7,7 @@ import ./stack { Stack }
 pub data Work { number: u32 = 1, marks: Text = "", hung: Text = "" }
 Work is Json
 
-// Ornaments are kept by name, so that adding or removing one loses nothing else.
+// Ornaments are kept by name, so that adding one at the end loses nothing else.
 pub data Progress { latest: Text = "", works: Map<Text, Work> = Map() }
 Progress is Json
 

@@ -22,7 +22,14 @@ pub fn scattered(ornament: Ornament, seed: u32) -> Stack {
   for gap in 0..stack.gaps {
     crowding = rng.float()
     for joint in 1..stack.cells {
-      mark: Mark = if rng.chance(crowding) { :glue } else if rng.chance(0.3) { :dry } else { :blank }
+      mark: Mark = if rng.chance(crowding) {
+        :glue
+      } else if rng.chance(0.3) {
+        :dry
+      } else {
+        :blank
+      }
+
       _ = stack.put(Spot { gap, joint }, mark)
     }
   }

@@ -55,14 +55,17 @@ pub fn Picture.tints(self, marks: Str, flawed: [Fault]) -> Text {
   last_level = ring.cells.size - 1
   words = List.filled_by(@ornament.gaps, gap => {
     sheet = 6 + gap  // The front is at sheet 9, and the gaps start again from 0 at sheet 6.
-    List.filled_by(@ornament.cells, cell => {
-      level = last_level - cell * levels_per_cell - 2
-      middle = (ring.sheets[sheet][level] + ring.sheets[sheet + 1][level]) / 2.0
-      (x, y) = @rim_point(F64(level) / F64(last_level), middle)
-      pixel = @tab.color_at(@canvas, x * scale, y * scale)
-      if pixel.b <= pixel.g { "." } else if pixel.r > pixel.g { "g" } else { "p" }
-    }).join("")
+    List
+      .filled_by(@ornament.cells, cell => {
+        level = last_level - cell * levels_per_cell - 2
+        middle = (ring.sheets[sheet][level] + ring.sheets[sheet + 1][level]) / 2.0
+        (x, y) = @rim_point(F64(level) / F64(last_level), middle)
+        pixel = @tab.color_at(@canvas, x * scale, y * scale)
+        if pixel.b <= pixel.g { "." } else if pixel.r > pixel.g { "g" } else { "p" }
+      })
+      .join("")
   })
+
   words.join(" ")
 }
 
