@@ -1,0 +1,36 @@
+// What happens to a player's work when two tabs share one save.
+import json
+import test_tabs
+import ./playing { Player, new_player, one_slip }
+import ./progress { Progress, Work }
+
+with test_tabs
+
+fn saved(player: Player) -> Progress {
+  json.decode<Progress>(player.tab.stored(:local, "paper-pineapple") else "\{}")
+}
+
+fn save_in_other_tab(player: Player, work: Work, is_heard: Bool) {
+  var progress = saved(player)
+  progress.works["pineapple"] = work
+  player.tab.store(:local, "paper-pineapple", json.encode(progress), is_heard: is_heard)
+}
+
+test "a press in a tab that missed a save brings that work up, and doesn't replace it" {
+  player = new_player()
+  newer = Work { number: 2, marks: one_slip }
+  save_in_other_tab(player, newer, false)
+  player.press(0, 3)
+  expect saved(player).work_on(:pineapple) == newer
+  expect player.drawn(0) == ".o..oo."
+}
+
+test "agreeing to leave one puzzle doesn't throw away the next, which another tab has begun" {
+  player = new_player()
+  player.press(0, 3)
+  player.tab.click("New puzzle")
+  newer = Work { number: 2, marks: one_slip }
+  save_in_other_tab(player, newer, true)
+  player.tab.click("Start a new one")
+  expect saved(player).work_on(:pineapple) == newer
+}
