@@ -29,6 +29,7 @@ pub fn press_shortcut(key: KeyEvent) {
 action new_puzzle() {
   skip if running
 
+  leaving = game.draft
   if game.has_unfinished_marks {
     is_sure = await dialog.confirm(
       "Leave this puzzle?",
@@ -39,11 +40,11 @@ action new_puzzle() {
     if not is_sure { return }
   }
 
-  game.next_puzzle()
+  game.next_puzzle(leaving)
 }
 
 fn move_on() {
-  if game.next_ornament is some(next) { game.choose(next) } else { game.next_puzzle() }
+  if game.next_ornament is some(next) { game.choose(next) } else { game.next_puzzle(game.draft) }
 }
 
 pub view Toolbar() {

@@ -4,7 +4,7 @@ import extra/undo { History }
 import ./clues { Fault, faults, one_per_pocket }
 import ./hints { Hint, hint_for }
 import ./ornaments { Ornament }
-import ./progress { Progress, read_stack }
+import ./progress { Draft, Progress, read_stack }
 import ./stack { Spot, Stack }
 import ./strokes { Stroke, Tool }
 
@@ -15,13 +15,13 @@ pub live progress = @saved.value
 pub var ornament = Ornament.from_name(@progress.latest) else Ornament.pineapple
 pub live next_ornament = Ornament.all.first_where(it => @progress.hung(it) is none)
 
-live work = @progress.work_on(@ornament)
-pub live number = @work.number
+pub live draft = @progress.draft_of(@ornament)
+pub live number = @draft.number
 live puzzle = @ornament.puzzle(@number)
 pub live clues = @puzzle.clues
 
 // A stroke shows at once, but changes nothing until it ends, so it can always be dropped.
-live settled = read_stack(@ornament, @work.marks) else @puzzle.blank()
+live settled = read_stack(@ornament, @draft.marks) else @puzzle.blank()
 var stroke: Stroke? = none
 
 pub live marked = match @stroke {
@@ -33,7 +33,7 @@ var history = History<Stack>.new()
 pub live can_undo = @history.can_undo()
 pub live can_redo = @history.can_redo()
 pub live has_marks = @settled != @puzzle.blank()
-pub live has_unfinished_marks = @has_marks and @work.marks != @work.hung
+pub live has_unfinished_marks = @has_marks and @draft.marks != @progress.work_on(@ornament).hung
 
 pub var tool = Tool.glue
 
@@ -63,16 +63,17 @@ pub fn choose(chosen: Ornament) {
   @saved.change(it => it.latest = chosen.name)
 }
 
-pub fn next_puzzle() {
+// Another tab may have moved on while the player was being asked, so this takes what they saw.
+pub fn next_puzzle(leaving: Draft) {
   start_afresh()
-  save(@number +% 1, "")
+  save(leaving, Draft { number: leaving.number +% 1, marks: "" })
 }
 
 pub fn open() {
   shut()
   @revealed = @current_faults
   @is_open = true
-  if @is_finished { hang(@work.marks) }
+  if @is_finished { hang(@draft.marks) }
 }
 
 pub fn toggle_open() {
@@ -135,12 +136,12 @@ fn settle(marks: Stack) {
 
 fn save_marks(marks: Stack) {
   shut()
-  save(@number, marks.written())
+  save(@draft, Draft { number: @number, marks: marks.written() })
 }
 
-fn save(puzzle_number: u32, marks: Str) {
+fn save(seen: Draft, next: Draft) {
   chosen = @ornament
-  @saved.change(it => it.keep_marks(chosen, puzzle_number, marks))
+  @saved.change(it => it.keep_draft(chosen, seen, next))
 }
 
 fn hang(finished: Str) {
