@@ -43,7 +43,7 @@ These hold for every input, whenever the code returns. They're about values, and
 - A hint points out a wrong mark if there is one, and never a right one. Otherwise it says that you've found it all just when you have (hints.stet).
 - Any other hint keeps all of your marks, and adds at least one, all of them right. The one rule that it names forces them, given your marks and any other clue in the same pocket (hints.stet).
 - A press toggles its own spot, unless that would put glue above glue, and changes no other. A drag changes only the spots that it passes, and never adds or removes glue (strokes.stet).
-- Saving marks leaves what's hung alone, and neither that nor hanging an ornament changes another ornament's work (progress.stet).
+- A save replaces a puzzle and its marks just when they're the ones that the page says it was showing. It leaves what's hung alone, and neither that nor hanging an ornament changes another ornament's work (progress.stet).
 
 The claims and the code share the few lines that read a stack: `has_spot`, `mark`, `is_glued`, `is_blocked` and `is_undecided` in stack.stet, and `has_cell` in pockets.stet. So read those as part of the claims, along with `is_wrong` in hints.stet and `is_refused_by` in strokes.stet.
 
@@ -77,6 +77,6 @@ It's all in site/src.
 
 A saved game has its puzzle's number and not its clues. So a change to the setter, to what the solver can deduce, or to the ornaments' order would leave saved marks on a different puzzle. The fingerprints in ornaments.tests are there to catch that.
 
-Tabs share one save. If a tab misses another's changes, its next mark replaces that ornament's puzzle and marks, but not what's hung.
+Tabs share one save. If a tab has missed a change to its puzzle or marks, the next thing that's done there brings up the newer work in place of changing it.
 
 The page uses Stet's look, icons, tabs, dialog, tooltips, shortcuts, extra/undo and extra/gestures. It leaves out toasts, because each message is about something on the board and has to stay beside it. The board doesn't use extra/gestures, since a stroke starts at the press and goes by spots and not by distance.

@@ -156,7 +156,7 @@ test "a hung ornament is replaced by the next sound one, and not by a flawed one
 test "a tab that missed another's saves doesn't take its finished ornament down" {
   player = new_player()
   var saved = Progress {}
-  saved.works["pineapple"] = Work { number: 2, hung: first_answer }
+  saved.works["pineapple"] = Work { number: each(1, 2), hung: first_answer }
   player.tab.store(:local, "paper-pineapple", json.encode(saved), is_heard: false)
   if each(true, false) { player.press(0, 2) } else { player.tab.click("New puzzle") }
   player.tab.reload()

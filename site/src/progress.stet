@@ -33,6 +33,7 @@ pub fn Progress.keep_draft(edit self, ornament: Ornament, seen: Draft, next: Dra
   claim @work_on(ornament).hung == old @work_on(ornament).hung
   claim every other: Ornament { other == ornament or @work_on(other) == old @work_on(other) }
 
+  if @draft_of(ornament) != seen { return }
   @works[ornament.name] = Work { ..@work_on(ornament), number: next.number, marks: next.marks }
 }
 

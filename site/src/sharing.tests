@@ -1,6 +1,6 @@
 // What happens to a player's work when two tabs share one save.
 import json
-import test_tabs
+import test_tabs { css }
 import ./playing { Player, new_player, one_slip }
 import ./progress { Progress, Work }
 
@@ -33,4 +33,18 @@ test "agreeing to leave one puzzle doesn't throw away the next, which another ta
   save_in_other_tab(player, newer, true)
   player.tab.click("Start a new one")
   expect saved(player).work_on(:pineapple) == newer
+}
+
+test "no control changes marks that a tab missed, and the player can carry on from them" {
+  set_time_limit(120s)
+  player = new_player()
+  controls = each("Undo", "Clear the marks", "Hint,Remove it", "New puzzle,Start a new one")
+  player.press(0, 3)
+  save_in_other_tab(player, Work { marks: one_slip }, false)
+  for control in controls.split(',') { player.tab.click(control) }
+
+  expect saved(player).work_on(:pineapple) == Work { marks: one_slip }
+  expect player.tab.is_disabled("Undo") and player.tab.is_disabled("Redo")
+  player.press(0, 7)
+  expect player.drawn(0) == ".o..ooo"
 }
