@@ -1,6 +1,6 @@
 // What happens to a player's work when two tabs share one save.
 import json
-import test_tabs { css }
+import test_tabs { css, role }
 import ./playing { Player, new_player, one_slip }
 import ./progress { Progress, Work }
 
@@ -47,4 +47,14 @@ test "no control changes marks that a tab missed, and the player can carry on fr
   expect player.tab.is_disabled("Undo") and player.tab.is_disabled("Redo")
   player.press(0, 7)
   expect player.drawn(0) == ".o..ooo"
+}
+
+test "cleared marks can be brought back after another tab has looked at a different ornament" {
+  set_time_limit(120s)
+  (one, other) = (new_player(), new_player())
+  one.press(0, 2)
+  one.tab.click("Clear the marks")
+  other.tab.click(role(:tab, "Bell"))
+  one.tab.press("ctrl+z")
+  expect one.drawn(0) == ".o....."
 }
