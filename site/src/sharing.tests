@@ -1,7 +1,8 @@
 // What happens to a player's work when two tabs share one save.
 import json
 import test_tabs { css, role }
-import ./playing { Player, new_player, one_slip }
+import ./ornaments { Ornament }
+import ./playing { Player, first_answer, new_player, one_slip }
 import ./progress { Progress, Work }
 
 with test_tabs
@@ -57,4 +58,42 @@ test "cleared marks can be brought back after another tab has looked at a differ
   other.tab.click(role(:tab, "Bell"))
   one.tab.press("ctrl+z")
   expect one.drawn(0) == ".o....."
+}
+
+// The sentence, the buttons and the steps to undo and redo, none of which are in the save.
+fn unsaved_state(player: Player) -> (List<Text>, Bool, Bool) {
+  tab = player.tab
+  (tab.texts(css(".worktop > footer")), tab.is_enabled("Undo"), tab.is_enabled("Redo"))
+}
+
+test "only a save of this ornament's puzzle or marks disturbs what's on the table" {
+  set_time_limit(120s)
+  player = new_player()
+  player.glue(".o..o..")
+  player.tab.click("Undo")
+  player.tab.click("Fan it open")
+  if each(true, false) { player.tab.click("Hint") }
+  before = unsaved_state(player)
+  var progress = saved(player)
+  for ornament in Ornament.all {
+    progress.latest = ornament.name
+    progress.hang(ornament, ornament.puzzle(1).answer.written())
+    if ornament != :pineapple {
+      progress.works[ornament.name] = Work { number: 2, marks: one_slip }
+    }
+
+    player.tab.store(:local, "paper-pineapple", json.encode(progress))
+    expect unsaved_state(player) == before
+  }
+
+  here = progress.work_on(:pineapple)
+  changed = if each(true, false) {
+    Work { ..here, number: 2 }
+  } else {
+    Work { ..here, marks: first_answer }
+  }
+
+  save_in_other_tab(player, changed, true)
+  expect player.status().starts_with("Press a dot") and player.tab.is_visible("Fan it open")
+  expect player.tab.is_disabled("Undo") and player.tab.is_disabled("Redo")
 }
