@@ -8,8 +8,7 @@ import ./progress { Draft, Progress, read_stack }
 import ./stack { Spot, Stack }
 import ./strokes { Stroke, Tool }
 
-// After another tab has saved, undoing here could erase its work.
-live saved = storage.slot("paper-pineapple", Progress {}, on.outside_change: start_afresh())
+live saved = storage.slot("paper-pineapple", Progress {}, on.outside_change: catch_up())
 pub live progress = @saved.value
 
 pub var ornament = Ornament.from_name(@progress.latest) else Ornament.pineapple
@@ -28,6 +27,9 @@ pub live marked = match @stroke {
   some(stroke) if not @is_open => stroke.applied_to(@settled)
   else => @settled
 }
+
+// The draft as this tab last left it, which the undo steps, the hint and the faults belong to.
+var own_draft = @draft
 
 var history = History<Stack>.new()
 pub live can_undo = @history.can_undo()
@@ -60,6 +62,7 @@ pub fn choose(chosen: Ornament) {
   if chosen == @ornament { return }
   start_afresh()
   @ornament = chosen
+  @own_draft = @draft
   @saved.change(it => it.latest = chosen.name)
 }
 
@@ -141,12 +144,22 @@ fn save_marks(marks: Stack) {
 
 fn save(seen: Draft, next: Draft) {
   chosen = @ornament
+
+  // If this turns up a save that was missed, the slot calls `catch_up` before it makes the change.
   @saved.change(it => it.keep_draft(chosen, seen, next))
+  @own_draft = @draft
 }
 
 fn hang(finished: Str) {
   chosen = @ornament
   @saved.change(it => it.hang(chosen, finished))
+}
+
+// Once another tab has changed this ornament's draft, undoing here could erase its work.
+fn catch_up() {
+  if @draft == @own_draft { return }
+  start_afresh()
+  @own_draft = @draft
 }
 
 fn start_afresh() {

@@ -97,3 +97,15 @@ test "only a save of this ornament's puzzle or marks disturbs what's on the tabl
   expect player.status().starts_with("Press a dot") and player.tab.is_visible("Fan it open")
   expect player.tab.is_disabled("Undo") and player.tab.is_disabled("Redo")
 }
+
+test "a press that turns up a missed save of another ornament is kept, and can be undone" {
+  player = new_player()
+  player.press(0, 2)
+  var progress = saved(player)
+  progress.works["bell"] = Work { number: 2 }
+  player.tab.store(:local, "paper-pineapple", json.encode(progress), is_heard: false)
+  player.press(0, 5)
+  expect player.drawn(0) == ".o..o.." and saved(player).work_on(:bell).number == 2
+  for _ in 0..2 { player.tab.click("Undo") }
+  expect player.drawn(0) == "......."
+}
