@@ -122,6 +122,20 @@ test "a drag is one step to undo and redo, and so is clearing" {
   expect player.drawn(2) == ".xoxx.."
 }
 
+test "a drag that comes back to its start, or goes straight down, leaves the glue alone" {
+  player = new_player()
+  player.press(0, 2)
+  player.point(0, 2.0)
+  player.tab.pointer_down()
+  for across in [5.0, 2.0] { player.point(0, across) }
+  player.tab.pointer_up()
+  player.point(1, 6.0)
+  player.tab.pointer_down()
+  player.point(3, 6.0)
+  player.tab.pointer_up()
+  expect (player.drawn(0), player.drawn(1)) == (".o.....", ".....x.")
+}
+
 test "a touch that's interrupted leaves no mark" {
   player = new_player()
   (x, y) = player.place(1, 3.0)
