@@ -57,7 +57,7 @@ fn press(event: PointerEvent) {
 
 fn move(event: PointerEvent) {
   spot = point(event)
-  if event.id == @stroking_pointer { game.extend_stroke(spot.joint) }
+  if event.id == @stroking_pointer { game.extend_stroke(spot) }
 }
 
 fn press_key(event: KeyEvent) {

@@ -102,11 +102,11 @@ pub fn choose_tool(chosen: Tool) { @tool = chosen }
 
 pub fn begin_stroke(with_tool: Tool, start: Spot) {
   @hint = none
-  @stroke = Stroke { tool: with_tool, start, end: start.joint }
+  @stroke = Stroke(with_tool, start)
 }
 
-pub fn extend_stroke(joint: Int) {
-  if edit @stroke is some(stroke) { stroke.end = joint }
+pub fn extend_stroke(spot: Spot) {
+  if edit @stroke is some(stroke) { stroke.reach(spot) }
 }
 
 pub fn drop_stroke() { @stroke = none }

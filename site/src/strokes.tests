@@ -1,7 +1,9 @@
 import ./samples { stack_of }
 
 fn after(text: Str, tool: Tool, from: Int, to: Int) -> Text {
-  Stroke { tool, start: Spot { gap: 0, joint: from }, end: to }.applied_to(stack_of(text)).written()
+  var stroke = Stroke(tool, Spot { gap: 0, joint: from })
+  stroke.reach(Spot { gap: 0, joint: to })
+  stroke.applied_to(stack_of(text)).written()
 }
 
 test "a press toggles its own mark, and replaces the other" {
