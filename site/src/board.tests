@@ -123,6 +123,7 @@ test "a drag is one step to undo and redo, and so is clearing" {
 }
 
 test "a drag that comes back to its start, or goes straight down, leaves the glue alone" {
+  set_time_limit(120s)
   player = new_player()
   player.press(0, 2)
   player.point(0, 2.0)

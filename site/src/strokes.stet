@@ -7,21 +7,21 @@ pub table Tool | mark: Mark | label: Str {
 }
 
 // A stroke keeps to the gap where it starts, and has got as far as joint `end`.
-pub type Stroke { tool: Tool, pub readonly start: Spot, end: Int }
+pub type Stroke { tool: Tool, pub readonly start: Spot, end: Int, is_press: Bool }
+  claim not @is_press or @end == @start.joint
 
 pub fn Stroke.new(tool: Tool, start: Spot) -> Stroke {
-  claim result.is_press() and result.tool == tool and result.start == start
+  claim result.is_press and result.tool == tool and result.start == start
 
-  Stroke { tool, start, end: start.joint }
+  Stroke { tool, start, end: start.joint, is_press: true }
 }
-
-fn Stroke.is_press(self) -> Bool { @end == @start.joint }
 
 pub fn Stroke.reach(edit self, spot: Spot) {
   // A stroke that has ever left its spot is a drag, wherever it goes next.
-  claim @is_press() == (old @is_press() and spot == @start)
+  claim @is_press == (old @is_press and spot == @start)
   claim @tool == old @tool and @start == old @start and @end == spot.joint
 
+  if spot != @start { @is_press = false }
   @end = spot.joint
 }
 
@@ -32,13 +32,13 @@ pub fn Stroke.applied_to(self, take marked: Stack) -> Stack {
   // A slip of the hand can't add or remove glue anywhere but at the spot that's pressed.
   claim every gap in 0..marked.gaps {
     every joint in 1..marked.cells {
-      is_pressed = @is_press() and gap == @start.gap and joint == @start.joint
+      is_pressed = @is_press and gap == @start.gap and joint == @start.joint
       is_pressed or result.is_glued(gap, joint) == marked.is_glued(gap, joint)
     }
   }
 
   // A press that isn't refused toggles its spot. Nothing changes off the stroke's path.
-  claim if @is_press() and marked.has_spot(@start.gap, @start.joint) {
+  claim if @is_press and marked.has_spot(@start.gap, @start.joint) {
     was = marked.mark(@start.gap, @start.joint)
     toggled: Mark = if was == @tool.mark { :blank } else { @tool.mark }
     result.mark(@start.gap, @start.joint) == if @is_refused_by(marked) { was } else { toggled }
@@ -53,7 +53,7 @@ pub fn Stroke.applied_to(self, take marked: Stack) -> Stack {
   var stack = marked
   Spot { gap, joint } = @start
   first = stack.mark(gap, joint)
-  if @is_press() {
+  if @is_press {
     _ = stack.put(@start, if first == @tool.mark { :blank } else { @tool.mark })
     return stack
   }
@@ -73,5 +73,5 @@ spec fn Stroke.passes(self, gap: Int, joint: Int) -> Bool {
 
 // Whether the stroke asks for glue directly above or below glue.
 pub fn Stroke.is_refused_by(self, marked: Stack) -> Bool {
-  @tool == :glue and @is_press() and marked.is_blocked(@start.gap, @start.joint)
+  @tool == :glue and @is_press and marked.is_blocked(@start.gap, @start.joint)
 }
