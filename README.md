@@ -42,7 +42,7 @@ These hold for every input, whenever the code returns. They're about values, and
 - Each broken rule gets a fault, and no other does. It's in the clue's own pocket, or the longest of a gap that's short of glue, and gapes or is pinched as the rules above say, also where a pocket has several (clues.stet).
 - A hint points out a wrong mark if there is one, and never a right one. Otherwise it says that you've found it all just when you have (hints.stet).
 - Any other hint keeps all of your marks, and adds at least one, all of them right. The one rule that it names forces them, given your marks and any other clue in the same pocket (hints.stet).
-- A press toggles its own spot, unless that would put glue above glue, and changes no other. Once a stroke has reached another spot it's a drag, even if it comes back. A drag changes only the spots between its two ends, and never adds or removes glue (strokes.stet).
+- A press toggles its own spot, unless that would put glue above glue, and changes no other. Once a stroke has reached another spot it's a drag, even if it comes back. A drag crosses out the unglued spots of its gap from end to end, or rubs them out if it starts on a cross with Cross out. It changes no others, and never adds or removes glue (strokes.stet).
 - A save replaces a puzzle and its marks just when they're the ones that the page says it was showing. It leaves what's hung alone, and neither that nor hanging an ornament changes another ornament's work (progress.stet).
 
 The claims and the code share the few lines that read a stack: `has_spot`, `mark`, `is_glued`, `is_blocked` and `is_undecided` in stack.stet, and `has_cell` in pockets.stet. So read those as part of the claims, along with `is_wrong` in hints.stet and `is_refused_by` in strokes.stet.
@@ -60,7 +60,7 @@ The claims and the code share the few lines that read a stack: `has_spot`, `mark
 - **That the setter finishes.** Every gap that it accepts is tried, and leaves a way to glue the next. Beyond that it relies on chance.
 - **That hints always have a next step,** by following them to the end on each ornament. Small puzzles are also checked for one answer by trying every gluing, with separate code.
 - **That the page shows the hint and the faults for the marks that are on the table.** game.stet's two claims check that after every event of a page test.
-- **The rest of the page:** its controls, sentences, undo, saving and layout, which spots a drag crosses out, and where hints and faults are drawn.
+- **The rest of the page:** its controls, sentences, undo, saving and layout, which spot the pointer is at, and where hints and faults are drawn.
 
 ## The code
 

@@ -25,7 +25,8 @@ pub fn Stroke.reach(edit self, spot: Spot) {
   @end = spot.joint
 }
 
-// A press toggles the tool's mark. A drag crosses out the spots that it passes, whatever the tool.
+// A press toggles the tool's mark. A drag crosses out the spots that it passes, whatever the tool,
+// except that one with Cross out that starts on a cross rubs crosses out.
 pub fn Stroke.applied_to(self, take marked: Stack) -> Stack {
   claim result.gaps == marked.gaps and result.cells == marked.cells
 
@@ -47,6 +48,15 @@ pub fn Stroke.applied_to(self, take marked: Stack) -> Stack {
   claim every gap in 0..marked.gaps {
     every joint in 1..marked.cells {
       @passes(gap, joint) or result.mark(gap, joint) == marked.mark(gap, joint)
+    }
+  }
+
+  // A drag misses none of the unglued spots on its path.
+  claim every joint in 1..marked.cells {
+    is_swept = not @is_press and @passes(@start.gap, joint) and marked.has_spot(@start.gap, joint)
+    if is_swept and not marked.is_glued(@start.gap, joint) {
+      rubs_out = @tool == :cross and marked.mark(@start.gap, @start.joint) == :dry
+      result.mark(@start.gap, joint) == if rubs_out { :blank } else { :dry }
     }
   }
 
