@@ -174,6 +174,15 @@ test "pointing at a pocket measures it" {
   expect player.tab.texts(css("#readout")) == ["This pocket is 2 cells long and borders 1 pocket."]
 }
 
+test "pointing at a gaping pocket doesn't give the measures of the one that it has pushed aside" {
+  player = returning_player(:pineapple, Work { marks: one_slip })
+  player.tab.click("Fan it open")
+  wait(1s)
+  expect player.color(2, 1.2) == (225, 164, 208)
+  player.point(2, 1.2)
+  expect player.tab.texts(css("#readout")).join("") == ""
+}
+
 test "pointing at a pocket tints just the pockets that border it" {
   player = new_player()
   player.glue(".o.o... o...o.. ..o..o.")
