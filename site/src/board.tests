@@ -191,6 +191,22 @@ test "pointing at a pocket tints just the pockets that border it" {
   expect greenness(player, 3) == "........"
 }
 
+test "a pocket is measured just when it's lit, by the pointer or the keys, shut or open" {
+  set_time_limit(120s)
+  player = returning_player(:pineapple, Work { marks: each(first_answer, one_slip) })
+  for is_open in [false, true, false] {
+    for is_by_keys in [false, true] {
+      if is_by_keys { player.tab.press_in(css("#board"), "right") } else { player.point(1, 4.5) }
+      wait(1s)
+      is_lit = greenness(player, 2).has('g')
+      is_measured = player.tab.texts(css("#readout")).join("") != ""
+      expect (is_lit, is_measured) == (not is_open, not is_open)
+    }
+
+    player.tab.press("o")
+  }
+}
+
 // Has a "g" for each cell that's tinted green, judging by a point that's clear of any clue.
 fn greenness(player: Player, gap: Int) -> Text {
   var text = ""
