@@ -17,6 +17,9 @@ live cursor = match @pointed {
   else => none
 }
 
+// The pockets have moved in an open stack, so none is lit or measured there.
+live lit = if game.is_open { none } else { @cursor }
+
 // If a second finger lands, it starts a stroke of its own, and the first is ignored.
 var stroking_pointer = 0
 
@@ -27,7 +30,7 @@ live scene = BoardScene {
   sheets: warped(sheets_of(game.marked, animation.fan), game.flawed, animation.severity),
   flawed: game.flawed,
   stretch: animation.fan,
-  cursor: if game.is_open { none } else { @cursor },
+  cursor: @lit,
   refused: game.refused,
   hint: game.hint,
 }
@@ -104,5 +107,5 @@ pub view Board() {
     on.keydown={press_key(event)}
     on.blur={@pointed = none}
   ></canvas>
-  <Readout cursor={@cursor}/>
+  <Readout cursor={@cursor} lit={@lit}/>
 }

@@ -5,9 +5,9 @@ import ./game
 import ./pockets { measure, pocket_at }
 import ./stack { Spot, Stack }
 
-pub view Readout(cursor: Cursor?) {
+pub view Readout(cursor: Cursor?, lit: Cursor?) {
   <p id="readout">
-    if cursor is some(at) { {describe_pocket(game.marked, at)} }
+    if lit is some(at) { {describe_pocket(game.marked, at)} }
   </p>
   <div class="sr-only">
     <p id="cursor" aria-live="polite">
