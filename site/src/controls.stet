@@ -5,7 +5,13 @@ import widgets/shortcuts { Command }
 import ./game
 import ./strokes { Tool }
 
-pub type Action = open | hint | undo | redo
+// Only an action that `repeats` goes on while its key is held. A held H would solve the puzzle.
+pub table Action | repeats: Bool {
+  open           | false
+  hint           | false
+  undo           | true
+  redo           | true
+}
 
 pub const commands: List<Command<Action>> = [
   Command { id: Action.open, label: "Fan it open, or fold it shut", keys: "o" },
@@ -18,6 +24,7 @@ var listener = shortcuts.Listener()
 
 pub fn press_shortcut(key: KeyEvent) {
   chosen = @listener.press(key, commands) else return
+  if key.repeat and not chosen.repeats { return }
   match chosen {
     :open => game.toggle_open()
     :hint => game.ask_for_hint()
