@@ -74,6 +74,16 @@ test "a short pull springs back, a long one opens it, a spin leaves it open and 
   expect player.tab.is_visible("Fan it open")
 }
 
+test "an open ornament can be spun from the keyboard" {
+  player = returning_player(:pineapple, Work { marks: one_slip })
+  player.tab.press("o")
+  wait(1s)
+  front = left_half(player, 0.5)
+  player.tab.press("s")
+  wait(1s)
+  expect left_half(player, 0.5) != front and player.tab.is_visible("Fold it shut")
+}
+
 test "a pull that's interrupted lets the ornament fall shut" {
   player = new_player()
   player.tab.finger_down(css("#stage"), 330.0, 380.0)
