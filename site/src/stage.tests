@@ -84,6 +84,19 @@ test "an open ornament can be spun from the keyboard" {
   expect left_half(player, 0.5) != front and player.tab.is_visible("Fold it shut")
 }
 
+test "whatever a pointer can do to the ornament, a key can do too" {
+  set_time_limit(120s)
+  player = returning_player(:pineapple, Work { marks: one_slip })
+  is_by_keys = each(false, true)
+  steps = [("o", 300.0, 120.0, true), ("s", 200.0, 170.0, true), ("o", 200.0, 200.0, false)]
+  for (key, from, to, is_open) in steps {
+    before = left_half(player, 0.5)
+    if is_by_keys { player.tab.press(key) } else { pull(player, from, to) }
+    wait(1s)
+    expect left_half(player, 0.5) != before and player.tab.is_visible("Fold it shut") == is_open
+  }
+}
+
 test "a pull that's interrupted lets the ornament fall shut" {
   player = new_player()
   player.tab.finger_down(css("#stage"), 330.0, 380.0)
