@@ -17,7 +17,7 @@ It's written in Stet, whose pages are experimental, and it has only been tried i
 - **Point at a pocket** of the shut stack to measure it, and to see which pockets border it.
 - **Fan it open** with the button, or by pulling the ornament. Faults stay marked until they change.
 - **Hint** points out a wrong mark, or shows the next step and the rule that forces it.
-- On the board, the arrows move, Space marks and X crosses out. O opens, H hints and Ctrl+Z undoes.
+- On the board, the arrows move, Space marks and X crosses out. O opens, S spins the open ornament, H hints and Ctrl+Z undoes.
 
 ## The rules
 

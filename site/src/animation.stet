@@ -13,6 +13,10 @@ pub var cheer = 0.0
 
 pub fn pull(share: F64) { @current.pull(share, game.is_open) }
 
+pub fn nudge() {
+  if game.is_open { @current.nudge() }
+}
+
 // If a hand has fanned it far enough, it goes the rest of the way. Otherwise it springs back.
 pub fn let_go() {
   if @current.is_held and @fan > 0.35 and not game.is_open { game.open() }

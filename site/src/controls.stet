@@ -2,12 +2,14 @@
 import icons { Icon }
 import widgets/dialog
 import widgets/shortcuts { Command }
+import ./animation
 import ./game
 import ./strokes { Tool }
 
 // Only an action that `repeats` goes on while its key is held. A held H would solve the puzzle.
 pub table Action | repeats: Bool {
   open           | false
+  spin | true
   hint           | false
   undo           | true
   redo           | true
@@ -15,6 +17,7 @@ pub table Action | repeats: Bool {
 
 pub const commands: List<Command<Action>> = [
   Command { id: Action.open, label: "Fan it open, or fold it shut", keys: "o" },
+  Command { id: Action.spin, label: "Spin it while it's open", keys: "s" },
   Command { id: Action.hint, label: "Show a hint, or carry it out", keys: "h" },
   Command { id: Action.undo, label: "Undo", keys: "mod+z" },
   Command { id: Action.redo, label: "Redo", keys: "mod+shift+z" },
@@ -27,6 +30,7 @@ pub fn press_shortcut(key: KeyEvent) {
   if key.repeat and not chosen.repeats { return }
   match chosen {
     :open => game.toggle_open()
+    :spin => animation.nudge()
     :hint => game.ask_for_hint()
     :undo => game.step_back()
     :redo => game.step_forward()

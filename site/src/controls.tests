@@ -17,7 +17,7 @@ test "a key that's held acts once, unless it's one that steps along" {
   player = new_player()
   player.press(0, 2)
   player.point(2, 2.0)
-  once = commands.filter(it => it.id is not :undo | :redo).map(it => Text(it.keys))
+  once = commands.filter(it => it.id is not :spin | :undo | :redo).map(it => Text(it.keys))
   for key in once + ["x", "space", "enter"] {
     before = player.tab.screen()
     player.tab.key_down(key)

@@ -51,6 +51,9 @@ pub fn Motion.pull(edit self, share: F64, is_open: Bool) {
   }
 }
 
+// A key turns it a little way, in the direction that it drifts.
+pub fn Motion.nudge(edit self) { @turn -= tau / 32.0 }
+
 // Slows as it gets near, but does arrive, so that the board can stop redrawing.
 fn approach(from: F64, to: F64, seconds: F64) -> F64 {
   reach = (2.6 * (to - from).abs() + 0.2) * seconds
