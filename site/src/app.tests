@@ -1,4 +1,4 @@
-import test_tabs { becomes_true, css, role }
+import test_tabs { becomes_true, css, open_blank_tab, role }
 import ./playing { first_answer, new_player }
 
 with test_tabs
@@ -12,6 +12,15 @@ test "the largest puzzle fits a phone, a tablet and a laptop" {
     button = tab.bounding_box("Fan it open")
     expect button.y + button.height <= 800.0
   }
+}
+
+test "New puzzle is on the screen of a phone, where buttons are larger" {
+  tab = open_blank_tab()
+  tab.add_touch_screen()
+  tab.resize(360, 740)
+  tab.visit("/")
+  button = tab.bounding_box("New puzzle")
+  expect button.x + button.width <= 360.0
 }
 
 test "random use breaks nothing" {
