@@ -1,5 +1,8 @@
+import json
 import test_tabs { becomes_true, css, open_blank_tab, role }
+import ./ornaments { Ornament }
 import ./playing { first_answer, new_player }
+import ./progress { Progress, Work }
 
 with test_tabs
 
@@ -21,6 +24,35 @@ test "New puzzle is on the screen of a phone, where buttons are larger" {
   tab.visit("/")
   button = tab.bounding_box("New puzzle")
   expect button.x + button.width <= 360.0
+}
+
+// With only the Queen pineapple left to make, the buttons under the board are at their longest.
+test "every control fits on every screen, with a mouse or a finger" {
+  set_time_limit(120s)
+  var saved = Progress { latest: "balloon" }
+  for it in Ornament.all.filter(it => it != :queen) {
+    answer = it.puzzle(1).answer.written()
+    saved.works[it.name] = Work { marks: answer, hung: answer }
+  }
+
+  tab = open_blank_tab()
+  if each(true, false) { tab.add_touch_screen() }
+  tab.store(:local, "paper-pineapple", json.encode(saved))
+  tab.set_reduced_motion(true)
+  tab.set_frame_rate(4)
+  tab.visit("/")
+  for _ in ["shut", "finished"] {
+    for width in [320, 344, 360, 375, 393, 412, 520, 768, 900, 1280] {
+      tab.resize(width, 800)
+      expect not tab.overflows_horizontally(css("html, .worktop, .worktop button"))
+      card = tab.bounding_box(css(".worktop"))
+      for button in tab.bounding_boxes(css(".worktop button")) {
+        expect card.x < button.x and button.x + button.width < card.x + card.width
+      }
+    }
+
+    tab.press("o")
+  }
 }
 
 test "random use breaks nothing" {
