@@ -189,3 +189,11 @@ canvas { user-select: none; -webkit-tap-highlight-color: transparent; }
   .worktop { font-size: 0.85rem; }
   #status { min-height: 4.5em; }
 }
+
+/* Buttons are larger on a touch screen, so the toolbar gives up what it can to keep to one row. */
+@media (max-width: 25rem) {
+  .toolbar { flex: 0 0 100%; min-width: 0; gap: 0; }
+  .toolbar .segmented { flex: none; }
+  .toolbar .segmented svg { display: none; }
+  .toolbar > button { flex-shrink: 1; min-width: 0; }
+}
