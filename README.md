@@ -72,7 +72,7 @@ It's all in site/src.
 | Solving and setting | fitting, solver, setter, hints, ornaments |
 | Shapes and movement | honeycomb, ring, outlines, board_layout, motion |
 | Painting | board_picture, ornament_picture, trimmings, confetti, drawing, inks |
-| State | game, progress, animation |
+| State | game, progress, animation, screen |
 | Views | app, board, readout, stage, garland, controls, status, help |
 
 A saved game has its puzzle's number and not its clues. So a change to the setter, to what the solver can deduce, or to the ornaments' order would leave saved marks on a different puzzle. The fingerprints in ornaments.tests are there to catch that.

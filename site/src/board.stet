@@ -6,6 +6,7 @@ import ./board_picture { BoardScene }
 import ./game
 import ./honeycomb { sheets_of, warped }
 import ./readout { Readout }
+import ./screen
 import ./stack { Spot }
 import ./strokes { Tool }
 
@@ -40,9 +41,9 @@ var resizes = 0
 fn keep_drawn(canvas: HTMLCanvasElement) {
   ResizeObserver(_ => @resizes += 1).observe(canvas)
   loop {
-    drawn = (@scene, @resizes)
+    drawn = (@scene, @resizes, screen.pixel_ratio)
     @scene.draw(canvas)
-    await until (@scene, @resizes) != drawn
+    await until (@scene, @resizes, screen.pixel_ratio) != drawn
   }
 }
 

@@ -25,7 +25,7 @@ test "every canvas stays sharp as the window's width and its screen change" {
   tab = new_player().tab
   tab.click("How to play")
   for (width, pixel_ratio) in [
-    (1280, 1.0), (1280, 2.0), (1280, 3.0), (400, 3.0), (400, 1.5), (1280, 1.0),
+    (1280, 1.0), (1280, 2.0), (1280, 3.0), (400, 3.0), (400, 1.1), (400, 1.75), (1280, 1.0),
   ] {
     tab.resize(width, 800, pixel_ratio: pixel_ratio)
     expect becomes_true(2s, () => are_all_sharp(tab, pixel_ratio))

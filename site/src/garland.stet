@@ -7,6 +7,7 @@ import ./honeycomb { sheets_of }
 import ./ornament_picture { OrnamentScene, picture_height, picture_width }
 import ./ornaments { Ornament }
 import ./ring { ring_of }
+import ./screen
 import ./stack { Stack }
 
 pub view Garland() {
@@ -24,7 +25,7 @@ pub view Garland() {
         key={hung?.written() else ""}
         class.unfinished={hung is none}
         style.aspect-ratio="{picture_width} / {picture_height}"
-        on.mount={keep_drawn(element, ornament)}
+        on.mount={await keep_drawn(element, ornament)}
       ></canvas>
       <span>
         {ornament.title}
@@ -36,6 +37,10 @@ pub view Garland() {
 
 fn keep_drawn(canvas: HTMLCanvasElement, ornament: Ornament) {
   ResizeObserver(_ => draw(canvas, ornament)).observe(canvas)
+  loop {
+    await screen.next_pixel_ratio()
+    draw(canvas, ornament)
+  }
 }
 
 fn draw(canvas: HTMLCanvasElement, ornament: Ornament) {

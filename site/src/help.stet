@@ -7,6 +7,7 @@ import ./board_picture { BoardScene }
 import ./clues { Clue }
 import ./controls { commands }
 import ./honeycomb { sheets_of }
+import ./screen
 import ./stack { Spot, Stack }
 
 const example = Stack.parse("..o..o o...o. .o.o..") else panic("the example is a stack")
@@ -41,7 +42,7 @@ view Help(on.close) {
       role="img"
       aria-label="A pocket that's 4 cells long, with 2 pockets above it and 3 below"
       style.aspect-ratio="{board_width(example)} / {board_height(example)}"
-      on.mount={keep_drawn(element)}
+      on.mount={await keep_drawn(element)}
     ></canvas>
     <ul>
       <li>
@@ -75,6 +76,10 @@ view Help(on.close) {
 
 fn keep_drawn(canvas: HTMLCanvasElement) {
   ResizeObserver(_ => example_scene().draw(canvas)).observe(canvas)
+  loop {
+    await screen.next_pixel_ratio()
+    example_scene().draw(canvas)
+  }
 }
 
 fn example_scene() -> BoardScene {

@@ -8,6 +8,7 @@ import ./game
 import ./honeycomb { sheets_of, warped }
 import ./ornament_picture { OrnamentScene, picture_height, picture_width }
 import ./ring { ring_of }
+import ./screen
 
 live stretched = sheets_of(game.marked, 1.0)
 live shown_ring = ring_of(warped(@stretched, game.flawed, animation.severity))
@@ -25,9 +26,9 @@ var resizes = 0
 fn keep_drawn(canvas: HTMLCanvasElement) {
   ResizeObserver(_ => @resizes += 1).observe(canvas)
   loop {
-    drawn = (@scene, animation.cheer, @resizes)
+    drawn = (@scene, animation.cheer, @resizes, screen.pixel_ratio)
     draw(canvas)
-    await until (@scene, animation.cheer, @resizes) != drawn
+    await until (@scene, animation.cheer, @resizes, screen.pixel_ratio) != drawn
   }
 }
 
