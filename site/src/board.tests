@@ -84,6 +84,13 @@ test "the numbers of other puzzles can be read from the board" {
   expect read_clues(player, 5) == clues_written(Ornament.lantern.puzzle(number))
 }
 
+test "an 8, which is rare, can be read from the board" {
+  set_time_limit(120s)
+  eight = Ornament.bell.puzzle(73).clues.first_where(it => it.number == 8) else panic("it has one")
+  player = returning_player(:bell, Work { number: 73 }, pixel_ratio: 3.0)
+  expect read_clue(player, eight.gap, eight.cell) == "<8>"
+}
+
 test "a press glues a spot, a second lifts it, and the other button or tool crosses out" {
   player = new_player()
   player.glue("o.o...o")
