@@ -54,7 +54,7 @@ The claims and the code share the few lines that read a stack: `has_spot`, `mark
 
 ## What's only tested
 
-- **That the ornament is made only from your glue (rule 7).** The sheets' shapes meet at the glue and nowhere else, on scattered stacks of all six sizes. Page tests then find those shapes in the pixels: on the board, on the stage when it's folded, held or open, and on the garland. Those are still pictures, seen from the front. A folded ornament on the garland isn't traced.
+- **That the ornament is made only from your glue (rule 7).** The sheets' shapes meet at the glue and nowhere else, on scattered stacks of all six sizes. Page tests then find those shapes in the pixels: on the board, on the stage when it's folded, held or open, and on the garland. Those are still pictures, seen from the front. A folded ornament on the garland isn't traced, but looks the same for two different puzzles.
 - **That the clues are drawn as they are.** Tests read the place, kind and number of each from the pixels of three puzzles. The numbers in those go up to 7, and an 8 is read from a fourth. A diamond could say 9 or 10, but too rarely for one to have been found.
 - **That a saved number keeps its puzzle.** Every clue of 16 puzzles of each ornament is pinned, and one of each is also read from the page.
 - **That the setter finishes.** Every gap that it accepts is tried, and leaves a way to glue the next. Beyond that it relies on chance.

@@ -1,5 +1,5 @@
 import json
-import test_tabs { css, role, wait }
+import test_tabs { TestColor, css, role, wait }
 import ./ornaments { Ornament }
 import ./playing { Player, first_answer, new_player, one_slip, returning_player }
 import ./progress { Progress, Work }
@@ -138,6 +138,22 @@ test "each ornament hangs with the glue that finished it, though its board has m
     (picture, hung) = (on_garland(player, ornament), saved.work_on(ornament).hung)
     expect picture.is_made_from(hung) and not picture.is_made_from(hung.replace("o", "."))
   }
+}
+
+// A line down the edges of the first ornament's sheets, where they lie when it's folded.
+fn folded_edges(picture: Picture) -> List<TestColor> {
+  List.filled_by(20, i => picture.tab.color_at(picture.canvas, 38.0, 36.0 + 1.7 * F64(i)))
+}
+
+// Its sheets are too close together to trace, so this compares two puzzles.
+test "an unfinished ornament on the garland looks the same whatever its answer is" {
+  set_time_limit(120s)
+  player = returning_player(:pineapple, Work {}, pixel_ratio: 5.0)
+  first = folded_edges(on_garland(player, :pineapple))
+  player.tab.click("New puzzle")
+  player.tab.reload()
+  expect heading(player) == "Pineapple No. 2" and first.all(pixel => pixel.a == 255)
+  expect folded_edges(on_garland(player, :pineapple)) == first
 }
 
 test "a hung ornament is replaced by the next sound one, and not by a flawed one" {
