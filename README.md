@@ -11,13 +11,23 @@ It's written in Stet, whose pages are experimental, and it has only been tried i
     stet prove          # proves the claims
     stet release        # writes the site to site/dist
 
+## Open questions
+
+The spec doesn't settle these, so each says what happens now.
+
+- **Should Undo outlast a reload, or a look at another ornament?** It doesn't, and Clear the marks doesn't ask first, so marks that are cleared just before either are gone.
+- **Should there be a way back to an earlier puzzle?** New puzzle only counts up.
+- **Should saves outlast a browser that's killed?** They're in local storage, which can lose its last minute then.
+- **Should a finger be able to measure a pocket without marking?** Any tap on the board marks the nearest spot.
+- **Should a press wait for the stack to fold?** One that comes while it's folding goes by where the spots will be, though faults may still be holding the glue somewhere else.
+
 ## How to play
 
 - **Press a dot** to glue it. To cross spots out, drag along a gap, right-click, or pick Cross out.
 - **Point at a pocket** of the shut stack to measure it, and to see which pockets border it.
 - **Fan it open** with the button, or by pulling the ornament. Faults stay marked until they change.
 - **Hint** points out a wrong mark, or shows the next step and the rule that forces it.
-- On the board, the arrows move, Space marks and X crosses out. O opens, S spins the open ornament, H hints and Ctrl+Z undoes.
+- On the board, the arrows move, Space marks and X crosses out. O opens, S spins the open ornament, H hints and Ctrl+Z undoes. Only the arrows, S, Undo and Redo repeat when they're held.
 
 ## The rules
 
@@ -42,7 +52,8 @@ These hold for every input, whenever the code returns. They're about values, and
 - Each broken rule gets a fault, and no other does. It's in the clue's own pocket, or the longest of a gap that's short of glue, and gapes or is pinched as the rules above say, also where a pocket has several (clues.stet).
 - A hint points out a wrong mark if there is one, and never a right one. Otherwise it says that you've found it all just when you have (hints.stet).
 - Any other hint keeps all of your marks, and adds at least one, all of them right. The one rule that it names forces them, given your marks and any other clue in the same pocket (hints.stet).
-- A press toggles its own spot, unless that would put glue above glue, and changes no other. Once a stroke has reached another spot it's a drag, even if it comes back. A drag crosses out the unglued spots of its gap from end to end, or rubs them out if it starts on a cross with Cross out. It changes no others, and never adds or removes glue (strokes.stet).
+- A press toggles its own spot, unless that would put glue above glue, and changes no other.
+- Once a press has moved nearer to another spot it's a drag, even if it comes back. A drag crosses out the unglued spots of its gap from end to end, or rubs them out if it starts on a cross with Cross out. It changes no others, and never adds or removes glue (strokes.stet).
 - A save replaces a puzzle and its marks just when they're the ones that the page says it was showing. It leaves what's hung alone, and neither that nor hanging an ornament changes another ornament's work (progress.stet).
 
 The claims and the code share the few lines that read a stack: `has_spot`, `mark`, `is_glued`, `is_blocked` and `is_undecided` in stack.stet, and `has_cell` in pockets.stet. So read those as part of the claims, along with `is_wrong` in hints.stet and `is_refused_by` in strokes.stet.
@@ -60,6 +71,7 @@ The claims and the code share the few lines that read a stack: `has_spot`, `mark
 - **That the setter finishes.** Every gap that it accepts is tried, and leaves a way to glue the next. Beyond that it relies on chance.
 - **That hints always have a next step,** by following them to the end on each ornament. Small puzzles are also checked for one answer by trying every gluing, with separate code.
 - **That the page shows the hint and the faults for the marks that are on the table.** game.stet's two claims check that after every event of a page test.
+- **That tabs don't lose each other's work.** The rule for a save is proved, but not that the page passes it what was on show, or that Undo is wiped just when another tab changes the same puzzle or its marks.
 - **The rest of the page:** its controls, sentences, undo, saving and layout, which spot the pointer is at, and where hints and faults are drawn.
 
 ## The code
@@ -77,6 +89,6 @@ It's all in site/src.
 
 A saved game has its puzzle's number and not its clues. So a change to the setter, to what the solver can deduce, or to the ornaments' order would leave saved marks on a different puzzle. The fingerprints in ornaments.tests are there to catch that.
 
-Tabs share one save. If a tab has missed a change to its puzzle or marks, the next thing that's done there brings up the newer work in place of changing it.
+Tabs share one save. If a tab has missed a change to its puzzle or marks, its next mark or New puzzle is dropped, and the newer work comes up instead. Two saves within a few milliseconds of each other can still lose one, since a browser has no lock on its storage.
 
 The page uses Stet's look, icons, tabs, dialog, tooltips, shortcuts, extra/undo and extra/gestures. It leaves out toasts, because each message is about something on the board and has to stay beside it. The board doesn't use extra/gestures, since a stroke starts at the press and goes by spots and not by distance.

@@ -9,7 +9,7 @@ import ./strokes { Tool }
 // Only an action that `repeats` goes on while its key is held. A held H would solve the puzzle.
 pub table Action | repeats: Bool {
   open           | false
-  spin | true
+  spin           | true
   hint           | false
   undo           | true
   redo           | true
