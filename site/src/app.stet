@@ -9,6 +9,11 @@ import ./help { Key }
 import ./stage { Stage }
 import ./status { Status }
 
+// Undo doesn't outlast a reload, so no control may clear unfinished marks without a yes.
+claim before game.clear {
+  game.has_unfinished_marks returned false or dialog.confirm returned true
+}
+
 view Page() {
   <div class="page light" on.keydown={press_shortcut(event)}>
     <header class="masthead">

@@ -41,7 +41,7 @@ action new_puzzle() {
   skip if running
 
   leaving = game.draft
-  if game.has_unfinished_marks {
+  if game.has_unfinished_marks() {
     is_sure = await dialog.confirm(
       "Leave this puzzle?",
       detail: "Your marks on it will be lost.",

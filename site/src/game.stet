@@ -35,7 +35,6 @@ var history = History<Stack>.new()
 pub live can_undo = @history.can_undo()
 pub live can_redo = @history.can_redo()
 pub live has_marks = @settled != @puzzle.blank()
-pub live has_unfinished_marks = @has_marks and @draft.marks != @progress.work_on(@ornament).hung
 
 pub var tool = Tool.glue
 
@@ -57,6 +56,10 @@ pub live flawed = one_per_pocket(@current_faults.filter(fault => @revealed.has(f
 // the puzzle and the marks that are on the table, and not for earlier ones.
 tested claim if @hint is some(shown) { shown == hint_for(@puzzle, @marked) }
 tested claim if @is_open { @flawed == one_per_pocket(faults(@settled, @puzzle.clues)) }
+
+pub fn has_unfinished_marks() -> Bool {
+  @has_marks and @draft.marks != @progress.work_on(@ornament).hung
+}
 
 pub fn choose(chosen: Ornament) {
   if chosen == @ornament { return }

@@ -80,3 +80,7 @@ pub fn Player.drawn(self, gap: Int) -> Text {
 }
 
 pub fn Player.status(self) -> Text { @tab.texts(css("#status")).join("") }
+
+pub fn Player.saved(self) -> Progress {
+  json.decode<Progress>(@tab.stored(:local, "paper-pineapple") else "\{}")
+}

@@ -3,16 +3,12 @@ import json
 import test_tabs { css, role }
 import ./ornaments { Ornament }
 import ./playing { Player, first_answer, new_player, one_slip }
-import ./progress { Progress, Work }
+import ./progress { Work }
 
 with test_tabs
 
-fn saved(player: Player) -> Progress {
-  json.decode<Progress>(player.tab.stored(:local, "paper-pineapple") else "\{}")
-}
-
 fn save_in_other_tab(player: Player, work: Work, is_heard: Bool) {
-  var progress = saved(player)
+  var progress = player.saved()
   progress.works["pineapple"] = work
   player.tab.store(:local, "paper-pineapple", json.encode(progress), is_heard: is_heard)
 }
@@ -22,7 +18,7 @@ test "a press in a tab that missed a save brings that work up, and doesn't repla
   newer = Work { number: 2, marks: one_slip }
   save_in_other_tab(player, newer, false)
   player.press(0, 3)
-  expect saved(player).work_on(:pineapple) == newer
+  expect player.saved().work_on(:pineapple) == newer
   expect player.drawn(0) == ".o..oo."
 }
 
@@ -33,7 +29,7 @@ test "agreeing to leave one puzzle doesn't throw away the next, which another ta
   newer = Work { number: 2, marks: one_slip }
   save_in_other_tab(player, newer, true)
   player.tab.click("Start a new one")
-  expect saved(player).work_on(:pineapple) == newer
+  expect player.saved().work_on(:pineapple) == newer
 }
 
 test "no control changes marks that a tab missed, and the player can carry on from them" {
@@ -44,7 +40,7 @@ test "no control changes marks that a tab missed, and the player can carry on fr
   save_in_other_tab(player, Work { marks: one_slip }, false)
   for control in controls.split(',') { player.tab.click(control) }
 
-  expect saved(player).work_on(:pineapple) == Work { marks: one_slip }
+  expect player.saved().work_on(:pineapple) == Work { marks: one_slip }
   expect player.tab.is_disabled("Undo") and player.tab.is_disabled("Redo")
   player.press(0, 7)
   expect player.drawn(0) == ".o..ooo"
@@ -74,7 +70,7 @@ test "only a save of this ornament's puzzle or marks disturbs what's on the tabl
   player.tab.click("Fan it open")
   if each(true, false) { player.tab.click("Hint") }
   before = unsaved_state(player)
-  var progress = saved(player)
+  var progress = player.saved()
   for ornament in Ornament.all {
     progress.latest = ornament.name
     progress.hang(ornament, ornament.puzzle(1).answer.written())
@@ -101,11 +97,11 @@ test "only a save of this ornament's puzzle or marks disturbs what's on the tabl
 test "a press that turns up a missed save of another ornament is kept, and can be undone" {
   player = new_player()
   player.press(0, 2)
-  var progress = saved(player)
+  var progress = player.saved()
   progress.works["bell"] = Work { number: 2 }
   player.tab.store(:local, "paper-pineapple", json.encode(progress), is_heard: false)
   player.press(0, 5)
-  expect player.drawn(0) == ".o..o.." and saved(player).work_on(:bell).number == 2
+  expect player.drawn(0) == ".o..o.." and player.saved().work_on(:bell).number == 2
   for _ in 0..2 { player.tab.click("Undo") }
   expect player.drawn(0) == "......."
 }
