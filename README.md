@@ -15,7 +15,7 @@ It's written in Stet, whose pages are experimental, and it has only been tried i
 
 The spec doesn't settle these, so each says what happens now.
 
-- **Should Undo outlast a reload, or a look at another ornament?** It doesn't, and Clear the marks doesn't ask first, so marks that are cleared just before either are gone.
+- **Should Undo outlast a reload, or a look at another ornament?** It doesn't.
 - **Should there be a way back to an earlier puzzle?** New puzzle only counts up.
 - **Should saves outlast a browser that's killed?** They're in local storage, which can lose its last minute then.
 - **Should a finger be able to measure a pocket without marking?** Any tap on the board marks the nearest spot.
@@ -27,6 +27,7 @@ The spec doesn't settle these, so each says what happens now.
 - **Point at a pocket** of the shut stack to measure it, and to see which pockets border it.
 - **Fan it open** with the button, or by pulling the ornament. Faults stay marked until they change.
 - **Hint** points out a wrong mark, or shows the next step and the rule that forces it.
+- **Clear the marks** and **New puzzle** ask first, unless the board is blank or its marks are the ones that hang on the garland. One Undo brings cleared marks back.
 - On the board, the arrows move, Space marks and X crosses out. O opens, S spins the open ornament, H hints and Ctrl+Z undoes. Only the arrows, S, Undo and Redo repeat when they're held.
 
 ## The rules
@@ -55,6 +56,8 @@ These hold for every input, whenever the code returns. They're about values, and
 - A press toggles its own spot, unless that would put glue above glue, and changes no other.
 - Once a press has moved nearer to another spot it's a drag, even if it comes back. A drag crosses out the unglued spots of its gap from end to end, or rubs them out if it starts on a cross with Cross out. It changes no others, and never adds or removes glue (strokes.stet).
 - A save replaces a puzzle and its marks just when they're the ones that the page says it was showing. It leaves what's hung alone, and neither that nor hanging an ornament changes another ornament's work (progress.stet).
+
+One more is about the page itself, and relies on Stet's experimental model of pages: no control calls Clear without a yes, unless `has_unfinished_marks` in game.stet says that there are none (app.stet). What that function answers, and that the yes is about the marks that get cleared, are only tested.
 
 The claims and the code share the few lines that read a stack: `has_spot`, `mark`, `is_glued`, `is_blocked` and `is_undecided` in stack.stet, and `has_cell` in pockets.stet. So read those as part of the claims, along with `is_wrong` in hints.stet and `is_refused_by` in strokes.stet.
 
@@ -89,6 +92,6 @@ It's all in site/src.
 
 A saved game has its puzzle's number and not its clues. So a change to the setter, to what the solver can deduce, or to the ornaments' order would leave saved marks on a different puzzle. The fingerprints in ornaments.tests are there to catch that.
 
-Tabs share one save. If a tab has missed a change to its puzzle or marks, its next mark or New puzzle is dropped, and the newer work comes up instead. Two saves within a few milliseconds of each other can still lose one, since a browser has no lock on its storage.
+Tabs share one save. If a tab has missed a change to its puzzle or marks, its next mark, Clear or New puzzle is dropped, and the newer work comes up instead. The same goes for a change that comes while Clear or New puzzle is asking. Two saves within a few milliseconds of each other can still lose one, since a browser has no lock on its storage.
 
 The page uses Stet's look, icons, tabs, dialog, tooltips, shortcuts, extra/undo and extra/gestures. It leaves out toasts, because each message is about something on the board and has to stay beside it. The board doesn't use extra/gestures, since a stroke starts at the press and goes by spots and not by distance.

@@ -123,7 +123,7 @@ test "a drag is one step to undo and redo, and so is clearing" {
   player.tab.press("ctrl+z")
   expect player.drawn(2) == "..o...."
   player.tab.click("Redo")
-  player.tab.click("Clear the marks")
+  player.clear()
   expect player.drawn(2) == "......."
   player.tab.click("Undo")
   expect player.drawn(2) == ".xoxx.."

@@ -1,6 +1,6 @@
 // When Clear the marks asks first, and what each answer does.
 import test_tabs { css, role }
-import ./playing { Player, first_answer, new_player, one_slip, returning_player }
+import ./playing { Player, first_answer, new_player, no_marks, one_slip, returning_player }
 import ./progress { Work }
 
 with test_tabs
@@ -54,4 +54,58 @@ test "Clear and New puzzle ask unless the marks are the ones that hang" {
   player.tab.click(each("Clear the marks", "New puzzle"))
   expect player.tab.is_visible("Keep working") == asks
   expect (saved_work(player) == work) == asks
+}
+
+test "Clear waits for a yes, and then one Undo brings the marks back" {
+  set_time_limit(120s)
+  player = new_player()
+  player.glue(".o..o..")
+  player.tab.click("Clear the marks")
+  expect player.tab.is_visible("Clear your marks?")
+  player.tab.click("Keep working")
+  expect player.drawn(0) == ".o..o.."
+  player.tab.click("Clear the marks")
+  player.tab.reload()
+  expect player.drawn(0) == ".o..o.."
+  player.clear()
+  expect player.board() == no_marks and saved_work(player).marks == no_marks
+  player.tab.click("Undo")
+  expect player.drawn(0) == ".o..o.." and player.tab.is_disabled("Undo")
+}
+
+test "Keep working and Escape leave the hint, the open stack, Undo and Redo as they were" {
+  set_time_limit(120s)
+  player = new_player()
+  player.glue(".o..oo.")
+  player.tab.click("Undo")
+  player.tab.click(each("Hint", "Fan it open"))
+  before = (player.unsaved_state(), player.saved())
+  player.tab.click("Clear the marks")
+  if each(true, false) { player.tab.click("Keep working") } else { player.tab.press("escape") }
+  expect not player.tab.is_visible("Clear your marks?")
+  expect (player.unsaved_state(), player.saved()) == before
+}
+
+test "marks that have been hung are cleared without asking, and the ornament stays up" {
+  set_time_limit(120s)
+  player = new_player()
+  player.glue(first_answer)
+  player.tab.click("Fan it open")
+  player.tab.click("Clear the marks")
+  expect saved_work(player) == Work { marks: no_marks, hung: first_answer }
+  expect not player.tab.is_visible("Clear your marks?")
+  expect player.tab.has_text(css("[role=tab]:first-child"), ", finished")
+}
+
+test "marks that the browser had no room to save can still be cleared and brought back" {
+  set_time_limit(120s)
+  player = new_player()
+  player.press(0, 2)
+  player.tab.set_storage_full(true)
+  player.press(0, 5)
+  expect player.drawn(0) == ".o..o.."
+  player.clear()
+  expect player.drawn(0) == "......."
+  player.tab.click("Undo")
+  expect player.drawn(0) == ".o..o.."
 }

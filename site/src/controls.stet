@@ -37,6 +37,18 @@ pub fn press_shortcut(key: KeyEvent) {
   }
 }
 
+action clear_marks() {
+  skip if running
+
+  seen = game.draft
+  if game.has_unfinished_marks() {
+    is_sure = await dialog.confirm("Clear your marks?", accept: "Clear them", decline: "Keep working")
+    if not is_sure { return }
+  }
+
+  game.clear(seen)
+}
+
 action new_puzzle() {
   skip if running
 
@@ -74,7 +86,7 @@ pub view Toolbar() {
     <IconButton label="Redo" disabled={not game.can_redo} on.click={game.step_forward()}>
       <Icon name={icons.redo_2}/>
     </IconButton>
-    <IconButton label="Clear the marks" disabled={not game.has_marks} on.click={game.clear()}>
+    <IconButton label="Clear the marks" disabled={not game.has_marks} on.click={clear_marks()}>
       <Icon name={icons.eraser}/>
     </IconButton>
     <IconButton label="New puzzle" on.click={new_puzzle()}><Icon name={icons.shuffle}/></IconButton>

@@ -123,7 +123,11 @@ pub fn end_stroke() {
   if ended.is_refused_by(@settled) { @refused = ended.start }
 }
 
-pub fn clear() { settle(@puzzle.blank()) }
+// The player agreed to lose the marks that they saw, and not any that have been saved since.
+pub fn clear(seen: Draft) {
+  @saved.read_again()
+  if @draft == seen { settle(@puzzle.blank()) }
+}
 
 pub fn step_back() {
   var marks = copy @settled

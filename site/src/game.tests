@@ -91,7 +91,7 @@ test "a hint doesn't outlast its marks or its puzzle" {
   expect player.tab.is_visible("Mark it")
   match each("undo", "clear", "ornament", "other tab") {
     "undo" => player.tab.click("Undo")
-    "clear" => player.tab.click("Clear the marks")
+    "clear" => player.clear()
     "ornament" => player.tab.click(role(:tab, "Strawberry"))
     else => player.tab.store(:local, "paper-pineapple", `{"works":{"pineapple":{"number":2}}}`)
   }

@@ -21,7 +21,7 @@ test "only a sound ornament is hung, and it stays through a new puzzle and a rel
   player.glue(one_slip)
   player.tab.click("Fan it open")
   expect not is_first_drawn_open(player)
-  player.tab.click("Clear the marks")
+  player.clear()
   player.glue(first_answer)
   player.tab.click("Fan it open")
   expect is_first_drawn_open(player) and player.tab.is_visible("Next: Strawberry")

@@ -4,6 +4,8 @@ import test_tabs { BrowserTab, css, open_blank_tab, open_tab }
 import ./ornaments { Ornament }
 import ./progress { Progress, Work }
 
+pub const no_marks = "....... ....... ....... ......."
+
 // The glue of the puzzle that the page starts with.
 pub const first_answer = ".o..oo. ..oo... .o...o. ...o..o"
 
@@ -65,6 +67,11 @@ pub fn Player.glue(self, text: Str) {
   }
 }
 
+pub fn Player.clear(self) {
+  @tab.click("Clear the marks")
+  @tab.click("Clear them")
+}
+
 // Reads the glue and the player's crosses in a gap back from the pixels.
 pub fn Player.drawn(self, gap: Int) -> Text {
   var text = ""
@@ -79,8 +86,16 @@ pub fn Player.drawn(self, gap: Int) -> Text {
   text
 }
 
+// The glue and crosses of a pineapple, as `Stack.written` gives them.
+pub fn Player.board(self) -> Text { [0, 1, 2, 3].map(gap => @drawn(gap)).join(" ") }
+
 pub fn Player.status(self) -> Text { @tab.texts(css("#status")).join("") }
 
 pub fn Player.saved(self) -> Progress {
   json.decode<Progress>(@tab.stored(:local, "paper-pineapple") else "\{}")
+}
+
+// The sentence, the buttons and the steps to undo and redo, none of which are in the save.
+pub fn Player.unsaved_state(self) -> (List<Text>, Bool, Bool) {
+  (@tab.texts(css(".worktop > footer")), @tab.is_enabled("Undo"), @tab.is_enabled("Redo"))
 }
