@@ -40,13 +40,14 @@ test "no one press of any button on the worktop changes the saved marks" {
   }
 }
 
-test "Clear and New puzzle ask unless the marks are the ones that hang" {
+test "Clear and New puzzle ask unless the marks finish this puzzle, and hang" {
   set_time_limit(120s)
   (work, asks) = each(
     (Work { marks: one_slip }, true),
     (Work { marks: "x...... ....... ....... ......." }, true),
     (Work { marks: first_answer }, true),
     (Work { marks: one_slip, hung: first_answer }, true),
+    (Work { number: 2, marks: first_answer, hung: first_answer }, true),
     (Work { marks: first_answer, hung: first_answer }, false),
   )
 
