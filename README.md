@@ -27,7 +27,7 @@ The spec doesn't settle these, so each says what happens now.
 - **Point at a pocket** of the shut stack to measure it, and to see which pockets border it.
 - **Fan it open** with the button, or by pulling the ornament. Faults stay marked until they change.
 - **Hint** points out a wrong mark, or shows the next step and the rule that forces it.
-- **Clear the marks** and **New puzzle** ask first, unless the board is blank or its marks are the ones that hang on the garland. One Undo brings cleared marks back.
+- **Clear the marks** and **New puzzle** ask first, unless the board is blank or its marks finish this puzzle and hang on the garland. One Undo brings cleared marks back.
 - On the board, the arrows move, Space marks and X crosses out. O opens, S spins the open ornament, H hints and Ctrl+Z undoes. Only the arrows, S, Undo and Redo repeat when they're held.
 
 ## The rules

@@ -57,8 +57,10 @@ pub live flawed = one_per_pocket(@current_faults.filter(fault => @revealed.has(f
 tested claim if @hint is some(shown) { shown == hint_for(@puzzle, @marked) }
 tested claim if @is_open { @flawed == one_per_pocket(faults(@settled, @puzzle.clues)) }
 
+// What hangs may be from an earlier puzzle, so marks that match it have to be sound here too.
 pub fn has_unfinished_marks() -> Bool {
-  @has_marks and @draft.marks != @progress.work_on(@ornament).hung
+  is_hung = @draft.marks == @progress.work_on(@ornament).hung
+  @has_marks and not (is_hung and faults(@settled, @clues).is_empty())
 }
 
 pub fn choose(chosen: Ornament) {
