@@ -25,6 +25,7 @@ The spec doesn't settle these, so each says what happens now.
 
 - **Press a dot** to glue it. To cross spots out, drag along a gap, right-click, or pick Cross out.
 - **Point at a pocket** of the shut stack to measure it, and to see which pockets border it.
+- **Hold a finger** on the shut stack for half a second to do the same, with either tool. It can then slide to any pocket, and the last one stays lit when you lift it. A hold leaves your marks, Undo, Redo and the hint as they were, and doesn't scroll the page. Until the half second is up, the finger shows the mark that a tap would make, and it's a drag if it moves nearer to another spot. A second finger can still tap or drag during a hold.
 - **Fan it open** with the button, or by pulling the ornament. Faults stay marked until they change.
 - **Hint** points out a wrong mark, or shows the next step and the rule that forces it.
 - **Clear the marks** and **New puzzle** ask first, unless the board is blank or its marks finish this puzzle and hang on the garland. One Undo brings cleared marks back.
@@ -55,6 +56,7 @@ These hold for every input, whenever the code returns. They're about values, and
 - Any other hint keeps all of your marks, and adds at least one, all of them right. The one rule that it names forces them, given your marks and any other clue in the same pocket (hints.stet).
 - A press toggles its own spot, unless that would put glue above glue, and changes no other.
 - Once a press has moved nearer to another spot it's a drag, even if it comes back. A drag crosses out the unglued spots of its gap from end to end, or rubs them out if it starts on a cross with Cross out. It changes no others, and never adds or removes glue (strokes.stet).
+- A hold stays a hold wherever it goes, and changes no mark. A drag never turns into one (strokes.stet).
 - A save replaces a puzzle and its marks just when they're the ones that the page says it was showing. It leaves what's hung alone, and neither that nor hanging an ornament changes another ornament's work (progress.stet).
 
 One more is about the page itself, and relies on Stet's experimental model of pages: no control calls Clear without a yes, unless `has_unfinished_marks` in game.stet says that there are none (app.stet). What that function answers, and that the yes is about the marks that get cleared, are only tested.
@@ -75,6 +77,7 @@ The claims and the code share the few lines that read a stack: `has_spot`, `mark
 - **That hints always have a next step,** by following them to the end on each ornament. Small puzzles are also checked for one answer by trying every gluing, with separate code.
 - **That the page shows the hint and the faults for the marks that are on the table.** game.stet's two claims check that after every event of a page test.
 - **That tabs don't lose each other's work.** The rule for a save is proved, but not that the page passes it what was on show, or that Undo is wiped just when another tab changes the same puzzle or its marks.
+- **That a finger is a hold after half a second,** that it then measures what a mouse would, and that it leaves Undo, Redo and the hint alone. The tests use Chromium's simulated touches, and it hasn't been tried on a real phone.
 - **The rest of the page:** its controls, sentences, undo, saving and layout, which spot the pointer is at, and where hints and faults are drawn.
 
 ## The code
@@ -94,4 +97,4 @@ A saved game has its puzzle's number and not its clues. So a change to the sette
 
 Tabs share one save. If a tab has missed a change to its puzzle or marks, its next mark, Clear or New puzzle is dropped, and the newer work comes up instead. The same goes for a change that comes while Clear or New puzzle is asking. Two saves within a few milliseconds of each other can still lose one, since a browser has no lock on its storage.
 
-The page uses Stet's look, icons, tabs, dialog, tooltips, shortcuts, extra/undo and extra/gestures. It leaves out toasts, because each message is about something on the board and has to stay beside it. The board doesn't use extra/gestures, since a stroke starts at the press and goes by spots and not by distance.
+The page uses Stet's look, icons, tabs, dialog, tooltips, shortcuts, extra/undo and extra/gestures. It leaves out toasts, because each message is about something on the board and has to stay beside it. The board doesn't use extra/gestures, since a stroke starts at the press and goes by spots and not by distance, and that part has no long press.

@@ -30,7 +30,7 @@ body {
 
 .page :is(h1, h2, p) { margin: 0; }
 
-canvas { user-select: none; -webkit-tap-highlight-color: transparent; }
+canvas { -webkit-user-select: none; user-select: none; -webkit-tap-highlight-color: transparent; }
 
 .masthead {
   display: flex;
@@ -110,7 +110,8 @@ canvas { user-select: none; -webkit-tap-highlight-color: transparent; }
 .toolbar { display: flex; gap: 0.15rem; align-items: center; }
 .toolbar .segmented { margin-right: 0.4rem; }
 
-/* A finger can still scroll the page from the board, since strokes only go sideways. */
+/* A finger can still scroll the page from the board, since strokes only go sideways. A hold can go
+   any way, so board.stet stops the scrolling then. */
 #board {
   display: block;
   width: min(100%, max(20rem, 100svh - 24.5rem) * var(--shape));

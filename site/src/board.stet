@@ -10,6 +10,8 @@ import ./screen
 import ./stack { Spot }
 import ./strokes { Tool }
 
+const hold_ms = 500
+
 var pointed: Cursor? = none
 
 // A cursor that's left over from a larger puzzle points at nothing.
@@ -23,6 +25,9 @@ live lit = if game.is_open { none } else { @cursor }
 
 // If a second finger lands, it starts a stroke of its own, and the first is ignored.
 var stroking_pointer = 0
+
+// For each finger that's on the shut stack and isn't dragging, the time from which it's a hold.
+var holds_from = Map<Int, F64>()
 
 live scene = BoardScene {
   ornament: game.ornament,
@@ -57,11 +62,48 @@ fn press(event: PointerEvent) {
   if event.button is not 0 | 2 { return }
   @stroking_pointer = event.id
   game.begin_stroke(if event.button == 2 or event.ctrl { :cross } else { game.tool }, point(event))
+  if not event.touch or game.is_open { return }
+  due = event.time_stamp + F64(hold_ms)
+  @holds_from[event.id] = due
+  await_hold(due)
+}
+
+action await_hold(due: F64) {
+  restart if running
+
+  await sleep(Duration.from_ms(hold_ms))
+  notice_hold(due)
+}
+
+// A busy page's timer can be late, so a move and a lift check the time for themselves too.
+fn notice_hold(now: F64) {
+  if @holds_from.get(@stroking_pointer) is some(due) and now >= due { game.linger() }
 }
 
 fn move(event: PointerEvent) {
   spot = point(event)
-  if event.id == @stroking_pointer { game.extend_stroke(spot) }
+  if event.id != @stroking_pointer { return }
+  notice_hold(event.time_stamp)
+  game.extend_stroke(spot)
+  if game.gesture == :drag { _ = @holds_from.swap_remove(event.id) }
+}
+
+fn lift(event: PointerEvent) {
+  notice_hold(event.time_stamp)
+  _ = @holds_from.swap_remove(event.id)
+  if event.id == @stroking_pointer { game.end_stroke() }
+}
+
+fn cancel(event: PointerEvent) {
+  _ = @holds_from.swap_remove(event.id)
+  game.drop_stroke()
+}
+
+// Otherwise the browser would end a hold that slides up or down, and scroll the page.
+fn keep_holds(canvas: HTMLCanvasElement) {
+  canvas.on_touchmove(event => {
+    if @holds_from.any((_, due) => event.time_stamp >= due) { event.prevent_default() }
+  })
 }
 
 fn press_key(event: KeyEvent) {
@@ -98,11 +140,14 @@ pub view Board() {
     role="application"
     aria-label="The stack, edge on. The arrow keys move, Space marks and X crosses out."
     style.--shape={board_width(game.marked) / board_height(game.marked)}
-    on.mount={await keep_drawn(element)}
+    on.mount={
+      keep_holds(element)
+      await keep_drawn(element)
+    }
     on.pointerdown={press(event)}
     on.pointermove={move(event)}
-    on.pointerup={if event.id == @stroking_pointer { game.end_stroke() }}
-    on.pointercancel={game.drop_stroke()}
+    on.pointerup={lift(event)}
+    on.pointercancel={cancel(event)}
     on.pointerleave={if not event.touch { @pointed = none }}
     on.contextmenu={event.prevent_default()}
     on.keydown={press_key(event)}

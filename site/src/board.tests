@@ -194,8 +194,8 @@ test "pointing at a pocket tints just the pockets that border it" {
   player = new_player()
   player.glue(".o.o... o...o.. ..o..o.")
   player.point(1, 6.5)
-  expect greenness(player, 0) == "....gggg" and greenness(player, 2) == "...ggggg"
-  expect greenness(player, 3) == "........"
+  expect player.greenness(0) == "....gggg" and player.greenness(2) == "...ggggg"
+  expect player.greenness(3) == "........"
 }
 
 test "a pocket is measured just when it's lit, by the pointer or the keys, shut or open" {
@@ -205,25 +205,13 @@ test "a pocket is measured just when it's lit, by the pointer or the keys, shut 
     for is_by_keys in [false, true] {
       if is_by_keys { player.tab.press_in(css("#board"), "right") } else { player.point(1, 4.5) }
       wait(1s)
-      is_lit = greenness(player, 2).has('g')
+      is_lit = player.greenness(2).has('g')
       is_measured = player.tab.texts(css("#readout")).join("") != ""
       expect (is_lit, is_measured) == (not is_open, not is_open)
     }
 
     player.tab.press("o")
   }
-}
-
-// Has a "g" for each cell that's tinted green, judging by a point that's clear of any clue.
-fn greenness(player: Player, gap: Int) -> Text {
-  var text = ""
-  for cell in 0..player.cells {
-    (x, y) = player.place(gap, F64(cell) + 0.35)
-    pixel = player.tab.color_at(css("#board"), x, y - 24.0)
-    text.add(if pixel.g > pixel.r { "g" } else { "." })
-  }
-
-  text
 }
 
 test "each gap is also given in words" {

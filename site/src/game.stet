@@ -22,6 +22,8 @@ pub live clues = @puzzle.clues
 // A stroke shows at once, but changes nothing until it ends, so it can always be dropped.
 live settled = read_stack(@ornament, @draft.marks) else @puzzle.blank()
 var stroke: Stroke? = none
+pub live gesture = @stroke?.gesture
+live is_marking = @gesture is some(:press | :drag)
 
 pub live marked = match @stroke {
   some(stroke) if not @is_open => stroke.applied_to(@settled)
@@ -41,7 +43,9 @@ pub var tool = Tool.glue
 // Where the player last tried to put glue above or below glue.
 pub var refused: Spot? = none
 
-pub var hint: Hint? = none
+// A stroke only hides the hint at first, since it may yet turn out to be a hold.
+var offered: Hint? = none
+pub live hint = if @is_marking { none } else { @offered }
 
 pub var is_open = false
 
@@ -98,26 +102,31 @@ pub fn ask_for_hint() {
     }
     some(:all_found) | none => {
       shut()
-      @hint = hint_for(@puzzle, @settled)
+      @offered = hint_for(@puzzle, @settled)
     }
   }
 }
 
 pub fn choose_tool(chosen: Tool) { @tool = chosen }
 
-pub fn begin_stroke(with_tool: Tool, start: Spot) {
-  @hint = none
-  @stroke = Stroke(with_tool, start)
-}
+pub fn begin_stroke(with_tool: Tool, start: Spot) { @stroke = Stroke(with_tool, start) }
 
 pub fn extend_stroke(spot: Spot) {
   if edit @stroke is some(stroke) { stroke.reach(spot) }
 }
 
-pub fn drop_stroke() { @stroke = none }
+pub fn linger() {
+  if edit @stroke is some(stroke) { stroke.linger() }
+}
+
+pub fn drop_stroke() {
+  if @is_marking { @offered = none }
+  @stroke = none
+}
 
 pub fn end_stroke() {
   ended = @stroke.take() else return
+  if ended.gesture == :hold { return }
 
   // The spots have moved in an open stack, so a press there only shuts it.
   if @is_open { return shut() }
@@ -181,6 +190,6 @@ fn start_afresh() {
 fn shut() {
   @stroke = none
   @refused = none
-  @hint = none
+  @offered = none
   @is_open = false
 }

@@ -57,6 +57,10 @@ view Help(on.close) {
       <li>"There's just one answer, and you never have to guess."</li>
     </ul>
     <p>
+      "To measure a pocket, point at it, or hold a finger still on it for half a second. "
+      "You can then slide that finger to other pockets, and it won't mark anything."
+    </p>
+    <p>
       "Fan it open to see how you did. A pocket is "
       <strong class="tally gaping">"gaping"</strong>
       " if it's over its clue or its gap is short of glue, and "

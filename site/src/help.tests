@@ -1,4 +1,4 @@
-import test_tabs
+import test_tabs { css }
 import ./clues { faults }
 import ./playing { new_player }
 
@@ -8,6 +8,7 @@ test "the rules open and close, and keep the game's keys out meanwhile" with tes
   tab = new_player().tab
   tab.click("How to play")
   expect tab.is_visible("How the paper works")
+  expect tab.has_text(css(".help"), "hold a finger still on it for half a second")
   tab.press("o")
   tab.click("Got it")
   expect not tab.is_visible("How the paper works") and tab.is_visible("Fan it open")

@@ -3,7 +3,7 @@ import json
 import random
 import test_tabs { css, open_blank_tab, wait }
 import ./ornaments { Ornament }
-import ./playing { Player, first_answer }
+import ./playing { Player, first_answer, no_marks }
 import ./progress { Progress, Work }
 import ./samples { scattered }
 
@@ -84,4 +84,151 @@ test "wherever a hold starts, goes and ends, it reads what a mouse would and cha
     expect readout(player) == by_mouse.last()
     expect (player.saved(), player.unsaved_state(), player.tab.texts(css("#gaps li"))) == before
   }
+}
+
+test "a hold slides from gap to gap, and leaves the last pocket lit" {
+  set_time_limit(120s)
+  player = phone_player(first_answer)
+  touch(player, 0, 2.25)
+  wait(1s)
+  slide(player, 0, 0.5)
+  expect readout(player) == "This pocket is 2 cells long and borders 1 pocket."
+  slide(player, 1, 6.5)
+  player.tab.finger_up()
+  expect readout(player) == "This pocket is 4 cells long and borders 5 pockets."
+  expect (player.greenness(0), player.greenness(2)) == ("..gggggg", "..gggggg")
+  expect player.board() == first_answer and player.tab.is_disabled("Undo")
+}
+
+test "a hold leaves the hint, Undo and Redo as they were" {
+  set_time_limit(120s)
+  player = phone_player(no_marks)
+  player.press(0, 2)
+  for control in ["Undo", "Hint"] { player.tab.click(control) }
+  hint = player.status()
+  touch(player, 1, 3.5)
+  wait(1s)
+  expect player.status() == hint and hint.starts_with("The glowing clue's pocket")
+  player.tab.finger_up()
+  expect readout(player) == "This pocket is 8 cells long and borders 2 pockets."
+  expect player.board() == no_marks and player.status() == hint and player.tab.is_disabled("Undo")
+  player.tab.click("Redo")
+  expect player.drawn(0) == ".o....."
+}
+
+test "a finger marks if it's down for under half a second, and a mouse does however long it is" {
+  set_time_limit(120s)
+  player = phone_player(no_marks)
+  for (joint, time) in [(2, 200ms), (3, 499ms), (4, 500ms)] {
+    touch(player, 0, F64(joint))
+    wait(time)
+    player.tab.finger_up()
+  }
+
+  player.point(0, 5.0)
+  player.tab.pointer_down()
+  wait(2s)
+  player.tab.pointer_up()
+  expect player.drawn(0) == ".oo.o.."
+}
+
+test "a drag stays a drag, however long it rests" {
+  set_time_limit(120s)
+  player = phone_player(no_marks)
+  touch(player, 3, 1.0)
+  slide(player, 3, 3.0)
+  wait(2s)
+  player.tab.finger_up()
+  expect player.board() == "....... ....... ....... xxx...."
+}
+
+test "a long touch on the open stack still shuts it" {
+  set_time_limit(120s)
+  player = phone_player(".o..... ....... ....... .......")
+  player.tab.click("Fan it open")
+  touch(player, 0, 2.25)
+  wait(1s)
+  expect readout(player) == "" and player.tab.is_visible("Fold it shut")
+  player.tab.finger_up()
+  wait(1s)
+  expect player.tab.is_visible("Fan it open") and player.drawn(0) == ".o....."
+}
+
+fn board_top(player: Player) -> F64 { player.tab.bounding_box(css("#board")).y }
+
+test "a hold that slides straight up doesn't scroll the page, but a swipe after it does" {
+  set_time_limit(120s)
+  player = phone_player(first_answer)
+  top = board_top(player)
+  touch(player, 3, 2.25)
+  wait(500ms)
+  slide(player, 0, 2.25)
+  expect readout(player) == "This pocket is 3 cells long and borders 3 pockets."
+  expect board_top(player) == top
+  player.tab.finger_up()
+  touch(player, 3, 2.25)
+  slide(player, 0, 2.25)
+  wait(1s)
+  player.tab.finger_up()
+  expect board_top(player) < top and player.board() == first_answer
+}
+
+test "a hold that's interrupted, or lifted behind a question, doesn't stop later swipes" {
+  set_time_limit(120s)
+  player = phone_player(first_answer)
+  touch(player, 3, 2.25)
+  wait(1s)
+  if each(true, false) {
+    player.tab.cancel_touch()
+  } else {
+    player.tab.press_in("Clear the marks", "enter")
+    player.tab.finger_up()
+    player.tab.press("escape")
+  }
+
+  top = board_top(player)
+  touch(player, 3, 2.25)
+  slide(player, 0, 2.25)
+  expect board_top(player) < top
+}
+
+test "a hold goes on through a second finger's tap, another tab's save or a question" {
+  set_time_limit(120s)
+  player = phone_player(".o..... ....... ....... .......")
+  touch(player, 3, 2.25)
+  wait(1s)
+  newer = ".o..o.. ....... ....... ......."
+  match each("finger", "tab", "question") {
+    "finger" => {
+      touch(player, 0, 5.0, finger: 2)
+      player.tab.finger_up(finger: 2)
+    }
+    "tab" => {
+      var saved = player.saved()
+      saved.works["pineapple"] = Work { marks: newer }
+      player.tab.store(:local, "paper-pineapple", json.encode(saved))
+    }
+    else => {
+      player.tab.press_in("Clear the marks", "enter")
+      player.tab.press("escape")
+      player.press(0, 5)
+    }
+  }
+
+  slide(player, 0, 2.25)
+  player.tab.finger_up()
+  expect readout(player) == "This pocket is 3 cells long and borders 1 pocket."
+  expect player.board() == newer
+}
+
+test "a second finger's half second starts when it lands" {
+  set_time_limit(120s)
+  player = phone_player(no_marks)
+  touch(player, 3, 2.0)
+  wait(300ms)
+  touch(player, 0, 5.0, finger: 2)
+  (time, top_gap) = each((300ms, "....o.."), (1s, "......."))
+  wait(time)
+  for finger in [1, 2] { player.tab.finger_up(finger: finger) }
+  expect (player.drawn(0), player.drawn(3)) == (top_gap, ".......")
 }

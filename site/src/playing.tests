@@ -89,6 +89,19 @@ pub fn Player.drawn(self, gap: Int) -> Text {
 // The glue and crosses of a pineapple, as `Stack.written` gives them.
 pub fn Player.board(self) -> Text { [0, 1, 2, 3].map(gap => @drawn(gap)).join(" ") }
 
+// Has a "g" for each cell that's tinted green, judging by a point that's clear of any clue.
+pub fn Player.greenness(self, gap: Int) -> Text {
+  var text = ""
+  for cell in 0..@cells {
+    (x, y) = @place(gap, F64(cell) + 0.35)
+    scale = y / (40.0 + 64.0 * F64(gap))
+    pixel = @tab.color_at(css("#board"), x, y - 17.0 * scale)
+    text.add(if pixel.g > pixel.r { "g" } else { "." })
+  }
+
+  text
+}
+
 pub fn Player.status(self) -> Text { @tab.texts(css("#status")).join("") }
 
 pub fn Player.saved(self) -> Progress {

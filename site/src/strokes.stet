@@ -1,4 +1,4 @@
-// What one press or drag does to the marks.
+// What one press, drag or hold does to the marks.
 import ./stack { Mark, Spot, Stack }
 
 pub table Tool | mark: Mark | label: Str {
@@ -6,23 +6,37 @@ pub table Tool | mark: Mark | label: Str {
   cross        | :dry       | "Cross out"
 }
 
+// Every stroke starts as a press, and may turn into one of the others for good.
+pub type Gesture = press | drag | hold
+
 // A stroke keeps to the gap where it starts, and has got as far as joint `end`.
-pub type Stroke { tool: Tool, pub readonly start: Spot, end: Int, is_press: Bool }
-  claim not @is_press or @end == @start.joint
+pub type Stroke { tool: Tool, pub readonly start: Spot, end: Int, pub readonly gesture: Gesture }
+  claim @gesture != :press or @end == @start.joint
 
 pub fn Stroke.new(tool: Tool, start: Spot) -> Stroke {
-  claim result.is_press and result.tool == tool and result.start == start
+  claim result.gesture == :press and result.tool == tool and result.start == start
 
-  Stroke { tool, start, end: start.joint, is_press: true }
+  Stroke { tool, start, end: start.joint, gesture: :press }
 }
 
 pub fn Stroke.reach(edit self, spot: Spot) {
-  // A stroke that has ever left its spot is a drag, wherever it goes next.
-  claim @is_press == (old @is_press and spot == @start)
+  // A press that leaves its spot is a drag. A drag or a hold stays one, wherever it goes next.
+  claim if old @gesture == :press {
+    @gesture == if spot == @start { :press } else { :drag }
+  }
+
+  claim if old @gesture != :press { @gesture == old @gesture }
   claim @tool == old @tool and @start == old @start and @end == spot.joint
 
-  if spot != @start { @is_press = false }
+  if @gesture == :press and spot != @start { @gesture = :drag }
   @end = spot.joint
+}
+
+// The finger has been down for long enough to be a hold, unless it's already dragging.
+pub fn Stroke.linger(edit self) {
+  claim self == if old @gesture == :drag { old self } else { Stroke { ..old self, gesture: :hold } }
+
+  if @gesture == :press { @gesture = :hold }
 }
 
 // A press toggles the tool's mark. A drag crosses out the spots that it passes, whatever the tool,
@@ -30,16 +44,19 @@ pub fn Stroke.reach(edit self, spot: Spot) {
 pub fn Stroke.applied_to(self, take marked: Stack) -> Stack {
   claim result.gaps == marked.gaps and result.cells == marked.cells
 
+  // Measuring changes nothing.
+  claim if @gesture == :hold { result == marked }
+
   // A slip of the hand can't add or remove glue anywhere but at the spot that's pressed.
   claim every gap in 0..marked.gaps {
     every joint in 1..marked.cells {
-      is_pressed = @is_press and gap == @start.gap and joint == @start.joint
+      is_pressed = @gesture == :press and gap == @start.gap and joint == @start.joint
       is_pressed or result.is_glued(gap, joint) == marked.is_glued(gap, joint)
     }
   }
 
   // A press that isn't refused toggles its spot. Nothing changes off the stroke's path.
-  claim if @is_press and marked.has_spot(@start.gap, @start.joint) {
+  claim if @gesture == :press and marked.has_spot(@start.gap, @start.joint) {
     was = marked.mark(@start.gap, @start.joint)
     toggled: Mark = if was == @tool.mark { :blank } else { @tool.mark }
     result.mark(@start.gap, @start.joint) == if @is_refused_by(marked) { was } else { toggled }
@@ -53,17 +70,19 @@ pub fn Stroke.applied_to(self, take marked: Stack) -> Stack {
 
   // A drag misses none of the unglued spots on its path.
   claim every joint in 1..marked.cells {
-    is_swept = not @is_press and @passes(@start.gap, joint) and marked.has_spot(@start.gap, joint)
+    is_swept =
+      @gesture == :drag and @passes(@start.gap, joint) and marked.has_spot(@start.gap, joint)
     if is_swept and not marked.is_glued(@start.gap, joint) {
       rubs_out = @tool == :cross and marked.mark(@start.gap, @start.joint) == :dry
       result.mark(@start.gap, joint) == if rubs_out { :blank } else { :dry }
     }
   }
 
+  if @gesture == :hold { return marked }
   var stack = marked
   Spot { gap, joint } = @start
   first = stack.mark(gap, joint)
-  if @is_press {
+  if @gesture == :press {
     _ = stack.put(@start, if first == @tool.mark { :blank } else { @tool.mark })
     return stack
   }
@@ -83,5 +102,5 @@ spec fn Stroke.passes(self, gap: Int, joint: Int) -> Bool {
 
 // Whether the stroke asks for glue directly above or below glue.
 pub fn Stroke.is_refused_by(self, marked: Stack) -> Bool {
-  @tool == :glue and @is_press and marked.is_blocked(@start.gap, @start.joint)
+  @tool == :glue and @gesture == :press and marked.is_blocked(@start.gap, @start.joint)
 }

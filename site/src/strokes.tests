@@ -21,3 +21,12 @@ test "a drag that starts on a cross rubs crosses out, but only with that tool" {
   expect after("xxox.", :cross, 2, 5) == "x.o.."
   expect after("xxox.", :glue, 2, 5) == "xxoxx"
 }
+
+test "a press that lingers marks nothing wherever it goes, but a drag that lingers still does" {
+  var stroke = Stroke(each(Tool.glue, Tool.cross), Spot { gap: 0, joint: 1 })
+  (reached, marks) = each((1, "o..."), (2, "oxx."))
+  stroke.reach(Spot { gap: 0, joint: reached })
+  stroke.linger()
+  stroke.reach(Spot { gap: 0, joint: 3 })
+  expect stroke.applied_to(stack_of("o...")).written() == marks
+}
