@@ -11,16 +11,6 @@ It's written in Stet, whose pages are experimental, and it has only been tried i
     stet prove          # proves the claims
     stet release        # writes the site to site/dist
 
-## Open questions
-
-The spec doesn't settle these, so each says what happens now.
-
-- **Should Undo outlast a reload, or a look at another ornament?** It doesn't.
-- **Should there be a way back to an earlier puzzle?** New puzzle only counts up.
-- **Should saves outlast a browser that's killed?** They're in local storage, which can lose its last minute then.
-- **Should a finger be able to measure a pocket without marking?** Any tap on the board marks the nearest spot.
-- **Should a press wait for the stack to fold?** One that comes while it's folding goes by where the spots will be, though faults may still be holding the glue somewhere else.
-
 ## How to play
 
 - **Press a dot** to glue it. To cross spots out, drag along a gap, right-click, or pick Cross out.
@@ -42,6 +32,13 @@ The spec doesn't settle these, so each says what happens now.
 7. The ornament is made only from the glue that you've marked. It repeats your stack in mirror image, round the spine and from the waist down.
 
 A pocket gapes if it's over one of its clues, or if it's the longest in a gap that's short of glue. Otherwise it's pinched if it's under one.
+
+## Limits
+
+- Undo doesn't outlast a reload or a change of ornament.
+- A browser that's killed may lose its last minute of saves.
+- A press while the stack folds acts at once, and goes by where the spots will be.
+- New puzzle only counts up, and there's no way back to an earlier one yet.
 
 ## What's proved
 
