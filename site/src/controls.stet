@@ -42,7 +42,8 @@ action clear_marks() {
 
   seen = game.draft
   if game.has_unfinished_marks() {
-    is_sure = await dialog.confirm("Clear your marks?", accept: "Clear them", decline: "Keep working")
+    is_sure =
+      await dialog.confirm("Clear your marks?", accept: "Clear them", decline: "Keep working")
     if not is_sure { return }
   }
 
