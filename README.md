@@ -2,7 +2,7 @@
 
 A logic puzzle about honeycomb decorations. You see a stack of tissue edge on, with a row for each gap between sheets. Find the hidden spots of glue from the pockets that they make, and then fan the ornament open. Any mistake shows as a gaping or pinched pocket.
 
-There are six ornaments of growing size, each with an endless series of puzzles. The ones that you finish hang on a garland, and your work is saved in the browser.
+There are six ornaments of growing size, each with puzzles numbered from 1 to 4294967295. The ones that you finish hang on a garland, a book keeps every puzzle that you've worked on, and each has a link to send to a friend. Your work is saved in the browser.
 
 It's written in Stet, whose pages are experimental, and it has only been tried in Chromium.
 
@@ -15,11 +15,29 @@ It's written in Stet, whose pages are experimental, and it has only been tried i
 
 - **Press a dot** to glue it. To cross spots out, drag along a gap, right-click, or pick Cross out.
 - **Point at a pocket** of the shut stack to measure it, and to see which pockets border it.
-- **Hold a finger** on the shut stack for half a second to do the same, with either tool. It can then slide to any pocket, and the last one stays lit when you lift it. A hold leaves your marks, Undo, Redo and the hint as they were, and doesn't scroll the page. Until the half second is up, the finger shows the mark that a tap would make, and it's a drag if it moves nearer to another spot. A second finger can still tap or drag during a hold.
+- **Hold a finger** on the shut stack for half a second to do the same, with either tool. It can then slide to any pocket, and the last one stays lit when you lift it. A hold leaves your marks, Undo, Redo and the hint as they were, and doesn't scroll the page. Until the half second is up, the finger shows the mark that a tap would make where it landed. It becomes a drag once it's both nearer to another spot and 10 CSS pixels or more from there. A second finger can still tap or drag during a hold.
 - **Fan it open** with the button, or by pulling the ornament. Faults stay marked until they change.
 - **Hint** points out a wrong mark, or shows the next step and the rule that forces it.
-- **Clear the marks** and **New puzzle** ask first, unless the board is blank or its marks finish this puzzle and hang on the garland. One Undo brings cleared marks back.
+- **Clear the marks** asks first, unless the puzzle is finished and the glue on show is right. One Undo brings cleared marks back.
 - On the board, the arrows move, Space marks and X crosses out. O opens, S spins the open ornament, H hints and Ctrl+Z undoes. Only the arrows, S, Undo and Redo repeat when they're held.
+
+## The book and links
+
+- **Every puzzle keeps its own marks.** New puzzle and Make another go to the next number that's neither marked nor finished, and wrap round to 1. Picking another ornament brings up its most recently visited puzzle, or No. 1.
+- **A puzzle comes up shut,** with no hint, faults, Undo or Redo. That goes for the one on show too, if you pick it in the book.
+- **Fanning open the right glue finishes a puzzle for good,** even if its marks later change. The garland hangs each ornament's most recently finished glue, so fanning a finished puzzle open again hangs it again.
+- **Book** lists this ornament's marked and finished puzzles in rising order, and pictures the finished ones. A cross counts as a mark. Press an entry to bring it up, or type a number in "Go to No.", which ignores outer spaces and leading zeros.
+- **The address names the puzzle on show,** as in `#bell-12`. The names are pineapple, strawberry, lantern, bell, balloon and queen. **Copy link** copies the whole address. A link carries no marks, so whoever opens it sees their own.
+- **Back and Forward** retrace the puzzles that you've visited, and drop any unfinished stroke, pull or question.
+- With nothing after `#`, the most recently visited puzzle comes up. So it does for anything but an exact link, and the page then says that the link doesn't name a puzzle.
+- **Each tab stays on its own puzzle,** also through a reload. Work on another puzzle leaves its marks, hint and Undo alone, while its book and garland keep up. A visit is a puzzle coming up in any tab.
+- **Saves from before the book** keep their numbers, marks and garland. A hung ornament finishes the saved number only if its glue is right for that puzzle. Otherwise it isn't in the book, and hangs until that ornament is next finished.
+
+These must always hold:
+
+- Moving between puzzles, by any route and in any tab, never loses marks or puts them on another puzzle.
+- A puzzle is called finished only if you fanned open its own right glue, and then it stays finished.
+- Neither a link nor the book reveals glue that you haven't marked.
 
 ## The rules
 
@@ -35,10 +53,9 @@ A pocket gapes if it's over one of its clues, or if it's the longest in a gap th
 
 ## Limits
 
-- Undo doesn't outlast a reload or a change of ornament.
+- Undo doesn't outlast a reload or a change of puzzle.
 - A browser that's killed may lose its last minute of saves.
 - A press while the stack folds acts at once, and goes by where the spots will be.
-- New puzzle only counts up, and there's no way back to an earlier one yet.
 
 ## What's proved
 
