@@ -8,7 +8,7 @@ import ./honeycomb { sheets_of, warped }
 import ./readout { Readout }
 import ./screen
 import ./stack { Spot }
-import ./strokes { Tool }
+import ./strokes { Tool, is_within_slack }
 
 const hold_ms = 500
 
@@ -23,8 +23,10 @@ live cursor = match @pointed {
 // The pockets have moved in an open stack, so none is lit or measured there.
 live lit = if game.is_open { none } else { @cursor }
 
-// If a second finger lands, it starts a stroke of its own, and the first is ignored.
-var stroking_pointer = 0
+// The press that began the stroke. If a second finger lands, it starts a stroke of its own, and the
+// first is ignored.
+var landing = PointerEvent {}
+live stroking_pointer = @landing.id
 
 // For each finger that's on the shut stack and isn't dragging, the time from which it's a hold.
 var holds_from = Map<Int, F64>()
@@ -60,7 +62,7 @@ fn point(event: PointerEvent) -> Spot {
 
 fn press(event: PointerEvent) {
   if event.button is not 0 | 2 { return }
-  @stroking_pointer = event.id
+  @landing = event
   game.begin_stroke(if event.button == 2 or event.ctrl { :cross } else { game.tool }, point(event))
   if not event.touch or game.is_open { return }
   due = event.time_stamp + F64(hold_ms)
@@ -84,14 +86,19 @@ fn move(event: PointerEvent) {
   spot = point(event)
   if event.id != @stroking_pointer { return }
   notice_hold(event.time_stamp)
-  game.extend_stroke(spot)
+  (right, down) = (event.client_x - @landing.client_x, event.client_y - @landing.client_y)
+  game.extend_stroke(spot, event.touch and is_within_slack(right, down))
   if game.gesture == :drag { _ = @holds_from.swap_remove(event.id) }
 }
 
 fn lift(event: PointerEvent) {
   notice_hold(event.time_stamp)
   _ = @holds_from.swap_remove(event.id)
-  if event.id == @stroking_pointer { game.end_stroke() }
+  if event.id != @stroking_pointer { return }
+
+  // A tap that wobbled leaves the cursor on the spot that it marks.
+  if event.touch and game.gesture == :press { _ = point(@landing) }
+  game.end_stroke()
 }
 
 fn cancel(event: PointerEvent) {

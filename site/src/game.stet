@@ -111,8 +111,8 @@ pub fn choose_tool(chosen: Tool) { @tool = chosen }
 
 pub fn begin_stroke(with_tool: Tool, start: Spot) { @stroke = Stroke(with_tool, start) }
 
-pub fn extend_stroke(spot: Spot) {
-  if edit @stroke is some(stroke) { stroke.reach(spot) }
+pub fn extend_stroke(spot: Spot, is_wobble: Bool) {
+  if edit @stroke is some(stroke) { stroke.reach(spot, is_wobble: is_wobble) }
 }
 
 pub fn linger() {

@@ -232,3 +232,59 @@ test "a second finger's half second starts when it lands" {
   for finger in [1, 2] { player.tab.finger_up(finger: finger) }
   expect (player.drawn(0), player.drawn(3)) == (top_gap, ".......")
 }
+
+// Lands one pixel left of the middle of the diamond in cell 6 of gap 2, and moves right at once.
+fn wobble(player: Player, pixels: F64, finger: Int = 1) {
+  (x, y) = player.place(1, 5.5)
+  player.tab.finger_down(css("#board"), x - 1.0, y, finger: finger)
+  player.tab.finger_move(css("#board"), x - 1.0 + pixels, y, finger: finger)
+}
+
+test "a finger that wobbles across the middle of a diamond still becomes a hold" {
+  set_time_limit(120s)
+  player = phone_player(first_answer)
+  wobble(player, 4.0)
+  wait(1s)
+  player.tab.finger_up()
+  expect readout(player) == "This pocket is 4 cells long and borders 5 pockets."
+  expect player.board() == first_answer and player.tab.is_disabled("Undo")
+}
+
+test "a finger taps where it landed, unless it's 10 pixels away and nearer to another spot" {
+  set_time_limit(120s)
+  player = phone_player(no_marks)
+  (pixels, marks, cursor) = each(
+    (4.0, "....o..", "5: glue"),
+    (9.5, "....o..", "5: glue"),
+    (-15.0, "....o..", "5: glue"),
+    (10.5, "....xx.", "6: crossed out"),
+    (12.0, "....xx.", "6: crossed out"),
+  )
+
+  wobble(player, pixels)
+  wait(200ms)
+  player.tab.finger_up()
+  expect player.board() == "....... {marks} ....... ......."
+  expect player.tab.texts(css("#cursor")) == ["Gap 2, after cell {cursor}."]
+}
+
+test "a second finger's slack is measured from where it landed itself" {
+  set_time_limit(120s)
+  player = phone_player(no_marks)
+  touch(player, 3, 2.0)
+  wait(1s)
+  (pixels, marks) = each((4.0, "....o.."), (12.0, "....xx."))
+  wobble(player, pixels, finger: 2)
+  for finger in [2, 1] { player.tab.finger_up(finger: finger) }
+  expect player.board() == "....... {marks} ....... ......."
+}
+
+test "a mouse has no slack" {
+  player = phone_player(no_marks)
+  (x, y) = player.place(1, 5.5)
+  player.tab.point_at(css("#board"), x - 1.0, y)
+  player.tab.pointer_down()
+  player.tab.point_at(css("#board"), x + 3.0, y)
+  player.tab.pointer_up()
+  expect player.drawn(1) == "....xx."
+}

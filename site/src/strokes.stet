@@ -6,6 +6,9 @@ pub table Tool | mark: Mark | label: Str {
   cross        | :dry       | "Cross out"
 }
 
+// A finger that's meant to be still may drift by anything under this many CSS pixels.
+const finger_slack = 10.0
+
 // Every stroke starts as a press, and may turn into one of the others for good.
 pub type Gesture = press | drag | hold
 
@@ -19,15 +22,23 @@ pub fn Stroke.new(tool: Tool, start: Spot) -> Stroke {
   Stroke { tool, start, end: start.joint, gesture: :press }
 }
 
-pub fn Stroke.reach(edit self, spot: Spot) {
-  // A press that leaves its spot is a drag. A drag or a hold stays one, wherever it goes next.
+// Whether a finger that's this far from where it landed may only have wobbled.
+pub fn is_within_slack(right: F64, down: F64) -> Bool {
+  right * right + down * down < finger_slack * finger_slack
+}
+
+pub fn Stroke.reach(edit self, spot: Spot, is_wobble: Bool = false) {
+  // A press that leaves its spot is a drag, unless it has only wobbled. A drag or a hold stays one,
+  // wherever it goes next.
   claim if old @gesture == :press {
-    @gesture == if spot == @start { :press } else { :drag }
+    @gesture == if spot == @start or is_wobble { :press } else { :drag }
   }
 
   claim if old @gesture != :press { @gesture == old @gesture }
-  claim @tool == old @tool and @start == old @start and @end == spot.joint
+  claim @tool == old @tool and @start == old @start
+  claim @end == if @gesture == :press { @start.joint } else { spot.joint }
 
+  if @gesture == :press and is_wobble { return }
   if @gesture == :press and spot != @start { @gesture = :drag }
   @end = spot.joint
 }

@@ -30,3 +30,17 @@ test "a press that lingers marks nothing wherever it goes, but a drag that linge
   stroke.reach(Spot { gap: 0, joint: 3 })
   expect stroke.applied_to(stack_of("o...")).written() == marks
 }
+
+test "a wobble doesn't start a drag, but a drag follows one" {
+  var stroke = Stroke(:glue, Spot { gap: 0, joint: 1 })
+  stroke.reach(Spot { gap: 0, joint: 2 }, is_wobble: true)
+  expect stroke.applied_to(stack_of("....")).written() == "o..."
+  stroke.reach(Spot { gap: 0, joint: 4 })
+  stroke.reach(Spot { gap: 0, joint: 2 }, is_wobble: true)
+  expect stroke.applied_to(stack_of("....")).written() == "xx.."
+}
+
+test "a finger's slack ends at 10 pixels in any direction" {
+  expect is_within_slack(9.9, 0.0) and is_within_slack(-7.0, 7.0)
+  expect not is_within_slack(-10.0, 0.0) and not is_within_slack(6.0, -8.0)
+}
