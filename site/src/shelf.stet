@@ -1,0 +1,125 @@
+// What's kept in the browser from one visit to the next: a book of puzzles for each ornament.
+import json { Json }
+import ./clues { Clue, faults, solves }
+import ./links { Number, PuzzleId, last_number }
+import ./ornaments { Ornament }
+import ./progress { read_stack }
+import ./stack { Stack }
+
+// Stacks are kept as `Stack.written` gives them. `finished` is the one that finished the puzzle.
+pub data Attempt { marks: Text = "", finished: Text = "" }
+pub Attempt is Json
+
+// `visited` is the puzzle that came up last, and `hung` is the stack that was finished last.
+data Book { visited: Number = 1, hung: Text = "", attempts: Map<Number, Attempt> = Map() }
+pub Book is Json
+
+// Ornaments are kept by name, so that adding one at the end loses nothing else.
+pub type Shelf { latest: Text = "", books: Map<Text, Book> = Map() }
+  // A puzzle that's finished stays finished.
+  claim every method {
+    every id: PuzzleId { not (old self).is_finished(id) or @is_finished(id) }
+  }
+
+pub Shelf is Json
+
+pub fn Shelf.new() -> Shelf { Shelf {} }
+
+pub fn Shelf.attempt(self, id: PuzzleId) -> Attempt {
+  book = @books.get(id.ornament.name) else return Attempt {}
+  book.attempts.get(id.number) else Attempt {}
+}
+
+pub fn Shelf.finished_glue(self, id: PuzzleId) -> Stack? {
+  read_stack(id.ornament, @attempt(id).finished)
+}
+
+pub fn Shelf.is_finished(self, id: PuzzleId) -> Bool { @finished_glue(id) is not none }
+
+fn Shelf.is_marked(self, id: PuzzleId) -> Bool {
+  marked = read_stack(id.ornament, @attempt(id).marks) else return false
+  marked != Stack(marked.gaps, marked.cells)
+}
+
+fn Shelf.is_in_book(self, id: PuzzleId) -> Bool { @is_finished(id) or @is_marked(id) }
+
+pub fn Shelf.hung(self, ornament: Ornament) -> Stack? {
+  read_stack(ornament, (try @books.get(ornament.name)).hung)
+}
+
+pub fn Shelf.last_visited(self, ornament: Ornament) -> PuzzleId {
+  PuzzleId { ornament, number: @books.get(ornament.name)?.visited else 1 }
+}
+
+pub fn Shelf.latest_puzzle(self) -> PuzzleId {
+  @last_visited(Ornament.from_name(@latest) else Ornament.pineapple)
+}
+
+pub fn Shelf.visit(edit self, id: PuzzleId) {
+  claim @latest_puzzle() == id
+  claim every other: Ornament {
+    @last_visited(other) == if other == id.ornament { id } else { (old self).last_visited(other) }
+  }
+
+  // Moving about loses nothing.
+  claim every other: PuzzleId { @attempt(other) == (old self).attempt(other) }
+  claim every other: Ornament { @hung(other) == (old self).hung(other) }
+
+  @latest = id.ornament.name
+  @books.get_or_insert(id.ornament.name, Book {}).visited = id.number
+}
+
+// `seen` is what the player was looking at. Another tab may have saved since, unheard.
+pub fn Shelf.keep_marks(edit self, id: PuzzleId, seen: Str, marks: Str) {
+  // Marks that the player hasn't seen are never replaced, and those that they have always are.
+  spec found = (old self).attempt(id)
+  claim @attempt(id) == if found.marks == seen { Attempt { ..found, marks } } else { found }
+  claim every other: PuzzleId { other == id or @attempt(other) == (old self).attempt(other) }
+  claim every other: Ornament { @hung(other) == (old self).hung(other) }
+
+  if @attempt(id).marks != seen { return }
+  edit book = @books.get_or_insert(id.ornament.name, Book {})
+  book.attempts.get_or_insert(id.number, Attempt {}).marks = marks
+}
+
+// Marks have been fanned open on the puzzle that has these clues. They finish it if they're right.
+pub fn Shelf.finish(edit self, id: PuzzleId, marks: Str, clues: [Clue]) {
+  spec is_right = read_stack(id.ornament, marks) is some(opened) and solves(opened, clues)
+  claim if is_right {
+    @attempt(id) == Attempt { ..(old self).attempt(id), finished: marks }
+      and @is_finished(id)
+      and @hung(id.ornament) == read_stack(id.ornament, marks)
+  } else {
+    identical(self, old self)
+  }
+
+  claim every other: PuzzleId { other == id or @attempt(other) == (old self).attempt(other) }
+  claim every other: Ornament {
+    other == id.ornament or @hung(other) == (old self).hung(other)
+  }
+
+  glue = read_stack(id.ornament, marks) else return
+  if not faults(glue, clues).is_empty() { return }
+  edit book = @books.get_or_insert(id.ornament.name, Book {})
+  book.attempts.get_or_insert(id.number, Attempt {}).finished = marks
+  book.hung = marks
+}
+
+// The next puzzle after `from` that's neither marked nor finished.
+pub fn Shelf.next_fresh(self, from: PuzzleId) -> PuzzleId {
+  claim result.ornament == from.ornament and not @is_in_book(result)
+  claim every number: Number {
+    not is_passed(from.number, number, result.number) or @is_in_book(PuzzleId { ..from, number })
+  }
+
+  var next = copy from
+  loop {
+    next.number = if next.number == last_number { 1 } else { next.number + 1 }
+    if not @is_in_book(next) { return next }
+  }
+}
+
+// Whether counting up from one number to another, and wrapping round to 1, goes through `number`.
+spec fn is_passed(from: Number, number: Number, to: Number) -> Bool {
+  if from < to { from < number < to } else { from < number or number < to }
+}
