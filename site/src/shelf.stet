@@ -3,7 +3,7 @@ import json { Json }
 import ./clues { Clue, faults, solves }
 import ./links { Number, PuzzleId, last_number }
 import ./ornaments { Ornament }
-import ./progress { read_stack }
+import ./progress { Progress, Work, read_stack }
 import ./stack { Stack }
 
 // Stacks are kept as `Stack.written` gives them. `finished` is the one that finished the puzzle.
@@ -15,7 +15,12 @@ data Book { visited: Number = 1, hung: Text = "", attempts: Map<Number, Attempt>
 pub Book is Json
 
 // Ornaments are kept by name, so that adding one at the end loses nothing else.
-pub type Shelf { latest: Text = "", books: Map<Text, Book> = Map() }
+// `taken_in` is the save from before the book, as it was when it was last read.
+pub type Shelf {
+  latest: Text = "",
+  books: Map<Text, Book> = Map(),
+  pub readonly taken_in: Progress = Progress {},
+}
   // A puzzle that's finished stays finished.
   claim every method {
     every id: PuzzleId { not (old self).is_finished(id) or @is_finished(id) }
@@ -122,4 +127,35 @@ pub fn Shelf.next_fresh(self, from: PuzzleId) -> PuzzleId {
 // Whether counting up from one number to another, and wrapping round to 1, goes through `number`.
 spec fn is_passed(from: Number, number: Number, to: Number) -> Bool {
   if from < to { from < number < to } else { from < number or number < to }
+}
+
+// Takes in what's new in a save from before the book. The first time that's all of it, and after
+// that it's whatever was done in a tab that still had the old page open.
+pub fn Shelf.take_in(edit self, save: Progress, clues_of: fn(PuzzleId) -> List<Clue>) {
+  for ornament in Ornament.all {
+    (was, work) = (@taken_in.work_on(ornament), save.work_on(ornament))
+    if work != was { @take_in_work(ornament, was, work, clues_of) }
+  }
+
+  if save.latest != @taken_in.latest { @latest = save.latest }
+  @taken_in = save
+}
+
+fn Shelf.take_in_work(
+  edit self,
+  ornament: Ornament,
+  was: Work,
+  work: Work,
+  clues_of: fn(PuzzleId) -> List<Clue>,
+) {
+  is_newly_hung = work.hung != was.hung
+  if is_newly_hung {
+    @books.get_or_insert(ornament.name, Book {}).hung = work.hung
+  }
+
+  // The old page counted on from the last number to 0, which is no longer a puzzle.
+  id = PuzzleId { ornament, number: Number.of(work.number) else return }
+  @books.get_or_insert(ornament.name, Book {}).visited = id.number
+  @keep_marks(id, if work.number == was.number { was.marks } else { "" }, work.marks)
+  if is_newly_hung { @finish(id, work.hung, clues_of(id)) }
 }
