@@ -1,7 +1,9 @@
 // When Clear the marks asks first, and what each answer does.
 import test_tabs { css, role }
-import ./playing { Player, first_answer, new_player, no_marks, one_slip, returning_player }
+import ./links { Number }
+import ./playing { first_answer, new_player, no_marks, one_slip, pineapple, returning_player }
 import ./progress { Work }
+import ./shelf { Attempt }
 
 with test_tabs
 
@@ -20,13 +22,10 @@ test "one slip on Clear doesn't lose the marks, even after a look elsewhere or a
   expect (player.drawn(0), player.drawn(1)) == (".o..oo.", "..oo...")
 }
 
-fn saved_work(player: Player) -> Work { player.saved().work_on(:pineapple) }
-
 // This finds the buttons for itself, so it covers any that's added.
 test "no one press of any button on the worktop changes the saved marks" {
   set_time_limit(120s)
-  work = Work { marks: one_slip }
-  player = returning_player(:pineapple, work)
+  player = returning_player(:pineapple, Work { marks: one_slip })
   buttons = player.tab.bounding_boxes(css(".worktop button"))
   expect buttons.size >= 9
   for button in buttons {
@@ -36,11 +35,11 @@ test "no one press of any button on the worktop changes the saved marks" {
     player.tab.pointer_down()
     player.tab.pointer_up()
     player.tab.reload()
-    expect saved_work(player) == work
+    expect player.saved_marks(pineapple(1)) == one_slip
   }
 }
 
-test "Clear and New puzzle ask unless the marks finish this puzzle, and hang" {
+test "Clear asks unless the puzzle is finished and the glue on show is right" {
   set_time_limit(120s)
   (work, asks) = each(
     (Work { marks: one_slip }, true),
@@ -49,12 +48,14 @@ test "Clear and New puzzle ask unless the marks finish this puzzle, and hang" {
     (Work { marks: one_slip, hung: first_answer }, true),
     (Work { number: 2, marks: first_answer, hung: first_answer }, true),
     (Work { marks: first_answer, hung: first_answer }, false),
+    (Work { marks: first_answer.replace(".", "x"), hung: first_answer }, false),
   )
 
   player = returning_player(:pineapple, work)
-  player.tab.click(each("Clear the marks", "New puzzle"))
+  player.tab.click("Clear the marks")
   expect player.tab.is_visible("Keep working") == asks
-  expect (saved_work(player) == work) == asks
+  expect player.saved_marks(pineapple(Number(work.number)))
+    == if asks { work.marks } else { no_marks }
 }
 
 test "Clear waits for a yes, and then one Undo brings the marks back" {
@@ -69,7 +70,7 @@ test "Clear waits for a yes, and then one Undo brings the marks back" {
   player.tab.reload()
   expect player.drawn(0) == ".o..o.."
   player.clear()
-  expect player.board() == no_marks and saved_work(player).marks == no_marks
+  expect player.board() == no_marks and player.saved_marks(pineapple(1)) == no_marks
   player.tab.click("Undo")
   expect player.drawn(0) == ".o..o.." and player.tab.is_disabled("Undo")
 }
@@ -93,7 +94,7 @@ test "marks that have been hung are cleared without asking, and the ornament sta
   player.glue(first_answer)
   player.tab.click("Fan it open")
   player.tab.click("Clear the marks")
-  expect saved_work(player) == Work { marks: no_marks, hung: first_answer }
+  expect player.saved().attempt(pineapple(1)) == Attempt { marks: no_marks, finished: first_answer }
   expect not player.tab.is_visible("Clear your marks?")
   expect player.tab.has_text(css("[role=tab]:first-child"), ", finished")
 }

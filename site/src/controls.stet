@@ -50,25 +50,8 @@ action clear_marks() {
   game.clear(seen)
 }
 
-action new_puzzle() {
-  skip if running
-
-  leaving = game.draft
-  if game.has_unfinished_marks() {
-    is_sure = await dialog.confirm(
-      "Leave this puzzle?",
-      detail: "Your marks on it will be lost.",
-      accept: "Start a new one",
-      decline: "Keep working",
-    )
-    if not is_sure { return }
-  }
-
-  game.next_puzzle(leaving)
-}
-
 fn move_on() {
-  if game.next_ornament is some(next) { game.choose(next) } else { game.next_puzzle(game.draft) }
+  if game.next_ornament is some(next) { game.choose(next) } else { game.next_puzzle() }
 }
 
 pub view Toolbar() {
@@ -90,7 +73,9 @@ pub view Toolbar() {
     <IconButton label="Clear the marks" disabled={not game.has_marks} on.click={clear_marks()}>
       <Icon name={icons.eraser}/>
     </IconButton>
-    <IconButton label="New puzzle" on.click={new_puzzle()}><Icon name={icons.shuffle}/></IconButton>
+    <IconButton label="New puzzle" on.click={game.next_puzzle()}>
+      <Icon name={icons.shuffle}/>
+    </IconButton>
   </div>
 }
 

@@ -1,21 +1,31 @@
 // The puzzle that's on the table, and what the player has done to it.
 import storage
 import extra/undo { History }
-import ./clues { Fault, faults, one_per_pocket }
+import ./clues { Clue, Fault, faults, one_per_pocket }
 import ./hints { Hint, hint_for }
+import ./links { PuzzleId }
 import ./ornaments { Ornament }
-import ./progress { Draft, Progress, read_stack }
+import ./progress { Progress, read_stack }
+import ./shelf { Shelf }
 import ./stack { Spot, Stack }
 import ./strokes { Stroke, Tool }
 
-live saved = storage.slot("paper-pineapple", Progress {}, on.outside_change: catch_up())
-pub live progress = @saved.value
+// What's on the table: which puzzle it is, and the marks that are saved for it.
+pub data Draft { id: PuzzleId, marks: Text }
 
-pub var ornament = Ornament.from_name(@progress.latest) else Ornament.pineapple
-pub live next_ornament = Ornament.all.first_where(it => @progress.hung(it) is none)
+live saved = storage.slot("paper-pineapple-books", Shelf(), on.outside_change: catch_up())
+pub live shelf = @saved.value
 
-pub live draft = @progress.draft_of(@ornament)
-pub live number = @draft.number
+// The books have a key of their own, since a tab that still has the old page open would erase them.
+live old_save = storage.slot("paper-pineapple", Progress {})
+
+// This is the tab's own, and no save changes it.
+pub var shown = @shelf.latest_puzzle()
+pub live ornament = @shown.ornament
+pub live number = @shown.number
+pub live next_ornament = Ornament.all.first_where(it => @shelf.hung(it) is none)
+
+pub live draft = Draft { id: @shown, marks: @shelf.attempt(@shown).marks }
 live puzzle = @ornament.puzzle(@number)
 pub live clues = @puzzle.clues
 
@@ -61,31 +71,46 @@ pub live flawed = one_per_pocket(@current_faults.filter(fault => @revealed.has(f
 tested claim if @hint is some(shown) { shown == hint_for(@puzzle, @marked) }
 tested claim if @is_open { @flawed == one_per_pocket(faults(@settled, @puzzle.clues)) }
 
-// What hangs may be from an earlier puzzle, so marks that match it have to be sound here too.
+task start {
+  take_in_old_save()
+  bring_up(@shelf.latest_puzzle())
+}
+
+fn take_in_old_save() {
+  found = @old_save.found else return
+  if found != @shelf.taken_in { @saved.change(it => it.take_in(found, clues_of)) }
+}
+
+fn clues_of(id: PuzzleId) -> List<Clue> { id.ornament.puzzle(id.number).clues }
+
+// A finished puzzle's marks may have changed since, so the glue on show has to be right too.
 pub fn has_unfinished_marks() -> Bool {
-  is_hung = @draft.marks == @progress.work_on(@ornament).hung
-  @has_marks and not (is_hung and faults(@settled, @clues).is_empty())
+  @has_marks and not (@shelf.is_finished(@shown) and faults(@settled, @clues).is_empty())
 }
 
 pub fn choose(chosen: Ornament) {
   if chosen == @ornament { return }
-  start_afresh()
-  @ornament = chosen
-  @own_draft = @draft
-  @saved.change(it => it.latest = chosen.name)
+  @saved.read_again()
+  bring_up(@shelf.last_visited(chosen))
 }
 
-// Another tab may have moved on while the player was being asked, so this takes what they saw.
-pub fn next_puzzle(leaving: Draft) {
+pub fn next_puzzle() {
+  @saved.read_again()
+  bring_up(@shelf.next_fresh(@shown))
+}
+
+fn bring_up(id: PuzzleId) {
   start_afresh()
-  save(leaving, Draft { number: leaving.number +% 1, marks: "" })
+  @shown = id
+  @own_draft = @draft
+  @saved.change(it => it.visit(id))
 }
 
 pub fn open() {
   shut()
   @revealed = @current_faults
   @is_open = true
-  if @is_finished { hang(@draft.marks) }
+  if @is_finished { finish(@draft, @clues) }
 }
 
 pub fn toggle_open() {
@@ -157,23 +182,18 @@ fn settle(marks: Stack) {
 
 fn save_marks(marks: Stack) {
   shut()
-  save(@draft, Draft { number: @number, marks: marks.written() })
-}
-
-fn save(seen: Draft, next: Draft) {
-  chosen = @ornament
+  seen = copy @draft
 
   // If this turns up a save that was missed, the slot calls `catch_up` before it makes the change.
-  @saved.change(it => it.keep_draft(chosen, seen, next))
+  @saved.change(it => it.keep_marks(seen.id, seen.marks, marks.written()))
   @own_draft = @draft
 }
 
-fn hang(finished: Str) {
-  chosen = @ornament
-  @saved.change(it => it.hang(chosen, finished))
+fn finish(opened: Draft, its_clues: [Clue]) {
+  @saved.change(it => it.finish(opened.id, opened.marks, its_clues))
 }
 
-// Once another tab has changed this ornament's draft, undoing here could erase its work.
+// Once another tab has changed this puzzle's marks, undoing here could erase its work.
 fn catch_up() {
   if @draft == @own_draft { return }
   start_afresh()

@@ -1,5 +1,7 @@
 import test_tabs { TestColor, css, role, wait }
-import ./playing { Player, first_answer, new_player, one_slip, returning_player }
+import ./playing {
+  Player, first_answer, new_player, no_marks, one_slip, pineapple, returning_player,
+}
 import ./progress { Work }
 
 with test_tabs
@@ -89,11 +91,12 @@ test "a hint doesn't outlast its marks or its puzzle" {
   player.press(0, 2)
   player.tab.click("Hint")
   expect player.tab.is_visible("Mark it")
-  match each("undo", "clear", "ornament", "other tab") {
+  match each("undo", "clear", "ornament", "new puzzle", "other tab") {
     "undo" => player.tab.click("Undo")
     "clear" => player.clear()
     "ornament" => player.tab.click(role(:tab, "Strawberry"))
-    else => player.tab.store(:local, "paper-pineapple", `{"works":{"pineapple":{"number":2}}}`)
+    "new puzzle" => player.tab.click("New puzzle")
+    else => player.mark_elsewhere(pineapple(1), no_marks)
   }
 
   player.tab.click("Hint")

@@ -20,7 +20,7 @@ pub view Garland() {
     on.select={game.choose(value)}
   >
     view label(ornament) {
-      hung = game.progress.hung(ornament)
+      hung = game.shelf.hung(ornament)
       <canvas
         key={hung?.written() else ""}
         class.unfinished={hung is none}
@@ -45,7 +45,7 @@ fn keep_drawn(canvas: HTMLCanvasElement, ornament: Ornament) {
 
 fn draw(canvas: HTMLCanvasElement, ornament: Ornament) {
   pen = fresh_pen(canvas, picture_width, picture_height) else return
-  hung = game.progress.hung(ornament)
+  hung = game.shelf.hung(ornament)
   ring = ring_of(sheets_of(hung else Stack(ornament.gaps, ornament.cells), 1.0))
   OrnamentScene { ornament, ring, fan: if hung is none { 0.0 } else { 1.0 } }.draw(pen)
 }

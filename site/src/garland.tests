@@ -1,13 +1,13 @@
-import json
 import test_tabs { TestColor, css, role, wait }
+import ./links { PuzzleId }
 import ./ornaments { Ornament }
-import ./playing { Player, first_answer, new_player, one_slip, returning_player }
-import ./progress { Progress, Work }
+import ./playing {
+  Player, first_answer, new_player, no_marks, one_slip, pineapple, returning_player, second_answer,
+}
+import ./progress { Work }
 import ./tracing { Picture }
 
 with test_tabs
-
-fn heading(player: Player) -> Text { player.tab.texts(css("h2")).join("") }
 
 fn is_first_drawn_open(player: Player) -> Bool {
   miniature = css("[role=tab]:first-child canvas")
@@ -27,7 +27,7 @@ test "only a sound ornament is hung, and it stays through a new puzzle and a rel
   expect is_first_drawn_open(player) and player.tab.is_visible("Next: Strawberry")
   player.tab.click("New puzzle")
   player.tab.reload()
-  expect heading(player) == "Pineapple No. 2" and player.drawn(0) == "......."
+  expect player.heading() == "Pineapple No. 2" and player.drawn(0) == "......."
   expect is_first_drawn_open(player)
 }
 
@@ -38,7 +38,7 @@ test "each ornament keeps its own marks, and undo doesn't cross between them" {
   expect player.drawn(0) == "......." and player.tab.is_disabled("Undo")
   player.press(4, 7)
   player.tab.reload()
-  expect heading(player) == "Strawberry No. 1" and player.drawn(4) == "......o"
+  expect player.heading() == "Strawberry No. 1" and player.drawn(4) == "......o"
   player.tab.click(role(:tab, "Pineapple"))
   expect player.drawn(0) == ".o....."
 }
@@ -51,26 +51,36 @@ test "presses reach the corners of the largest board" {
   expect player.drawn(0) == "o.........." and player.drawn(7) == "..........o"
 }
 
-test "a new puzzle asks before it throws marks away" {
+test "New puzzle doesn't ask, keeps the marks, and skips puzzles that are marked or finished" {
+  set_time_limit(120s)
   player = new_player()
   player.press(0, 2)
+  is_heard = each(true, false)
+  player.mark_elsewhere(pineapple(2), one_slip, is_heard: is_heard)
+  player.finish_elsewhere(pineapple(3), is_heard: is_heard)
   player.tab.click("New puzzle")
-  player.tab.click("Keep working")
-  expect heading(player) == "Pineapple No. 1" and player.drawn(0) == ".o....."
+  expect player.heading() == "Pineapple No. 4" and player.tab.is_disabled("Undo")
+  expect player.board() == no_marks and player.saved_marks(pineapple(1)).starts_with(".o..... ")
+}
+
+test "another ornament comes up at the puzzle that any tab visited last" {
+  player = new_player()
+  player.mark_elsewhere(PuzzleId { ornament: :bell, number: 12 }, "", is_heard: each(true, false))
   player.tab.click("New puzzle")
-  player.tab.click("Start a new one")
-  expect heading(player) == "Pineapple No. 2" and player.tab.is_disabled("Undo")
+  for (ornament, number) in [("Bell", 12), ("Lantern", 1), ("Pineapple", 2)] {
+    player.tab.click(role(:tab, ornament))
+    expect player.heading() == "{ornament} No. {number}"
+  }
 }
 
 test "the whole garland can be finished by following Next" {
   set_time_limit(120s)
-  tab = new_player().tab
-  var solved = Progress {}
-  for it in Ornament.all {
-    solved.works[it.name] = Work { marks: it.puzzle(1).answer.written() }
+  player = new_player()
+  tab = player.tab
+  for ornament in Ornament.all {
+    player.mark_elsewhere(PuzzleId { ornament, number: 1 }, ornament.puzzle(1).answer.written())
   }
 
-  tab.store(:local, "paper-pineapple", json.encode(solved))
   for ornament in Ornament.all {
     if ornament != :pineapple { tab.click("Next: {ornament.title}") }
     tab.click("Fan it open")
@@ -78,7 +88,7 @@ test "the whole garland can be finished by following Next" {
 
   expect tab.has_text(css("#status"), "The whole garland is up!")
   tab.click("Make another")
-  expect heading(Player { tab }) == "Queen pineapple No. 2"
+  expect player.heading() == "Queen pineapple No. 2"
 }
 
 test "two tabs share their marks, and neither can undo the other's" {
@@ -89,14 +99,9 @@ test "two tabs share their marks, and neither can undo the other's" {
 }
 
 test "saved marks that don't fit are ignored" {
-  player = new_player()
   marks = each("o. .o", "o...... o...... ....... .......", "nonsense")
-  player.tab.store(
-    :local,
-    "paper-pineapple",
-    `{"works":{"pineapple":{"number":7,"marks":"` + marks + `"}}}`,
-  )
-  expect heading(player) == "Pineapple No. 7" and player.drawn(0) == "......."
+  player = returning_player(:pineapple, Work { number: 7, marks })
+  expect player.heading() == "Pineapple No. 7" and player.drawn(0) == "......."
 }
 
 test "it can still be played when nothing can be saved" {
@@ -125,17 +130,12 @@ fn on_garland(player: Player, ornament: Ornament) -> Picture {
   Picture { tab: player.tab, canvas, ornament }
 }
 
-test "each ornament hangs with the glue that finished it, though its board has moved on" {
+test "each ornament hangs with the glue that finished it, though its board is blank" {
   set_time_limit(120s)
   player = returning_player(:pineapple, Work {}, pixel_ratio: 5.0)
-  var saved = Progress {}
-  for it in Ornament.all {
-    saved.works[it.name] = Work { number: 2, hung: it.puzzle(1).answer.written() }
-  }
-
-  player.tab.store(:local, "paper-pineapple", json.encode(saved))
   for ornament in Ornament.all {
-    (picture, hung) = (on_garland(player, ornament), saved.work_on(ornament).hung)
+    player.finish_elsewhere(PuzzleId { ornament, number: 2 })
+    (picture, hung) = (on_garland(player, ornament), ornament.puzzle(2).answer.written())
     expect picture.is_made_from(hung) and not picture.is_made_from(hung.replace("o", "."))
   }
 }
@@ -152,13 +152,12 @@ test "an unfinished ornament on the garland looks the same whatever its answer i
   first = folded_edges(on_garland(player, :pineapple))
   player.tab.click("New puzzle")
   player.tab.reload()
-  expect heading(player) == "Pineapple No. 2" and first.all(pixel => pixel.a == 255)
+  expect player.heading() == "Pineapple No. 2" and first.all(pixel => pixel.a == 255)
   expect folded_edges(on_garland(player, :pineapple)) == first
 }
 
 test "a hung ornament is replaced by the next sound one, and not by a flawed one" {
   set_time_limit(120s)
-  second_answer = Ornament.pineapple.puzzle(2).answer.written()
   marks = each(second_answer, one_slip)
   player =
     returning_player(:pineapple, Work { number: 2, marks, hung: first_answer }, pixel_ratio: 5.0)
@@ -171,9 +170,7 @@ test "a hung ornament is replaced by the next sound one, and not by a flawed one
 
 test "a tab that missed another's saves doesn't take its finished ornament down" {
   player = new_player()
-  var saved = Progress {}
-  saved.works["pineapple"] = Work { number: each(1, 2), hung: first_answer }
-  player.tab.store(:local, "paper-pineapple", json.encode(saved), is_heard: false)
+  player.finish_elsewhere(pineapple(each(1, 2)), is_heard: false)
   if each(true, false) { player.press(0, 2) } else { player.tab.click("New puzzle") }
   player.tab.reload()
   expect is_first_drawn_open(player)

@@ -3,7 +3,7 @@ import json
 import random
 import test_tabs { css, open_blank_tab, wait }
 import ./ornaments { Ornament }
-import ./playing { Player, first_answer, no_marks }
+import ./playing { Player, first_answer, no_marks, pineapple }
 import ./progress { Progress, Work }
 import ./samples { scattered }
 
@@ -203,11 +203,7 @@ test "a hold goes on through a second finger's tap, another tab's save or a ques
       touch(player, 0, 5.0, finger: 2)
       player.tab.finger_up(finger: 2)
     }
-    "tab" => {
-      var saved = player.saved()
-      saved.works["pineapple"] = Work { marks: newer }
-      player.tab.store(:local, "paper-pineapple", json.encode(saved))
-    }
+    "tab" => player.mark_elsewhere(pineapple(1), newer)
     else => {
       player.tab.press_in("Clear the marks", "enter")
       player.tab.press("escape")

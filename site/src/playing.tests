@@ -1,16 +1,22 @@
 // Steps for page tests to share. They work out places on the board for themselves.
 import json
 import test_tabs { BrowserTab, css, open_blank_tab, open_tab }
+import ./links { Number, PuzzleId }
 import ./ornaments { Ornament }
 import ./progress { Progress, Work }
+import ./shelf { Shelf }
 
 pub const no_marks = "....... ....... ....... ......."
 
 // The glue of the puzzle that the page starts with.
 pub const first_answer = ".o..oo. ..oo... .o...o. ...o..o"
 
+pub const second_answer = "..o.o.o ...o.o. .o..o.. ..o..o."
+
 // The answer, but with the first spot of the last gap one place too far to the right.
 pub const one_slip = ".o..oo. ..oo... .o...o. ....o.o"
+
+pub fn pineapple(number: Number) -> PuzzleId { PuzzleId { ornament: :pineapple, number } }
 
 // A page with the size of the stack that it's showing.
 pub data Player { tab: BrowserTab, cells: Int = 8 }
@@ -22,7 +28,8 @@ pub fn new_player() -> Player {
   Player { tab }
 }
 
-// A player who comes back to some saved work, and has the reduced motion that keeps pictures still.
+// A player who comes back to work that was saved before the book, and has the reduced motion that
+// keeps pictures still.
 pub fn returning_player(ornament: Ornament, work: Work, pixel_ratio: F64 = 1.0) -> Player {
   var saved = Progress { latest: ornament.name }
   saved.works[ornament.name] = work
@@ -104,8 +111,32 @@ pub fn Player.greenness(self, gap: Int) -> Text {
 
 pub fn Player.status(self) -> Text { @tab.texts(css("#status")).join("") }
 
-pub fn Player.saved(self) -> Progress {
-  json.decode<Progress>(@tab.stored(:local, "paper-pineapple") else "\{}")
+pub fn Player.heading(self) -> Text { @tab.texts(css(".worktop > header h2")).join("") }
+
+pub fn Player.saved(self) -> Shelf {
+  json.decode<Shelf>(@tab.stored(:local, "paper-pineapple-books") else "\{}")
+}
+
+pub fn Player.saved_marks(self, id: PuzzleId) -> Text { @saved().attempt(id).marks }
+
+// These three save as another tab would, and this one may miss it.
+pub fn Player.save_elsewhere(self, shelf: Shelf, is_heard: Bool = true) {
+  @tab.store(:local, "paper-pineapple-books", json.encode(shelf), is_heard: is_heard)
+}
+
+pub fn Player.mark_elsewhere(self, id: PuzzleId, marks: Str, is_heard: Bool = true) {
+  var shelf = @saved()
+  shelf.visit(id)
+  shelf.keep_marks(id, @saved_marks(id), marks)
+  @save_elsewhere(shelf, is_heard: is_heard)
+}
+
+pub fn Player.finish_elsewhere(self, id: PuzzleId, is_heard: Bool = true) {
+  puzzle = id.ornament.puzzle(id.number)
+  var shelf = @saved()
+  shelf.visit(id)
+  shelf.finish(id, puzzle.answer.written(), puzzle.clues)
+  @save_elsewhere(shelf, is_heard: is_heard)
 }
 
 // The sentence, the buttons and the steps to undo and redo, none of which are in the save.

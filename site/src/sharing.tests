@@ -1,54 +1,44 @@
 // What happens to a player's work when two tabs share one save.
-import json
 import test_tabs { role }
+import ./links { PuzzleId }
 import ./ornaments { Ornament }
-import ./playing { Player, first_answer, new_player, one_slip }
-import ./progress { Work }
+import ./playing { first_answer, new_player, no_marks, one_slip, pineapple }
 
 with test_tabs
 
-fn save_in_other_tab(player: Player, work: Work, is_heard: Bool) {
-  var progress = player.saved()
-  progress.works["pineapple"] = work
-  player.tab.store(:local, "paper-pineapple", json.encode(progress), is_heard: is_heard)
-}
+const bell = PuzzleId { ornament: :bell, number: 2 }
 
 test "a press in a tab that missed a save brings that work up, and doesn't replace it" {
   player = new_player()
-  newer = Work { number: 2, marks: one_slip }
-  save_in_other_tab(player, newer, false)
+  player.mark_elsewhere(pineapple(1), one_slip, is_heard: false)
   player.press(0, 3)
-  expect player.saved().work_on(:pineapple) == newer
+  expect player.saved_marks(pineapple(1)) == one_slip
   expect player.drawn(0) == ".o..oo."
 }
 
-test "agreeing to leave one puzzle doesn't throw away the next, which another tab has begun" {
+test "New puzzle keeps marks that this tab missed, on the puzzle that it leaves and on the next" {
   player = new_player()
   player.press(0, 3)
+  id = pineapple(each(1, 2))
+  player.mark_elsewhere(id, one_slip, is_heard: false)
   player.tab.click("New puzzle")
-  newer = Work { number: 2, marks: one_slip }
-  save_in_other_tab(player, newer, true)
-  player.tab.click("Start a new one")
-  expect player.saved().work_on(:pineapple) == newer
+  expect player.saved_marks(id) == one_slip and player.board() == no_marks
 }
 
-test "agreeing to clear doesn't touch marks or a puzzle that another tab has saved since" {
+test "agreeing to clear doesn't touch marks that another tab has saved since" {
   set_time_limit(120s)
   player = new_player()
   player.press(0, 2)
   player.tab.click("Clear the marks")
-  newer = each(
-    Work { marks: ".o..... ....... .....o. ......." },
-    Work { number: 2, marks: ".o..... ....... ....... ......." },
-  )
+  newer = ".o..... ....... .....o. ......."
 
   // It may have heard of that save, or of none, or of just an earlier one.
   (hears_earlier, is_heard) = each((false, true), (false, false), (true, false))
-  if hears_earlier { save_in_other_tab(player, Work { marks: one_slip }, true) }
-  save_in_other_tab(player, newer, is_heard)
+  if hears_earlier { player.mark_elsewhere(pineapple(1), one_slip) }
+  player.mark_elsewhere(pineapple(1), newer, is_heard: is_heard)
   player.tab.click("Clear them")
-  expect player.saved().work_on(:pineapple) == newer and player.board() == newer.marks
-  expect player.tab.is_visible("No. {newer.number}") and player.tab.is_disabled("Undo")
+  expect player.saved_marks(pineapple(1)) == newer and player.board() == newer
+  expect player.tab.is_visible("No. 1") and player.tab.is_disabled("Undo")
 }
 
 test "two tabs can both be asking, and the second yes doesn't clear what came after the first" {
@@ -62,16 +52,15 @@ test "two tabs can both be asking, and the second yes doesn't clear what came af
   expect (one.drawn(0), other.drawn(0)) == ("....o..", "....o..")
 }
 
-test "a save of another ornament while Clear is asking doesn't stop it, or its Undo" {
+test "a save of another puzzle while Clear is asking doesn't stop it, or its Undo" {
   set_time_limit(120s)
   player = new_player()
   player.press(0, 2)
   player.tab.click("Clear the marks")
-  var progress = player.saved()
-  progress.works["bell"] = Work { number: 2 }
-  player.tab.store(:local, "paper-pineapple", json.encode(progress), is_heard: each(true, false))
+  other = each(bell, pineapple(2))
+  player.mark_elsewhere(other, one_slip, is_heard: each(true, false))
   player.tab.click("Clear them")
-  expect player.drawn(0) == "......." and player.saved().work_on(:bell).number == 2
+  expect player.drawn(0) == "......." and player.saved_marks(other) == one_slip
   player.tab.click("Undo")
   expect player.drawn(0) == ".o....."
 }
@@ -79,13 +68,12 @@ test "a save of another ornament while Clear is asking doesn't stop it, or its U
 test "no control changes marks that a tab missed, and the player can carry on from them" {
   set_time_limit(120s)
   player = new_player()
-  controls =
-    each("Undo", "Clear the marks,Clear them", "Hint,Remove it", "New puzzle,Start a new one")
+  controls = each("Undo", "Clear the marks,Clear them", "Hint,Remove it")
   player.press(0, 3)
-  save_in_other_tab(player, Work { marks: one_slip }, false)
+  player.mark_elsewhere(pineapple(1), one_slip, is_heard: false)
   for control in controls.split(',') { player.tab.click(control) }
 
-  expect player.saved().work_on(:pineapple) == Work { marks: one_slip }
+  expect player.saved_marks(pineapple(1)) == one_slip
   expect player.tab.is_disabled("Undo") and player.tab.is_disabled("Redo")
   player.press(0, 7)
   expect player.drawn(0) == ".o..ooo"
@@ -101,7 +89,7 @@ test "cleared marks can be brought back after another tab has looked at a differ
   expect one.drawn(0) == ".o....."
 }
 
-test "only a save of this ornament's puzzle or marks disturbs what's on the table" {
+test "only a save of this puzzle's marks disturbs what's on the table" {
   set_time_limit(120s)
   player = new_player()
   player.glue(".o..o..")
@@ -109,38 +97,24 @@ test "only a save of this ornament's puzzle or marks disturbs what's on the tabl
   player.tab.click("Fan it open")
   if each(true, false) { player.tab.click("Hint") }
   before = player.unsaved_state()
-  var progress = player.saved()
   for ornament in Ornament.all {
-    progress.latest = ornament.name
-    progress.hang(ornament, ornament.puzzle(1).answer.written())
-    if ornament != :pineapple {
-      progress.works[ornament.name] = Work { number: 2, marks: one_slip }
-    }
-
-    player.tab.store(:local, "paper-pineapple", json.encode(progress))
-    expect player.unsaved_state() == before
+    player.finish_elsewhere(PuzzleId { ornament, number: 1 })
+    player.mark_elsewhere(PuzzleId { ornament, number: 2 }, one_slip)
+    expect player.unsaved_state() == before and player.heading() == "Pineapple No. 1"
   }
 
-  here = progress.work_on(:pineapple)
-  changed = if each(true, false) {
-    Work { ..here, number: 2 }
-  } else {
-    Work { ..here, marks: first_answer }
-  }
-
-  save_in_other_tab(player, changed, true)
+  player.mark_elsewhere(pineapple(1), first_answer)
   expect player.status().starts_with("Press a dot") and player.tab.is_visible("Fan it open")
   expect player.tab.is_disabled("Undo") and player.tab.is_disabled("Redo")
 }
 
-test "a press that turns up a missed save of another ornament is kept, and can be undone" {
+test "a press that turns up a missed save of another puzzle is kept, and can be undone" {
   player = new_player()
   player.press(0, 2)
-  var progress = player.saved()
-  progress.works["bell"] = Work { number: 2 }
-  player.tab.store(:local, "paper-pineapple", json.encode(progress), is_heard: false)
+  other = each(bell, pineapple(2))
+  player.mark_elsewhere(other, one_slip, is_heard: false)
   player.press(0, 5)
-  expect player.drawn(0) == ".o..o.." and player.saved().work_on(:bell).number == 2
+  expect player.drawn(0) == ".o..o.." and player.saved_marks(other) == one_slip
   for _ in 0..2 { player.tab.click("Undo") }
   expect player.drawn(0) == "......."
 }

@@ -1,8 +1,6 @@
 import json
-import ./playing { first_answer, no_marks, one_slip }
+import ./playing { first_answer, no_marks, one_slip, pineapple }
 import ./samples { scattered, stack_of }
-
-fn pineapple(number: Number) -> PuzzleId { PuzzleId { ornament: :pineapple, number } }
 
 fn clues_of(id: PuzzleId) -> List<Clue> { id.ornament.puzzle(id.number).clues }
 
