@@ -1,8 +1,8 @@
 import json
 import test_tabs { becomes_true, css, open_blank_tab, role }
+import ./old_save { OldSave, Work }
 import ./ornaments { Ornament }
 import ./playing { first_answer, new_player }
-import ./progress { Progress, Work }
 
 with test_tabs
 
@@ -29,7 +29,7 @@ test "New puzzle is on the screen of a phone, where buttons are larger" {
 // With only the Queen pineapple left to make, the buttons under the board are at their longest.
 test "every control fits on every screen, with a mouse or a finger" {
   set_time_limit(120s)
-  var saved = Progress { latest: "balloon" }
+  var saved = OldSave { latest: "balloon" }
   for it in Ornament.all.filter(it => it != :queen) {
     answer = it.puzzle(1).answer.written()
     saved.works[it.name] = Work { marks: answer, hung: answer }

@@ -2,9 +2,9 @@ import test_tabs { css, wait }
 import ./clues { Fault, faults, one_per_pocket }
 import ./digits { read_digit }
 import ./honeycomb { sheets_of, steps_per_cell, warped }
+import ./old_save { Work }
 import ./ornaments { Ornament }
 import ./playing { Player, first_answer, new_player, one_slip, returning_player }
-import ./progress { Work }
 import ./samples { clues_written, stack_of }
 
 with test_tabs

@@ -4,9 +4,9 @@ import extra/undo { History }
 import ./clues { Clue, Fault, faults, one_per_pocket }
 import ./hints { Hint, hint_for }
 import ./links { PuzzleId }
+import ./old_save { OldSave }
 import ./ornaments { Ornament }
-import ./progress { Progress, read_stack }
-import ./shelf { Shelf }
+import ./shelf { Shelf, read_stack }
 import ./stack { Spot, Stack }
 import ./strokes { Stroke, Tool }
 
@@ -17,7 +17,7 @@ live saved = storage.slot("paper-pineapple-books", Shelf(), on.outside_change: c
 pub live shelf = @saved.value
 
 // The books have a key of their own, since a tab that still has the old page open would erase them.
-live old_save = storage.slot("paper-pineapple", Progress {})
+live earlier = storage.slot("paper-pineapple", OldSave {})
 
 // This is the tab's own, and no save changes it.
 pub var shown = @shelf.latest_puzzle()
@@ -77,7 +77,7 @@ task start {
 }
 
 fn take_in_old_save() {
-  found = @old_save.found else return
+  found = @earlier.found else return
   if found != @shelf.taken_in { @saved.change(it => it.take_in(found, clues_of)) }
 }
 

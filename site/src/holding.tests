@@ -2,16 +2,16 @@
 import json
 import random
 import test_tabs { css, open_blank_tab, wait }
+import ./old_save { OldSave, Work }
 import ./ornaments { Ornament }
 import ./playing { Player, first_answer, no_marks, pineapple }
-import ./progress { Progress, Work }
 import ./samples { scattered }
 
 with test_tabs
 
 // The page is taller than this phone, so a finger can scroll it.
 fn phone_player(marks: Str, ornament: Ornament = :pineapple, is_still: Bool = true) -> Player {
-  var saved = Progress { latest: ornament.name }
+  var saved = OldSave { latest: ornament.name }
   saved.works[ornament.name] = Work { marks }
   tab = open_blank_tab()
   tab.store(:local, "paper-pineapple", json.encode(saved))

@@ -2,8 +2,8 @@
 import json
 import test_tabs { BrowserTab, css, open_blank_tab, open_tab }
 import ./links { Number, PuzzleId }
+import ./old_save { OldSave, Work }
 import ./ornaments { Ornament }
-import ./progress { Progress, Work }
 import ./shelf { Shelf }
 
 pub const no_marks = "....... ....... ....... ......."
@@ -31,7 +31,7 @@ pub fn new_player() -> Player {
 // A player who comes back to work that was saved before the book, and has the reduced motion that
 // keeps pictures still.
 pub fn returning_player(ornament: Ornament, work: Work, pixel_ratio: F64 = 1.0) -> Player {
-  var saved = Progress { latest: ornament.name }
+  var saved = OldSave { latest: ornament.name }
   saved.works[ornament.name] = work
   tab = open_blank_tab()
   tab.store(:local, "paper-pineapple", json.encode(saved))

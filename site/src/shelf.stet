@@ -2,8 +2,8 @@
 import json { Json }
 import ./clues { Clue, faults, solves }
 import ./links { Number, PuzzleId, last_number }
+import ./old_save { OldSave, Work }
 import ./ornaments { Ornament }
-import ./progress { Progress, Work, read_stack }
 import ./stack { Stack }
 
 // Stacks are kept as `Stack.written` gives them. `finished` is the one that finished the puzzle.
@@ -19,7 +19,7 @@ pub Book is Json
 pub type Shelf {
   latest: Text = "",
   books: Map<Text, Book> = Map(),
-  pub readonly taken_in: Progress = Progress {},
+  pub readonly taken_in: OldSave = OldSave {},
 }
   // A puzzle that's finished stays finished.
   claim every method {
@@ -131,7 +131,7 @@ spec fn is_passed(from: Number, number: Number, to: Number) -> Bool {
 
 // Takes in what's new in a save from before the book. The first time that's all of it, and after
 // that it's whatever was done in a tab that still had the old page open.
-pub fn Shelf.take_in(edit self, save: Progress, clues_of: fn(PuzzleId) -> List<Clue>) {
+pub fn Shelf.take_in(edit self, save: OldSave, clues_of: fn(PuzzleId) -> List<Clue>) {
   for ornament in Ornament.all {
     (was, work) = (@taken_in.work_on(ornament), save.work_on(ornament))
     if work != was { @take_in_work(ornament, was, work, clues_of) }
@@ -158,4 +158,14 @@ fn Shelf.take_in_work(
   @books.get_or_insert(ornament.name, Book {}).visited = id.number
   @keep_marks(id, if work.number == was.number { was.marks } else { "" }, work.marks)
   if is_newly_hung { @finish(id, work.hung, clues_of(id)) }
+}
+
+// Saved text that isn't a stack of the right size counts as nothing.
+pub fn read_stack(ornament: Ornament, text: Str) -> Stack? {
+  claim if result is some(stack) {
+    stack.gaps == ornament.gaps and stack.cells == ornament.cells
+  }
+
+  parsed = try Stack.parse(text)
+  if parsed.gaps == ornament.gaps and parsed.cells == ornament.cells { parsed } else { none }
 }

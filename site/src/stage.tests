@@ -1,8 +1,8 @@
 import test_tabs { TestColor, css, wait }
 import ./clues { faults, one_per_pocket }
+import ./old_save { Work }
 import ./ornaments { Ornament }
 import ./playing { Player, first_answer, new_player, one_slip, returning_player }
-import ./progress { Work }
 import ./samples { stack_of }
 import ./tracing { Picture, Spread }
 
