@@ -1,9 +1,10 @@
 // The puzzle that's on the table, and what the player has done to it.
+import router
 import storage
 import extra/undo { History }
 import ./clues { Clue, Fault, faults, one_per_pocket }
 import ./hints { Hint, hint_for }
-import ./links { PuzzleId }
+import ./links { PuzzleId, parse_link }
 import ./old_save { OldSave }
 import ./ornaments { Ornament }
 import ./shelf { Shelf, read_stack }
@@ -19,8 +20,12 @@ pub live shelf = @saved.value
 // The books have a key of their own, since a tab that still has the old page open would erase them.
 live earlier = storage.slot("paper-pineapple", OldSave {})
 
+// `router.fragment` would decode it, and so accept links that aren't exact.
+live link = Text(router.url.cut('#').1 else "")
+pub var is_link_bad = false
+
 // This is the tab's own, and no save changes it.
-pub var shown = @shelf.latest_puzzle()
+pub var shown = parse_link(@link) else @shelf.latest_puzzle()
 pub live ornament = @shown.ornament
 pub live number = @shown.number
 pub live next_ornament = Ornament.all.first_where(it => @shelf.hung(it) is none)
@@ -71,9 +76,23 @@ pub live flawed = one_per_pocket(@current_faults.filter(fault => @revealed.has(f
 tested claim if @hint is some(shown) { shown == hint_for(@puzzle, @marked) }
 tested claim if @is_open { @flawed == one_per_pocket(faults(@settled, @puzzle.clues)) }
 
-task start {
+// The address and the table only differ after Back, Forward or a pasted link.
+task follow_address {
   take_in_old_save()
-  bring_up(@shelf.latest_puzzle())
+  loop {
+    open_link()
+    await until @link != @shown.link()
+  }
+}
+
+fn open_link() {
+  @saved.read_again()
+  linked = parse_link(@link)
+  bring_up(linked else @shelf.latest_puzzle())
+  if linked is none {
+    @is_link_bad = @link != ""
+    router.replace("#{@shown.link()}")
+  }
 }
 
 fn take_in_old_save() {
@@ -91,12 +110,17 @@ pub fn has_unfinished_marks() -> Bool {
 pub fn choose(chosen: Ornament) {
   if chosen == @ornament { return }
   @saved.read_again()
-  bring_up(@shelf.last_visited(chosen))
+  go_to(@shelf.last_visited(chosen))
 }
 
 pub fn next_puzzle() {
   @saved.read_again()
-  bring_up(@shelf.next_fresh(@shown))
+  go_to(@shelf.next_fresh(@shown))
+}
+
+pub fn go_to(id: PuzzleId) {
+  if id != @shown { router.step("#{id.link()}") }
+  bring_up(id)
 }
 
 fn bring_up(id: PuzzleId) {
@@ -211,5 +235,6 @@ fn shut() {
   @stroke = none
   @refused = none
   @offered = none
+  @is_link_bad = false
   @is_open = false
 }

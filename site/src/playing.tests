@@ -22,10 +22,10 @@ pub fn pineapple(number: Number) -> PuzzleId { PuzzleId { ornament: :pineapple, 
 pub data Player { tab: BrowserTab, cells: Int = 8 }
 
 // Few frames are enough, and each one takes real time to draw.
-pub fn new_player() -> Player {
-  tab = open_tab("/")
+pub fn new_player(address: Str = "/", browser: Str = "tab", cells: Int = 8) -> Player {
+  tab = open_tab(address, browser: browser)
   tab.set_frame_rate(4)
-  Player { tab }
+  Player { tab, cells }
 }
 
 // A player who comes back to work that was saved before the book, and has the reduced motion that

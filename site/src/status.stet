@@ -12,6 +12,8 @@ pub view Status() {
       if game.next_ornament is none { " The whole garland is up!" }
     } else if game.hint is some(hint) {
       {explain_hint(hint, game.marked)}
+    } else if game.is_link_bad {
+      <strong>"That link doesn't name a puzzle."</strong>
     } else if game.refused is not none {
       "Glue never sits directly above or below other glue."
     } else if game.flawed.first() is some(fault) {
