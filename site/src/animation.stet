@@ -25,6 +25,13 @@ pub fn let_go() {
 
 pub fn lose_hold() { @current.is_held = false }
 
+// A puzzle comes up shut, so it doesn't take over the last one's fan.
+task start_shut {
+  restart on game.shown
+
+  @current = Motion {}
+}
+
 task animate {
   var last_frame = await Window.next_frame()
   loop {

@@ -48,6 +48,13 @@ task show_off {
 
 var pointers = gestures.Pointers.new()
 
+// Otherwise a hand that was pulling one puzzle would go on to open the next.
+task drop_pull {
+  restart on game.shown
+
+  @pointers = gestures.Pointers.new()
+}
+
 fn lift(event: PointerEvent) {
   if @pointers.lift(event) { game.toggle_open() } else { animation.let_go() }
 }

@@ -2,7 +2,7 @@ import test_tabs { TestColor, css, wait }
 import ./clues { faults, one_per_pocket }
 import ./old_save { Work }
 import ./ornaments { Ornament }
-import ./playing { Player, first_answer, new_player, one_slip, returning_player }
+import ./playing { Player, first_answer, new_player, one_slip, pineapple, returning_player }
 import ./samples { stack_of }
 import ./tracing { Picture, Spread }
 
@@ -106,6 +106,31 @@ test "a pull that's interrupted lets the ornament fall shut" {
   player.tab.cancel_touch()
   wait(2s)
   expect left_half(player, 0.5).all(pixel => pixel.a == 0)
+}
+
+test "a new puzzle comes up shut, and doesn't fold from the last one's fan" {
+  set_time_limit(120s)
+  player = new_player()
+  player.tab.click("Fan it open")
+  wait(5s)
+  expect left_half(player, 0.5).all(pixel => pixel.a == 255)
+  player.tab.click("New puzzle")
+  expect left_half(player, 0.5).all(pixel => pixel.a == 0)
+}
+
+test "Back drops a pull that's under way, so it doesn't finish the puzzle that comes up" {
+  set_time_limit(120s)
+  player = returning_player(:pineapple, Work { marks: first_answer })
+  player.tab.click("New puzzle")
+  player.tab.point_at(css("#stage"), 330.0, 380.0)
+  player.tab.pointer_down()
+  if each(true, false) { player.tab.point_at(css("#stage"), 200.0, 380.0) }
+  player.tab.back()
+  if each(true, false) { player.tab.point_at(css("#stage"), 20.0, 380.0) }
+  player.tab.pointer_up()
+  expect player.tab.is_visible("Fan it open") and not player.saved().is_finished(pineapple(1))
+  pull(player, 300.0, 120.0)
+  expect player.saved().is_finished(pineapple(1))
 }
 
 test "confetti falls beside a finished ornament, but not a flawed one" {
