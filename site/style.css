@@ -105,7 +105,12 @@ canvas { -webkit-user-select: none; user-select: none; -webkit-tap-highlight-col
 
 .worktop > footer { min-height: 4.25rem; padding-top: 0.75rem; border-top: 1px solid #e6dac4; }
 .worktop h2 { font-family: var(--font-heading); font-size: 1.45rem; }
-.worktop h2 small { font-size: 1rem; font-weight: 400; }
+.worktop h2 small { font-size: 1rem; font-weight: 400; white-space: nowrap; }
+
+.title { display: flex; flex: 1 1 auto; align-items: center; }
+.title > h2 { margin-right: auto; padding-right: 0.25rem; line-height: 1.1; }
+.title > button { flex: none; }
+.title > button:not(.icon) { padding-inline: 0.5rem; }
 
 .toolbar { display: flex; gap: 0.15rem; align-items: center; }
 .toolbar .segmented { margin-right: 0.4rem; }
@@ -171,6 +176,43 @@ canvas { -webkit-user-select: none; user-select: none; -webkit-tap-highlight-col
 .help h2 { font-family: var(--font-heading); font-size: 1.45rem; outline: none; }
 .help canvas { width: min(100%, 25rem); margin: 0 auto; }
 
+/* Only the entries scroll, so the way out is always in sight. */
+.book {
+  width: min(44rem, 100vw - 1rem);
+  max-width: none;
+  max-height: min(46rem, 100dvh - 1rem);
+  padding: 0;
+  color: var(--ink);
+  background: var(--paper);
+}
+
+.book[open] { display: flex; flex-direction: column; }
+.book > * { margin: 0; padding: 0.9rem 1rem; }
+.book > header { display: flex; align-items: start; justify-content: space-between; }
+.book h2 { outline: none; }
+#tally { color: #6d5c4b; }
+
+.entries { overflow-y: auto; overscroll-behavior: contain; border-top: 1px solid #e6dac4; outline: none; }
+
+.entries ul {
+  display: grid;
+  grid-template-columns: repeat(auto-fill, minmax(6.4rem, 1fr));
+  gap: 0.9rem 0.6rem;
+  margin: 0;
+  padding: 0;
+  list-style: none;
+}
+
+.entries li { margin: 0; }
+.entries button { display: grid; gap: 0.3rem; width: 100%; border-radius: 0.6rem; font-size: 0.8rem; text-align: center; }
+.entries [aria-current] { font-weight: 700; }
+
+.plate { box-sizing: border-box; width: 100%; aspect-ratio: 460 / 600; border-radius: 0.6rem; }
+span.plate { display: grid; place-items: center; border: 1px dashed #c9b896; color: #a8480d; background: #f7eedb; }
+.plate svg { width: 1.75rem; height: 1.75rem; }
+.entries button:hover .plate { box-shadow: 0 0 0 3px #e6dac4; }
+.entries button[aria-current] .plate { box-shadow: 0 0 0 3px var(--gold); }
+
 @media (max-width: 56rem) {
   .page { padding: 0 0.5rem 1rem; }
   .masthead { flex-direction: column; gap: 0.5rem; padding-top: 0.6rem; text-align: center; }
@@ -185,6 +227,7 @@ canvas { -webkit-user-select: none; user-select: none; -webkit-tap-highlight-col
 }
 
 @media (max-width: 32rem) {
+  .title { flex-basis: 100%; }
   .toolbar { flex: 1; }
   .toolbar .segmented { margin-right: auto; }
   .worktop { font-size: 0.85rem; }

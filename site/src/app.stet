@@ -2,6 +2,7 @@ import widgets/dialog
 import widgets/tabs
 import widgets/tooltips
 import ./board { Board }
+import ./book { BookButton }
 import ./controls { Actions, Toolbar, press_shortcut }
 import ./game
 import ./garland { Garland }
@@ -37,7 +38,10 @@ view Page() {
 view Worktop() {
   <section class="worktop" aria-label="Puzzle">
     <header>
-      <h2>"{game.ornament.title} " <small>"No. {game.number}"</small></h2>
+      <div class="title">
+        <h2>"{game.ornament.title} " <small>"No. {game.number}"</small></h2>
+        <BookButton/>
+      </div>
       <Toolbar/>
     </header>
     <Key/>

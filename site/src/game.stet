@@ -86,7 +86,7 @@ task follow_address {
 }
 
 fn open_link() {
-  @saved.read_again()
+  read_saves()
   linked = parse_link(@link)
   bring_up(linked else @shelf.latest_puzzle())
   if linked is none {
@@ -94,6 +94,9 @@ fn open_link() {
     router.replace("#{@shown.link()}")
   }
 }
+
+// A tab that was asleep may have missed another's saves.
+pub fn read_saves() { @saved.read_again() }
 
 fn take_in_old_save() {
   found = @earlier.found else return
@@ -109,12 +112,12 @@ pub fn has_unfinished_marks() -> Bool {
 
 pub fn choose(chosen: Ornament) {
   if chosen == @ornament { return }
-  @saved.read_again()
+  read_saves()
   go_to(@shelf.last_visited(chosen))
 }
 
 pub fn next_puzzle() {
-  @saved.read_again()
+  read_saves()
   go_to(@shelf.next_fresh(@shown))
 }
 
@@ -185,7 +188,7 @@ pub fn end_stroke() {
 
 // The player agreed to lose the marks that they saw, and not any that have been saved since.
 pub fn clear(seen: Draft) {
-  @saved.read_again()
+  read_saves()
   if @draft == seen { settle(@puzzle.blank()) }
 }
 

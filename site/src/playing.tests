@@ -111,7 +111,7 @@ pub fn Player.greenness(self, gap: Int) -> Text {
 
 pub fn Player.status(self) -> Text { @tab.texts(css("#status")).join("") }
 
-pub fn Player.heading(self) -> Text { @tab.texts(css(".worktop > header h2")).join("") }
+pub fn Player.heading(self) -> Text { @tab.texts(css(".title > h2")).join("") }
 
 pub fn Player.saved(self) -> Shelf {
   json.decode<Shelf>(@tab.stored(:local, "paper-pineapple-books") else "\{}")

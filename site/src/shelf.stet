@@ -129,6 +129,32 @@ spec fn is_passed(from: Number, number: Number, to: Number) -> Bool {
   if from < to { from < number < to } else { from < number or number < to }
 }
 
+// A line of a book. It has `glue` if the puzzle is finished, and otherwise it's only started.
+pub data Entry { number: Number, glue: Stack? }
+
+pub fn Shelf.entries(self, ornament: Ornament) -> List<Entry> {
+  claim result.map(entry => entry.number) == @numbers_in_book(ornament)
+
+  // A book shows no glue but what finished that very puzzle.
+  claim every entry in result {
+    entry.glue == @finished_glue(PuzzleId { ornament, number: entry.number })
+  }
+
+  @numbers_in_book(ornament)
+    .map(number => Entry { number, glue: @finished_glue(PuzzleId { ornament, number }) })
+}
+
+fn Shelf.numbers_in_book(self, ornament: Ornament) -> List<Number> {
+  claim every number: Number {
+    result.has(number) == @is_in_book(PuzzleId { ornament, number })
+  }
+
+  claim every i in 1..result.size { result[i - 1] < result[i] }
+
+  book = @books.get(ornament.name) else return []
+  book.attempts.keys().filter(number => @is_in_book(PuzzleId { ornament, number })).sorted()
+}
+
 // Takes in what's new in a save from before the book. The first time that's all of it, and after
 // that it's whatever was done in a tab that still had the old page open.
 pub fn Shelf.take_in(edit self, save: OldSave, clues_of: fn(PuzzleId) -> List<Clue>) {

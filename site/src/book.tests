@@ -1,0 +1,145 @@
+// The book's list, and the cases of finishing that it shows.
+import test_tabs { css, open_blank_tab }
+import ./ornaments { Ornament }
+import ./playing { Player, first_answer, new_player, no_marks, one_slip, pineapple }
+
+with test_tabs
+
+// The tally and then each entry, from a look in the book.
+pub fn contents(player: Player) -> List<Text> {
+  player.tab.click("Book")
+  lines = player.tab.texts(css("#tally, .entries li"))
+  player.tab.press("escape")
+  lines
+}
+
+test "an empty book says how to fill it" {
+  player = new_player()
+  player.mark_elsewhere(
+    PuzzleId { ornament: :bell, number: 1 },
+    Ornament.bell.puzzle(1).answer.written(),
+  )
+  expect contents(player) == ["0 finished, 0 started"]
+  player.tab.click("Book")
+  expect player.tab.has_text(css(".book"), "Mark a spot on any puzzle")
+  player.mark_elsewhere(pineapple(1), one_slip)
+  expect not player.tab.has_text(css(".book"), "Mark a spot on any puzzle")
+}
+
+test "the book lists marked puzzles and not ones that were only visited, and brings one up" {
+  set_time_limit(120s)
+  player = new_player()
+  player.press(0, 2)
+  player.tab.click("New puzzle")
+  player.tab.click("Cross out")
+  player.press(3, 1)
+  player.tab.back()
+  player.tab.click("New puzzle")
+  player.tab.reload()
+  expect contents(player) == ["0 finished, 2 started", "No. 1, started", "No. 2, started"]
+  player.tab.click("Book")
+  player.tab.click("No. 2, started")
+  expect player.tab.count(css(".book")) == 0 and player.tab.address() == "/#pineapple-2"
+  expect player.board() == "....... ....... ....... x......"
+  player.tab.back()
+  expect player.heading() == "Pineapple No. 3"
+}
+
+test "the book is in rising order, and keeps up with other tabs" {
+  set_time_limit(120s)
+  player = new_player()
+  for number in [100, 4294967295, 9] {
+    player.mark_elsewhere(pineapple(Number(number)), one_slip, is_heard: false)
+  }
+
+  player.tab.click("Book")
+  expect player.tab.texts(css("#tally")) == ["0 finished, 3 started"]
+  player.finish_elsewhere(pineapple(12))
+  expect player.tab.texts(css("#tally, .entries li")) == [
+    "1 finished, 3 started",
+    "No. 9, started",
+    "No. 12, finished",
+    "No. 100, started",
+    "No. 4294967295, started",
+  ]
+}
+
+test "one puzzle's right glue doesn't finish another" {
+  set_time_limit(120s)
+  player = new_player()
+  player.glue(first_answer)
+  player.tab.click("Fan it open")
+  player.tab.click("New puzzle")
+  player.glue(first_answer)
+  player.tab.click("Fan it open")
+  expect player.status().starts_with("2 gaping 4 pinched ")
+  expect contents(player) == ["1 finished, 1 started", "No. 1, finished", "No. 2, started"]
+  player.clear()
+  expect contents(player) == ["1 finished, 0 started", "No. 1, finished"]
+}
+
+fn with_old_save(work: Str) -> Player {
+  tab = open_blank_tab()
+  tab.store(
+    :local,
+    "paper-pineapple",
+    `{"latest":"","works":{"pineapple":{` + work + `,"hung":"` + first_answer + `"}}}`,
+  )
+  tab.set_frame_rate(4)
+  tab.visit("/")
+  Player { tab }
+}
+
+test "an ornament that an old save hung from an earlier puzzle hangs, but isn't in the book" {
+  set_time_limit(120s)
+  marks = "..o.... ....... ....... ......."
+  player = with_old_save(`"number":2,"marks":"` + marks + `"`)
+  for _ in ["at first", "afterward"] {
+    expect player.heading() == "Pineapple No. 2" and player.board() == marks
+    expect player.tab.has_text(css("[role=tab]:first-child"), ", finished")
+    expect contents(player) == ["0 finished, 1 started", "No. 2, started"]
+    player.tab.click("New puzzle")
+    player.tab.back()
+    player.tab.reload()
+  }
+}
+
+test "an ornament that an old save hung from its own puzzle is in the book" {
+  player = with_old_save(`"number":1,"marks":""`)
+  expect player.heading() == "Pineapple No. 1" and player.board() == no_marks
+  expect contents(player) == ["1 finished, 0 started", "No. 1, finished"]
+}
+
+test "the entry of the puzzle on show brings it up afresh, and adds no step for Back" {
+  set_time_limit(120s)
+  player = new_player()
+  player.tab.click("New puzzle")
+  player.press(0, 2)
+  for control in ["Fan it open", "Book", "No. 2, started"] { player.tab.click(control) }
+  expect player.tab.count(css(".book")) == 0 and player.tab.is_visible("Fan it open")
+  expect player.drawn(0) == ".o....." and player.tab.is_disabled("Undo")
+  player.tab.click("Book")
+  player.tab.back()
+  expect player.heading() == "Pineapple No. 1" and player.tab.count(css(".book")) == 0
+}
+
+test "the board's shortcuts do nothing while the book is open, wherever the focus is" {
+  set_time_limit(120s)
+  player = new_player()
+  player.press(0, 2)
+  player.mark_elsewhere(pineapple(2), one_slip)
+  before = player.unsaved_state()
+  player.tab.click("Book")
+  match each("heading", "tally", "lost entry") {
+    "heading" => {}
+    "tally" => player.tab.click(css("#tally"))
+    else => {
+      player.tab.focus("No. 2, started")
+      player.mark_elsewhere(pineapple(2), no_marks)
+    }
+  }
+
+  for key in ["ctrl+z", "h", "h", "x", "o"] { player.tab.press(key) }
+  player.tab.click("Close the book")
+  expect player.unsaved_state() == before and player.board() == ".o..... ....... ....... ......."
+}
