@@ -208,6 +208,7 @@ canvas { -webkit-user-select: none; user-select: none; -webkit-tap-highlight-col
 .entries [aria-current] { font-weight: 700; }
 
 .plate { box-sizing: border-box; width: 100%; aspect-ratio: 460 / 600; border-radius: 0.6rem; }
+canvas.plate { background: radial-gradient(#1f615b, var(--wall)); }
 span.plate { display: grid; place-items: center; border: 1px dashed #c9b896; color: #a8480d; background: #f7eedb; }
 .plate svg { width: 1.75rem; height: 1.75rem; }
 .entries button:hover .plate { box-shadow: 0 0 0 3px #e6dac4; }

@@ -1,8 +1,13 @@
 // The book, which lists the puzzles of one ornament that are marked or finished.
+import browser
 import icons { Icon }
 import widgets/dialog
 import ./game
 import ./links { Number, PuzzleId }
+import ./ornament_picture { draw_miniature }
+import ./ornaments { Ornament }
+import ./screen
+import ./stack { Stack }
 
 pub view BookButton() {
   var is_open = false
@@ -14,15 +19,12 @@ pub view BookButton() {
     @is_open = false
   }
 
-  <button
-    class="ghost"
-    on.click={
-      game.read_saves()
-      @is_open = true
-    }
-  >
-    <Icon name={icons.book_open}/>"Book"
-  </button>
+  fn open() {
+    game.read_saves()
+    @is_open = true
+  }
+
+  <button class="ghost" on.click={open()}><Icon name={icons.book_open}/>"Book"</button>
   if @is_open { <Book on.close={@is_open = false}/> }
 }
 
@@ -59,7 +61,11 @@ view Book(on.close) {
               aria-current={if entry.number == game.number { "true" }}
               on.click={turn_to(entry.number)}
             >
-              <span class="plate"><Icon name={icons.droplet}/></span>
+              if entry.glue is some(glue) {
+                <Picture ornament={game.ornament} glue={glue}/>
+              } else {
+                <span class="plate"><Icon name={icons.droplet}/></span>
+              }
               "No. {entry.number}, {if entry.glue is none { "started" } else { "finished" }}"
             </button>
           </li>
@@ -67,4 +73,24 @@ view Book(on.close) {
       </ul>
     </div>
   </dialog.Dialog>
+}
+
+// A book may have thousands of these, so one has pixels only while it's in sight.
+view Picture(ornament: Ornament, glue: Stack) {
+  var is_in_sight = false
+  var resizes = 0
+  live look = (@is_in_sight, @resizes, screen.pixel_ratio)
+
+  fn keep_drawn(canvas: HTMLCanvasElement) {
+    IntersectionObserver(changes => for change in changes { @is_in_sight = change.is_intersecting })
+      .observe(canvas)
+    ResizeObserver(_ => @resizes += 1).observe(canvas)
+    loop {
+      drawn = @look
+      if @is_in_sight { draw_miniature(canvas, ornament, glue) } else { canvas.width = 0 }
+      await until @look != drawn
+    }
+  }
+
+  <canvas class="plate" aria-hidden="true" on.mount={await keep_drawn(element)}></canvas>
 }

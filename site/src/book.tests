@@ -5,21 +5,13 @@ import ./playing { Player, first_answer, new_player, no_marks, one_slip, pineapp
 
 with test_tabs
 
-// The tally and then each entry, from a look in the book.
-pub fn contents(player: Player) -> List<Text> {
-  player.tab.click("Book")
-  lines = player.tab.texts(css("#tally, .entries li"))
-  player.tab.press("escape")
-  lines
-}
-
 test "an empty book says how to fill it" {
   player = new_player()
   player.mark_elsewhere(
     PuzzleId { ornament: :bell, number: 1 },
     Ornament.bell.puzzle(1).answer.written(),
   )
-  expect contents(player) == ["0 finished, 0 started"]
+  expect player.book() == ["0 finished, 0 started"]
   player.tab.click("Book")
   expect player.tab.has_text(css(".book"), "Mark a spot on any puzzle")
   player.mark_elsewhere(pineapple(1), one_slip)
@@ -36,7 +28,7 @@ test "the book lists marked puzzles and not ones that were only visited, and bri
   player.tab.back()
   player.tab.click("New puzzle")
   player.tab.reload()
-  expect contents(player) == ["0 finished, 2 started", "No. 1, started", "No. 2, started"]
+  expect player.book() == ["0 finished, 2 started", "No. 1, started", "No. 2, started"]
   player.tab.click("Book")
   player.tab.click("No. 2, started")
   expect player.tab.count(css(".book")) == 0 and player.tab.address() == "/#pineapple-2"
@@ -73,9 +65,9 @@ test "one puzzle's right glue doesn't finish another" {
   player.glue(first_answer)
   player.tab.click("Fan it open")
   expect player.status().starts_with("2 gaping 4 pinched ")
-  expect contents(player) == ["1 finished, 1 started", "No. 1, finished", "No. 2, started"]
+  expect player.book() == ["1 finished, 1 started", "No. 1, finished", "No. 2, started"]
   player.clear()
-  expect contents(player) == ["1 finished, 0 started", "No. 1, finished"]
+  expect player.book() == ["1 finished, 0 started", "No. 1, finished"]
 }
 
 fn with_old_save(work: Str) -> Player {
@@ -97,7 +89,7 @@ test "an ornament that an old save hung from an earlier puzzle hangs, but isn't 
   for _ in ["at first", "afterward"] {
     expect player.heading() == "Pineapple No. 2" and player.board() == marks
     expect player.tab.has_text(css("[role=tab]:first-child"), ", finished")
-    expect contents(player) == ["0 finished, 1 started", "No. 2, started"]
+    expect player.book() == ["0 finished, 1 started", "No. 2, started"]
     player.tab.click("New puzzle")
     player.tab.back()
     player.tab.reload()
@@ -107,7 +99,7 @@ test "an ornament that an old save hung from an earlier puzzle hangs, but isn't 
 test "an ornament that an old save hung from its own puzzle is in the book" {
   player = with_old_save(`"number":1,"marks":""`)
   expect player.heading() == "Pineapple No. 1" and player.board() == no_marks
-  expect contents(player) == ["1 finished, 0 started", "No. 1, finished"]
+  expect player.book() == ["1 finished, 0 started", "No. 1, finished"]
 }
 
 test "the entry of the puzzle on show brings it up afresh, and adds no step for Back" {

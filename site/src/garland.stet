@@ -1,14 +1,10 @@
 // The garland, where the player picks an ornament, and where the finished ones hang open.
 import browser
 import widgets/tabs
-import ./drawing { fresh_pen }
 import ./game
-import ./honeycomb { sheets_of }
-import ./ornament_picture { OrnamentScene, picture_height, picture_width }
+import ./ornament_picture { draw_miniature, picture_height, picture_width }
 import ./ornaments { Ornament }
-import ./ring { ring_of }
 import ./screen
-import ./stack { Stack }
 
 pub view Garland() {
   <tabs.Tabs
@@ -44,8 +40,5 @@ fn keep_drawn(canvas: HTMLCanvasElement, ornament: Ornament) {
 }
 
 fn draw(canvas: HTMLCanvasElement, ornament: Ornament) {
-  pen = fresh_pen(canvas, picture_width, picture_height) else return
-  hung = game.shelf.hung(ornament)
-  ring = ring_of(sheets_of(hung else Stack(ornament.gaps, ornament.cells), 1.0))
-  OrnamentScene { ornament, ring, fan: if hung is none { 0.0 } else { 1.0 } }.draw(pen)
+  draw_miniature(canvas, ornament, game.shelf.hung(ornament))
 }

@@ -3,12 +3,13 @@ import browser
 import colors { Color }
 import math { pi, tau }
 import ./clues { Fault, flaw_at }
-import ./drawing { Pen, Point, fill, path_through, stroke }
-import ./honeycomb { blend }
+import ./drawing { Pen, Point, fill, fresh_pen, path_through, stroke }
+import ./honeycomb { blend, sheets_of }
 import ./inks { flaw_color, hex, mix, multiply, paper }
 import ./ornaments { Ornament }
 import ./outlines { outline_of }
-import ./ring { Ring, levels_per_cell }
+import ./ring { Ring, levels_per_cell, ring_of }
+import ./stack { Stack }
 import ./trimmings { draw_behind, draw_in_front }
 
 pub const picture_width = 460.0
@@ -26,6 +27,13 @@ pub data OrnamentScene {
   flawed: List<Fault> = [],
   fan: F64 = 1.0,
   turn: F64 = 0.0,
+}
+
+// A still picture, which is open if there's `glue` to make it from, and otherwise folded.
+pub fn draw_miniature(canvas: HTMLCanvasElement, ornament: Ornament, glue: Stack?) {
+  pen = fresh_pen(canvas, picture_width, picture_height) else return
+  ring = ring_of(sheets_of(glue else Stack(ornament.gaps, ornament.cells), 1.0))
+  OrnamentScene { ornament, ring, fan: if glue is none { 0.0 } else { 1.0 } }.draw(pen)
 }
 
 pub fn OrnamentScene.draw(self, pen: Pen) {

@@ -143,3 +143,11 @@ pub fn Player.finish_elsewhere(self, id: PuzzleId, is_heard: Bool = true) {
 pub fn Player.unsaved_state(self) -> (List<Text>, Bool, Bool) {
   (@tab.texts(css(".worktop > footer")), @tab.is_enabled("Undo"), @tab.is_enabled("Redo"))
 }
+
+// The tally and then each entry, from a look in the book.
+pub fn Player.book(self) -> List<Text> {
+  @tab.click("Book")
+  lines = @tab.texts(css("#tally, .entries li"))
+  @tab.press("escape")
+  lines
+}

@@ -1,0 +1,102 @@
+// The pictures in the book, and how it looks on a phone.
+import test_tabs { becomes_true, css, open_blank_tab, wait }
+import ./links { PuzzleId, last_number }
+import ./old_save { Work }
+import ./ornaments { Ornament }
+import ./playing { Player, first_answer, returning_player, second_answer }
+import ./shelf { Shelf }
+import ./tracing { Picture }
+
+with test_tabs
+
+fn picture_at(player: Player, selector: Str, ornament: Ornament = :pineapple) -> Picture {
+  wait(1s)
+  Picture { tab: player.tab, canvas: css(selector), ornament }
+}
+
+// Which of the first two puzzles' glue a picture is made from.
+fn sources(player: Player, selector: Str) -> List<Int> {
+  picture = picture_at(player, selector)
+  [1, 2].filter(number => picture.is_made_from([first_answer, second_answer][number - 1]))
+}
+
+fn expect_both_finished(player: Player) {
+  expect player.book() == ["2 finished, 0 started", "No. 1, finished", "No. 2, finished"]
+  expect sources(player, "[role=tab]:first-child canvas") == [2]
+  player.tab.click("Book")
+  expect sources(player, ".entries li:nth-child(1) canvas") == [1]
+  expect sources(player, ".entries li:nth-child(2) canvas") == [2]
+  player.tab.click("No. 1, finished")
+}
+
+test "a puzzle is pictured once it's fanned open, and keeps that picture whatever its marks become" {
+  set_time_limit(240s)
+  player = returning_player(:pineapple, Work { marks: first_answer }, pixel_ratio: 5.0)
+  player.tab.click("Book")
+  expect player.tab.texts(css(".entries li")) == ["No. 1, started"]
+  expect player.tab.count(css(".book canvas")) == 0
+  for control in ["Close the book", "Fan it open", "New puzzle"] { player.tab.click(control) }
+  player.glue(second_answer)
+  player.tab.click("Fan it open")
+  expect_both_finished(player)
+  player.tab.click("Clear the marks")
+  expect not player.tab.is_visible("Clear your marks?") and player.drawn(0) == "......."
+  player.press(0, 1)
+  player.tab.click("Fan it open")
+  expect_both_finished(player)
+  player.tab.click("Clear the marks")
+  expect player.tab.is_visible("Clear your marks?")
+}
+
+// Setting 500 puzzles would take too long, so all of these are finished with No. 1's glue.
+fn with_many_queens() -> Player {
+  puzzle = Ornament.queen.puzzle(1)
+  var shelf = Shelf()
+  for number in 1..=500 {
+    id = PuzzleId { ornament: :queen, number: if number < 500 { u32(number) } else { last_number } }
+    shelf.finish(id, puzzle.answer.written(), puzzle.clues)
+  }
+
+  player = Player { tab: open_blank_tab(), cells: 12 }
+  player.save_elsewhere(shelf)
+  player.tab.add_touch_screen()
+  player.tab.resize(390, 800, pixel_ratio: 3.0)
+  player.tab.set_frame_rate(4)
+  player.tab.visit("/#queen-1")
+  player
+}
+
+test "a book of 500 Queen pineapples fits a phone, and draws just the ones in sight" {
+  set_time_limit(120s)
+  player = with_many_queens()
+  tab = player.tab
+  tab.click("Book")
+  wait(1s)
+  expect tab.texts(css("#tally")) == ["500 finished, 0 started"]
+  expect tab.count(css(".entries li")) == 500
+  drawn = css(`.entries canvas:not([width="0"])`)
+  expect 9 <= tab.count(drawn) <= 18
+
+  tab.focus("No. 4294967295, finished")
+  answer = Ornament.queen.puzzle(1).answer.written()
+  expect picture_at(player, ".entries li:last-child canvas", ornament: :queen).is_made_from(answer)
+  expect tab.count(drawn) <= 18
+  box = tab.bounding_box(css(".book"))
+  expect 0.0 <= box.x and box.x + box.width <= 390.0 and box.y + box.height <= 800.0
+  expect not tab.overflows_horizontally(css(".book, .entries, .entries button"))
+  expect tab.bounding_box("Close the book").y >= 0.0
+}
+
+test "a picture in the book stays sharp as the window and its screen change" {
+  set_time_limit(120s)
+  tab = returning_player(:pineapple, Work { hung: first_answer }).tab
+  tab.click("Book")
+  canvas = css(".entries canvas")
+  for (width, pixel_ratio) in [(1280, 1.0), (1280, 2.0), (340, 2.0)] {
+    tab.resize(width, 800, pixel_ratio: pixel_ratio)
+    expect becomes_true(2s, () => {
+      pixels = tab.attribute(canvas, "width")?.to_float() else 0.0
+      (pixels - tab.bounding_box(canvas).width * pixel_ratio).abs() <= pixel_ratio
+    })
+  }
+}
