@@ -192,6 +192,11 @@ canvas { -webkit-user-select: none; user-select: none; -webkit-tap-highlight-col
 .book h2 { outline: none; }
 #tally { color: #6d5c4b; }
 
+.book > .go-to { display: grid; grid-template-columns: auto minmax(0, 11rem) auto 1fr; gap: 0; align-items: center; max-width: none; padding-top: 0; }
+.go-to input { width: auto; margin-inline: 0.5rem; }
+.go-to p { grid-column: 1 / -1; }
+.go-to p:not(:empty) { padding-top: 0.4rem; }
+
 .entries { overflow-y: auto; overscroll-behavior: contain; border-top: 1px solid #e6dac4; outline: none; }
 
 .entries ul {

@@ -3,7 +3,7 @@ import browser
 import icons { Icon }
 import widgets/dialog
 import ./game
-import ./links { Number, PuzzleId }
+import ./links { Number, PuzzleId, last_number, parse_number }
 import ./ornament_picture { draw_miniature }
 import ./ornaments { Ornament }
 import ./screen
@@ -47,6 +47,7 @@ view Book(on.close) {
         <Icon name={icons.x}/>
       </button>
     </header>
+    <GoTo on.go={turn_to(value)}/>
     <div class="entries" tabindex="-1">
       if @entries.is_empty() {
         <p class="empty">
@@ -73,6 +74,32 @@ view Book(on.close) {
       </ul>
     </div>
   </dialog.Dialog>
+}
+
+view GoTo(on.go: Number) {
+  var typed = ""
+  var is_refused = false
+
+  fn submit() {
+    if parse_number(@typed) is some(number) { on.go(number) } else { @is_refused = true }
+  }
+
+  <form class="go-to" on.submit={submit()}>
+    <label for="go-to">"Go to No."</label>
+    <input
+      id="go-to"
+      inputmode="numeric"
+      autocomplete="off"
+      aria-invalid={@is_refused}
+      aria-describedby="go-to-refusal"
+      value={edit @typed}
+      on.input={@is_refused = false}
+    />
+    <button class="primary">"Go"</button>
+    <p id="go-to-refusal" class="danger" role="alert">
+      if @is_refused { "Give a number from 1 to {last_number}." }
+    </p>
+  </form>
 }
 
 // A book may have thousands of these, so one has pixels only while it's in sight.

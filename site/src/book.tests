@@ -122,8 +122,9 @@ test "the board's shortcuts do nothing while the book is open, wherever the focu
   player.mark_elsewhere(pineapple(2), one_slip)
   before = player.unsaved_state()
   player.tab.click("Book")
-  match each("heading", "tally", "lost entry") {
+  match each("heading", "tally", "box", "lost entry") {
     "heading" => {}
+    "box" => player.tab.focus("Go to No.")
     "tally" => player.tab.click(css("#tally"))
     else => {
       player.tab.focus("No. 2, started")
@@ -134,4 +135,64 @@ test "the board's shortcuts do nothing while the book is open, wherever the focu
   for key in ["ctrl+z", "h", "h", "x", "o"] { player.tab.press(key) }
   player.tab.click("Close the book")
   expect player.unsaved_state() == before and player.board() == ".o..... ....... ....... ......."
+}
+
+fn go_to(player: Player, typed: Str) {
+  player.tab.type("Go to No.", typed)
+  player.tab.press_in("Go to No.", "enter")
+}
+
+test "Go to No. refuses anything but a puzzle's number, and takes spaces and leading zeros" {
+  set_time_limit(120s)
+  player = new_player()
+  player.press(0, 2)
+  before = (player.saved(), player.unsaved_state(), player.tab.address())
+  player.tab.click("Book")
+  expect not player.tab.has_text(css(".book"), "Give a number")
+  for typed in ["", "0", "-3", "+3", "2.5", "1e3", "12a", "4294967296"] {
+    go_to(player, typed)
+    expect player.tab.texts(css("#go-to-refusal")) == ["Give a number from 1 to 4294967295."]
+  }
+
+  player.tab.press("escape")
+  expect (player.saved(), player.unsaved_state(), player.tab.address()) == before
+  player.tab.click("Book")
+  go_to(player, " 007 ")
+  expect player.heading() == "Pineapple No. 7" and player.tab.address() == "/#pineapple-7"
+  expect player.tab.count(css(".book")) == 0 and player.board() == no_marks
+}
+
+test "New puzzle wraps round from the last number to the first that's fresh" {
+  set_time_limit(120s)
+  player = new_player()
+  is_first_marked = each(false, true)
+  if is_first_marked { player.press(0, 2) }
+  player.tab.click("Book")
+  player.tab.type("Go to No.", "4294967295")
+  player.tab.click("Go")
+  expect player.heading() == "Pineapple No. 4294967295"
+  player.tab.click("New puzzle")
+  expect player.heading() == "Pineapple No. {if is_first_marked { 2 } else { 1 }}"
+}
+
+test "the book works by keys, and gives the focus back" {
+  set_time_limit(120s)
+  player = new_player(address: "/#bell-1")
+  for number in [3, 5] {
+    player.mark_elsewhere(
+      PuzzleId { ornament: :bell, number: Number(number) },
+      Ornament.bell.puzzle(1).answer.written(),
+    )
+  }
+
+  player.tab.press_in("Book", "enter")
+  for control in ["Close the book", "Go to No.", "Go", "No. 3, started", "No. 5, started"] {
+    player.tab.press("tab")
+    expect player.tab.is_focused(control)
+  }
+
+  (key, number) = each(("enter", 5), ("space", 5), ("escape", 1))
+  player.tab.press(key)
+  expect player.heading() == "Bell No. {number}" and player.tab.count(css(".book")) == 0
+  expect player.tab.is_focused("Book")
 }
