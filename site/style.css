@@ -138,6 +138,8 @@ canvas { -webkit-user-select: none; user-select: none; -webkit-tap-highlight-col
 .actions { display: flex; gap: 0.5rem; }
 .actions button { min-height: 2.75rem; padding-inline: 1.1rem; }
 
+.toast { color: var(--ink); }
+
 .stage { margin: 0; }
 .stage figcaption { margin: 0; text-align: center; color: #b9d6cf; }
 
@@ -187,7 +189,7 @@ canvas { -webkit-user-select: none; user-select: none; -webkit-tap-highlight-col
 }
 
 .book[open] { display: flex; flex-direction: column; }
-.book > * { margin: 0; padding: 0.9rem 1rem; }
+.book > :is(header, .go-to, .entries) { margin: 0; padding: 0.9rem 1rem; }
 .book > header { display: flex; align-items: start; justify-content: space-between; }
 .book h2 { outline: none; }
 #tally { color: #6d5c4b; }

@@ -172,3 +172,13 @@ test "a tab that still has the old page open can't erase the books, and its work
   player.tab.reload()
   expect player.board() == one_spot and player.saved_marks(pineapple(2)) == one_slip
 }
+
+test "Copy link copies the whole address, which has no marks in it" {
+  player = new_player(address: "/?from=friend#bell-11", cells: 10)
+  player.tab.click("New puzzle")
+  player.press(0, 3)
+  player.tab.click("Copy link")
+  (scheme, rest) = (player.tab.copied() else "").cut_text("://")
+  expect scheme.starts_with("http") and rest?.cut('/').1 == "?from=friend#bell-12"
+  expect player.tab.is_visible("Link copied.")
+}

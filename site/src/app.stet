@@ -1,9 +1,10 @@
 import widgets/dialog
 import widgets/tabs
+import widgets/toasts
 import widgets/tooltips
 import ./board { Board }
 import ./book { BookButton }
-import ./controls { Actions, Toolbar, press_shortcut }
+import ./controls { Actions, CopyLink, Toolbar, press_shortcut }
 import ./game
 import ./garland { Garland }
 import ./help { Key }
@@ -32,6 +33,7 @@ view Page() {
     </main>
     <tooltips.Tooltips/>
     <dialog.ConfirmDialog/>
+    <toasts.ToastList/>
   </div>
 }
 
@@ -41,6 +43,7 @@ view Worktop() {
       <div class="title">
         <h2>"{game.ornament.title} " <small>"No. {game.number}"</small></h2>
         <BookButton/>
+        <CopyLink/>
       </div>
       <Toolbar/>
     </header>

@@ -1,7 +1,10 @@
 // The buttons around the board, and their keys.
+import browser
 import icons { Icon }
+import router
 import widgets/dialog
 import widgets/shortcuts { Command }
+import widgets/toasts
 import ./animation
 import ./game
 import ./strokes { Tool }
@@ -50,6 +53,16 @@ action clear_marks() {
   game.clear(seen)
 }
 
+action copy_link() {
+  skip if running
+
+  if await Clipboard.write("{window.origin}{router.url}") {
+    toasts.show("Link copied.", kind: :success)
+  } else {
+    toasts.show("The link couldn't be copied. Copy it from the address bar.", kind: :error)
+  }
+}
+
 fn move_on() {
   if game.next_ornament is some(next) { game.choose(next) } else { game.next_puzzle() }
 }
@@ -77,6 +90,10 @@ pub view Toolbar() {
       <Icon name={icons.shuffle}/>
     </IconButton>
   </div>
+}
+
+pub view CopyLink() {
+  <IconButton label="Copy link" on.click={copy_link()}><Icon name={icons.link}/></IconButton>
 }
 
 pub view Actions() {
