@@ -211,12 +211,13 @@ canvas { -webkit-user-select: none; user-select: none; -webkit-tap-highlight-col
 }
 
 .entries li { margin: 0; }
-.entries button { display: grid; gap: 0.3rem; width: 100%; border-radius: 0.6rem; font-size: 0.8rem; text-align: center; }
+.entries button { display: grid; grid-template-columns: 100%; gap: 0.3rem; width: 100%; border-radius: 0.6rem; font-size: 0.8rem; text-align: center; }
 .entries [aria-current] { font-weight: 700; }
 
-.plate { box-sizing: border-box; width: 100%; aspect-ratio: 460 / 600; border-radius: 0.6rem; }
-canvas.plate { background: radial-gradient(#1f615b, var(--wall)); }
-span.plate { display: grid; place-items: center; border: 1px dashed #c9b896; color: #a8480d; background: #f7eedb; }
+.plate { contain: strict; box-sizing: border-box; width: 100%; aspect-ratio: 460 / 600; border-radius: 0.6rem; }
+.plate.finished { background: radial-gradient(#1f615b, var(--wall)); }
+.plate.started { display: grid; place-items: center; border: 1px dashed #c9b896; color: #a8480d; background: #f7eedb; }
+.plate canvas { display: block; width: 100%; aspect-ratio: 460 / 600; }
 .plate svg { width: 1.75rem; height: 1.75rem; }
 .entries button:hover .plate { box-shadow: 0 0 0 3px #e6dac4; }
 .entries button[aria-current] .plate { box-shadow: 0 0 0 3px var(--gold); }

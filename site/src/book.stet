@@ -32,6 +32,28 @@ view Book(on.close) {
   live entries = game.shelf.entries(game.ornament)
   live finished = @entries.count(entry => entry.glue is not none)
 
+  // A book may have thousands of entries, so only these have their pictures.
+  var in_sight = Set<Number>()
+
+  fn watch_plates(list: HTMLElement) {
+    observer = IntersectionObserver(changes => for change in changes { note_sight(change) })
+    loop {
+      watched = @finished
+      for plate in list.query_selector_all(".finished") { observer.observe(plate) }
+      await until @finished != watched
+      await next_draw()
+    }
+  }
+
+  fn note_sight(change: IntersectionObserverEntry) {
+    number = parse_number(change.target.get_attribute("data-number") else "") else return
+    if change.is_intersecting {
+      _ = @in_sight.add(number)
+    } else {
+      _ = @in_sight.swap_remove(number)
+    }
+  }
+
   fn turn_to(number: Number) {
     game.go_to(PuzzleId { ornament: game.ornament, number })
     on.close()
@@ -48,7 +70,7 @@ view Book(on.close) {
       </button>
     </header>
     <GoTo on.go={turn_to(value)}/>
-    <div class="entries" tabindex="-1">
+    <div class="entries" tabindex="-1" on.mount={await watch_plates(element)}>
       if @entries.is_empty() {
         <p class="empty">
           "Nothing here yet. Mark a spot on any puzzle, and this book will keep it."
@@ -63,9 +85,11 @@ view Book(on.close) {
               on.click={turn_to(entry.number)}
             >
               if entry.glue is some(glue) {
-                <Picture ornament={game.ornament} glue={glue}/>
+                <span class="plate finished" data-number={entry.number}>
+                  if @in_sight.has(entry.number) { <Picture ornament={game.ornament} glue={glue}/> }
+                </span>
               } else {
-                <span class="plate"><Icon name={icons.droplet}/></span>
+                <span class="plate started"><Icon name={icons.droplet}/></span>
               }
               "No. {entry.number}, {if entry.glue is none { "started" } else { "finished" }}"
             </button>
@@ -102,22 +126,29 @@ view GoTo(on.go: Number) {
   </form>
 }
 
-// A book may have thousands of these, so one has pixels only while it's in sight.
+// Drawing a screenful of pictures at once would hold the book up, so they take a frame each.
+var last_frame_taken = 0.0
+
+fn take_frame() {
+  loop {
+    frame = await Window.next_frame()
+    if replace(edit @last_frame_taken, frame) != frame { return }
+  }
+}
+
 view Picture(ornament: Ornament, glue: Stack) {
-  var is_in_sight = false
-  var resizes = 0
-  live look = (@is_in_sight, @resizes, screen.pixel_ratio)
+  var width = 0
 
   fn keep_drawn(canvas: HTMLCanvasElement) {
-    IntersectionObserver(changes => for change in changes { @is_in_sight = change.is_intersecting })
-      .observe(canvas)
-    ResizeObserver(_ => @resizes += 1).observe(canvas)
+    @width = canvas.client_width
+    ResizeObserver(_ => @width = canvas.client_width).observe(canvas)
     loop {
-      drawn = @look
-      if @is_in_sight { draw_miniature(canvas, ornament, glue) } else { canvas.width = 0 }
-      await until @look != drawn
+      await take_frame()
+      drawn = (@width, screen.pixel_ratio)
+      draw_miniature(canvas, ornament, glue)
+      await until (@width, screen.pixel_ratio) != drawn
     }
   }
 
-  <canvas class="plate" aria-hidden="true" on.mount={await keep_drawn(element)}></canvas>
+  <canvas aria-hidden="true" on.mount={await keep_drawn(element)}></canvas>
 }

@@ -1,16 +1,16 @@
 // The pictures in the book, and how it looks on a phone.
 import test_tabs { becomes_true, css, open_blank_tab, wait }
-import ./links { PuzzleId, last_number }
+import ./links { Number, PuzzleId, last_number }
 import ./old_save { Work }
 import ./ornaments { Ornament }
-import ./playing { Player, first_answer, returning_player, second_answer }
+import ./playing { Player, first_answer, pineapple, returning_player, second_answer }
 import ./shelf { Shelf }
 import ./tracing { Picture }
 
 with test_tabs
 
 fn picture_at(player: Player, selector: Str, ornament: Ornament = :pineapple) -> Picture {
-  wait(1s)
+  wait(4s)
   Picture { tab: player.tab, canvas: css(selector), ornament }
 }
 
@@ -48,6 +48,16 @@ test "a puzzle is pictured once it's fanned open, and keeps that picture whateve
   expect player.tab.is_visible("Clear your marks?")
 }
 
+test "a puzzle that another tab finishes is pictured in a book that's already open" {
+  set_time_limit(120s)
+  player = returning_player(:pineapple, Work { number: 2, marks: first_answer }, pixel_ratio: 3.0)
+  player.tab.click("Book")
+  for number in [2, 1] {
+    player.finish_elsewhere(pineapple(Number(number)))
+    expect sources(player, ".entries li:first-child canvas") == [number]
+  }
+}
+
 // Setting 500 puzzles would take too long, so all of these are finished with No. 1's glue.
 fn with_many_queens() -> Player {
   puzzle = Ornament.queen.puzzle(1)
@@ -70,12 +80,14 @@ test "a book of 500 Queen pineapples fits a phone, and draws just the ones in si
   set_time_limit(120s)
   player = with_many_queens()
   tab = player.tab
+  tab.set_frame_rate(30)
   tab.click("Book")
   wait(1s)
   expect tab.texts(css("#tally")) == ["500 finished, 0 started"]
   expect tab.count(css(".entries li")) == 500
-  drawn = css(`.entries canvas:not([width="0"])`)
-  expect 9 <= tab.count(drawn) <= 18
+  drawn = css(".entries canvas")
+  expect 9 <= tab.count(drawn) <= 18 and tab.count(css(".entries canvas:not([width])")) == 0
+  tab.set_frame_rate(4)
 
   tab.focus("No. 4294967295, finished")
   answer = Ornament.queen.puzzle(1).answer.written()
