@@ -27,7 +27,7 @@ pub fn lose_hold() { @current.is_held = false }
 
 // A puzzle comes up shut, so it doesn't take over the last one's fan.
 task start_shut {
-  restart on game.shown
+  restart on game.visits
 
   @current = Motion {}
 }

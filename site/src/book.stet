@@ -12,9 +12,9 @@ import ./stack { Stack }
 pub view BookButton() {
   var is_open = false
 
-  // Back, Forward and a pasted link shut it too.
+  // It shuts when a puzzle comes up, whether from the book itself or by the address.
   task shut_on_moving {
-    restart on game.shown
+    restart on game.visits
 
     @is_open = false
   }
@@ -54,10 +54,7 @@ view Book(on.close) {
     }
   }
 
-  fn turn_to(number: Number) {
-    game.go_to(PuzzleId { ornament: game.ornament, number })
-    on.close()
-  }
+  fn turn_to(number: Number) { game.go_to(PuzzleId { ornament: game.ornament, number }) }
 
   <dialog.Dialog class="book" aria-label="{game.ornament.title} book" on.close={on.close()}>
     <header>

@@ -196,3 +196,11 @@ test "the book works by keys, and gives the focus back" {
   expect player.heading() == "Bell No. {number}" and player.tab.count(css(".book")) == 0
   expect player.tab.is_focused("Book")
 }
+
+test "a bad link that's pasted shuts the book, which would hide what the page says" {
+  player = new_player()
+  player.tab.click("Book")
+  player.tab.visit("/#mango-3")
+  expect player.tab.count(css(".book")) == 0
+  expect player.status() == "That link doesn't name a puzzle."
+}

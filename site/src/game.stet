@@ -30,6 +30,9 @@ pub live ornament = @shown.ornament
 pub live number = @shown.number
 pub live next_ornament = Ornament.all.first_where(it => @shelf.hung(it) is none)
 
+// How many times a puzzle has come up, even if it was the one on show.
+pub var visits = 0
+
 pub live draft = Draft { id: @shown, marks: @shelf.attempt(@shown).marks }
 live puzzle = @ornament.puzzle(@number)
 pub live clues = @puzzle.clues
@@ -129,6 +132,7 @@ pub fn go_to(id: PuzzleId) {
 fn bring_up(id: PuzzleId) {
   start_afresh()
   @shown = id
+  @visits += 1
   @own_draft = @draft
   @saved.change(it => it.visit(id))
 }

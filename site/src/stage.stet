@@ -50,7 +50,7 @@ var pointers = gestures.Pointers.new()
 
 // Otherwise a hand that was pulling one puzzle would go on to open the next.
 task drop_pull {
-  restart on game.shown
+  restart on game.visits
 
   @pointers = gestures.Pointers.new()
 }
