@@ -17,6 +17,19 @@ test "the largest puzzle fits a phone, a tablet and a laptop" {
   }
 }
 
+test "the longest title leaves room for Book and Copy link" {
+  set_time_limit(120s)
+  tab = open_blank_tab()
+  tab.add_touch_screen()
+  tab.set_frame_rate(4)
+  tab.visit("/#queen-4294967295")
+  for width in [320, 390, 520, 920, 1280] {
+    tab.resize(width, 800)
+    expect not tab.overflows_horizontally(css("html, .worktop, .title, .title > *"))
+    expect not tab.bounding_box(css(".title small")).overlaps(tab.bounding_box("Book"))
+  }
+}
+
 test "New puzzle is on the screen of a phone, where buttons are larger" {
   tab = open_blank_tab()
   tab.add_touch_screen()

@@ -67,6 +67,16 @@ view Help(on.close) {
       <strong class="tally pinched">"pinched"</strong>
       " if it's under its clue."
     </p>
+    <p>
+      "Every puzzle keeps its own marks, so you can skip one and come back. "
+      <b>"Book"</b>
+      " lists the ones of this ornament that you've started or finished, and goes to any number."
+    </p>
+    <p>
+      "Each puzzle has its own address, so Back and Forward retrace your steps. "
+      <b>"Copy link"</b>
+      ", beside Book, copies it to send to a friend, who won't see your marks."
+    </p>
     <details>
       <summary>"Mouse and keys"</summary>
       <p>
