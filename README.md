@@ -15,7 +15,7 @@ It's written in Stet, whose pages are experimental, and it has only been tried i
 
 - **Press a dot** to glue it. To cross spots out, drag along a gap, right-click, or pick Cross out.
 - **Point at a pocket** of the shut stack to measure it, and to see which pockets border it.
-- **Hold a finger** on the shut stack for half a second to do the same, with either tool. It can then slide to any pocket, and the last one stays lit when you lift it. A hold leaves your marks, Undo, Redo and the hint as they were, and doesn't scroll the page. Until the half second is up, the finger shows the mark that a tap would make where it landed. It becomes a drag once it's both nearer to another spot and 10 CSS pixels or more from there. A second finger can still tap or drag during a hold.
+- **Hold a finger** on the shut stack for half a second to do the same, with either tool. It can then slide to any pocket, and the last one stays lit when you lift it. A hold leaves your marks, Undo, Redo and the hint as they were, and doesn't scroll the page. Until the half second is up, the finger shows the mark that a tap would make where it landed. It becomes a drag once it's both nearer to another spot and 10 CSS pixels or more from where it landed. A second finger can still tap or drag during a hold, and has the same 10 pixels.
 - **Fan it open** with the button, or by pulling the ornament. Faults stay marked until they change.
 - **Hint** points out a wrong mark, or shows the next step and the rule that forces it.
 - **Clear the marks** asks first, unless the puzzle is finished and the glue on show is right. One Undo brings cleared marks back.
@@ -55,6 +55,8 @@ A pocket gapes if it's over one of its clues, or if it's the longest in a gap th
 
 - Undo doesn't outlast a reload or a change of puzzle.
 - A browser that's killed may lose its last minute of saves.
+- A browser gives the page about 5 MB, which holds some 20,000 finished Queen pineapples. If it's full, the page says that it can't save.
+- Marks that the page from before the book had on a No. 0, which came after the last number, aren't carried over.
 - A press while the stack folds acts at once, and goes by where the spots will be.
 
 ## What's proved
@@ -69,13 +71,17 @@ These hold for every input, whenever the code returns. They're about values, and
 - A hint points out a wrong mark if there is one, and never a right one. Otherwise it says that you've found it all just when you have (hints.stet).
 - Any other hint keeps all of your marks, and adds at least one, all of them right. The one rule that it names forces them, given your marks and any other clue in the same pocket (hints.stet).
 - A press toggles its own spot, unless that would put glue above glue, and changes no other.
-- Once a press has moved nearer to another spot it's a drag, even if it comes back. A drag crosses out the unglued spots of its gap from end to end, or rubs them out if it starts on a cross with Cross out. It changes no others, and never adds or removes glue (strokes.stet).
+- Once a press has moved nearer to another spot it's a drag, even if it comes back, unless the page says that it only wobbled. A drag crosses out the unglued spots of its gap from end to end, or rubs them out if it starts on a cross with Cross out. It changes no others, and never adds or removes glue (strokes.stet).
 - A hold stays a hold wherever it goes, and changes no mark. A drag never turns into one (strokes.stet).
-- A save replaces a puzzle and its marks just when they're the ones that the page says it was showing. It leaves what's hung alone, and neither that nor hanging an ornament changes another ornament's work (progress.stet).
+- A save replaces a puzzle's marks just when they're the ones that the page says it was showing. It changes no other puzzle, and nothing that's finished or hung. A visit changes no puzzle's marks or finish, and no ornament that hangs (shelf.stet).
+- Fanned glue finishes a puzzle, and hangs, just when it fits the clues that the page gives with it. That changes no marks and no other puzzle. Nothing that's done to the books makes a finished puzzle unfinished (shelf.stet).
+- The next fresh puzzle is the first one that isn't in the book, counting up and wrapping round to 1 (shelf.stet).
+- A book lists just its marked and finished puzzles, once each and in rising order. The only glue in an entry is what's saved as having finished that puzzle (shelf.stet).
+- Every puzzle's link is read as that puzzle, and no other text is read as any (links.stet).
 
 One more is about the page itself, and relies on Stet's experimental model of pages: no control calls Clear without a yes, unless `has_unfinished_marks` in game.stet says that there are none (app.stet). What that function answers, and that the yes is about the marks that get cleared, are only tested.
 
-The claims and the code share the few lines that read a stack: `has_spot`, `mark`, `is_glued`, `is_blocked` and `is_undecided` in stack.stet, and `has_cell` in pockets.stet. So read those as part of the claims, along with `is_wrong` in hints.stet and `is_refused_by` in strokes.stet.
+The claims and the code share the few lines that read a stack: `has_spot`, `mark`, `is_glued`, `is_blocked` and `is_undecided` in stack.stet, and `has_cell` in pockets.stet. So read those as part of the claims, along with `is_wrong` in hints.stet, `is_refused_by` in strokes.stet, `link` in links.stet, and the functions that read a save in shelf.stet: `attempt`, `finished_glue`, `is_finished`, `is_marked`, `is_in_book`, `hung` and `read_stack`.
 
 ## What's checked as it's built, or as it runs
 
@@ -84,14 +90,18 @@ The claims and the code share the few lines that read a stack: `has_spot`, `mark
 
 ## What's only tested
 
-- **That the ornament is made only from your glue (rule 7).** The sheets' shapes meet at the glue and nowhere else, on scattered stacks of all six sizes. Page tests then find those shapes in the pixels: on the board, on the stage when it's folded, held or open, and on the garland. Those are still pictures, seen from the front. A folded ornament on the garland isn't traced, but looks the same for two different puzzles.
+- **That the ornament is made only from your glue (rule 7).** The sheets' shapes meet at the glue and nowhere else, on scattered stacks of all six sizes. Page tests then find those shapes in the pixels: on the board, on the stage when it's folded, held or open, and on the garland. Those are still pictures, seen from the front. They find them in the book's pictures too. A folded ornament on the garland isn't traced, but looks the same for two different puzzles.
 - **That the clues are drawn as they are.** Tests read the place, kind and number of each from the pixels of three puzzles. The numbers in those go up to 7, and an 8 is read from a fourth. A diamond could say 9 or 10, but too rarely for one to have been found.
 - **That a saved number keeps its puzzle.** Every clue of 16 puzzles of each ornament is pinned, and one of each is also read from the page.
 - **That the setter finishes.** Every gap that it accepts is tried, and leaves a way to glue the next. Beyond that it relies on chance.
 - **That hints always have a next step,** by following them to the end on each ornament. Small puzzles are also checked for one answer by trying every gluing, with separate code.
 - **That the page shows the hint and the faults for the marks that are on the table.** game.stet's two claims check that after every event of a page test.
-- **That tabs don't lose each other's work.** The rule for a save is proved, but not that the page passes it what was on show, or that Undo is wiped just when another tab changes the same puzzle or its marks.
-- **That a finger is a hold after half a second,** that it then measures what a mouse would, and that it leaves Undo, Redo and the hint alone. The tests use Chromium's simulated touches, and it hasn't been tried on a real phone.
+- **That tabs don't lose each other's work.** The rule for a save is proved, but not that the page passes it the puzzle and the marks that were on show, or that Undo is wiped just when another tab changes that puzzle's marks. Two tabs also wander by every route beside a plain model.
+- **That a puzzle is finished only by fanning it open,** and that the page checks the glue against that puzzle's own clues.
+- **That old saves are carried over,** with their numbers, marks and garland.
+- **That the address follows the puzzle,** through links, Back, Forward and reloads, and what "Go to No." accepts. That Copy link reports a refusal was only tried by hand.
+- **That a long book draws just the pictures in sight.** Its speed was measured by hand. With 500 finished Queen pineapples, it shows in about 60 ms and has those pictures within 0.7 s, on a desktop processor with no GPU.
+- **That a finger is a hold after half a second,** that a move of under 10 pixels is a wobble, that a hold measures what a mouse would, and that it leaves Undo, Redo and the hint alone. The tests use Chromium's simulated touches, and it hasn't been tried on a real phone.
 - **The rest of the page:** its controls, sentences, undo, saving and layout, which spot the pointer is at, and where hints and faults are drawn.
 
 ## The code
@@ -100,15 +110,17 @@ It's all in site/src.
 
 | Part | Files |
 |-|-|
-| The rules | stack, pockets, clues, puzzle, strokes |
+| The rules | stack, pockets, clues, puzzle, strokes, links |
 | Solving and setting | fitting, solver, setter, hints, ornaments |
 | Shapes and movement | honeycomb, ring, outlines, board_layout, motion |
 | Painting | board_picture, ornament_picture, trimmings, confetti, drawing, inks |
-| State | game, progress, animation, screen |
-| Views | app, board, readout, stage, garland, controls, status, help |
+| State | game, shelf, old_save, animation, screen |
+| Views | app, board, readout, stage, garland, book, controls, status, help |
 
 A saved game has its puzzle's number and not its clues. So a change to the setter, to what the solver can deduce, or to the ornaments' order would leave saved marks on a different puzzle. The fingerprints in ornaments.tests are there to catch that.
 
-Tabs share one save. If a tab has missed a change to its puzzle or marks, its next mark, Clear or New puzzle is dropped, and the newer work comes up instead. The same goes for a change that comes while Clear or New puzzle is asking. Two saves within a few milliseconds of each other can still lose one, since a browser has no lock on its storage.
+Tabs share one save. If a tab has missed a change to its puzzle's marks, its next mark or Clear is dropped, and the newer work comes up instead. The same goes for a change that comes while Clear is asking. Two saves within a few milliseconds of each other can still lose one, since a browser has no lock on its storage, and a visit is a save too.
 
-The page uses Stet's look, icons, tabs, dialog, tooltips, shortcuts, extra/undo and extra/gestures. It leaves out toasts, because each message is about something on the board and has to stay beside it. The board doesn't use extra/gestures, since a stroke starts at the press and goes by spots and not by distance, and that part has no long press.
+The books are saved under "paper-pineapple-books". The save from before them, under "paper-pineapple", is only read, so a tab that still has the old page open can't erase them. What's new in it is taken in at each load, except marks on a puzzle that has since been marked on the new page.
+
+The page uses Stet's look, icons, tabs, dialog, tooltips, toasts, shortcuts, extra/undo and extra/gestures. Only Copy link has a toast, because the other messages are about the board and have to stay beside it. The book is a grid of pictures with nothing to sort, so it isn't an extra/data_table, and a loop's `row_height` doesn't work in a grid. The books are one slot and not `storage.records`, where the later of two tabs' saves always wins. The board doesn't use extra/gestures, since a stroke starts at the press and goes by spots and not by distance, and that part has no long press.
