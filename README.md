@@ -18,15 +18,17 @@ It's written in Stet, whose pages are experimental, and it has only been tried i
 - **Hold a finger** on the shut stack for half a second to do the same, with either tool. It can then slide to any pocket, and the last one stays lit when you lift it. A hold leaves your marks, Undo, Redo and the hint as they were, and doesn't scroll the page. Until the half second is up, the finger shows the mark that a tap would make where it landed. It becomes a drag once it's both nearer to another spot and 10 CSS pixels or more from where it landed. A second finger can still tap or drag during a hold, and has the same 10 pixels.
 - **Fan it open** with the button, or by pulling the ornament. Faults stay marked until they change.
 - **Hint** points out a wrong mark, or shows the next step and the rule that forces it.
-- **Clear the marks** asks first, unless the puzzle is finished and the glue on show is right. One Undo brings cleared marks back.
+- **Clear the marks** asks first, unless the puzzle is finished and the glue in your marks is right. One Undo brings cleared marks back.
 - On the board, the arrows move, Space marks and X crosses out. O opens, S spins the open ornament, H hints and Ctrl+Z undoes. Only the arrows, S, Undo and Redo repeat when they're held.
 
 ## The book and links
 
 - **Every puzzle keeps its own marks.** New puzzle and Make another go to the next number that's neither marked nor finished, and wrap round to 1. Picking another ornament brings up its most recently visited puzzle, or No. 1.
-- **A puzzle comes up shut,** with no hint, faults, Undo or Redo. That goes for the one on show too, if you pick it in the book.
+- **A puzzle comes up with no hint, faults, Undo or Redo,** and shut unless you pressed its finished entry. That goes for the one on show too, if you pick it in the book.
 - **Fanning open the right glue finishes a puzzle for good,** even if its marks later change. The garland hangs each ornament's most recently finished glue, so fanning a finished puzzle open again hangs it again.
 - **Book** lists this ornament's marked and finished puzzles in rising order, and pictures the finished ones. A cross counts as a mark. Press an entry to bring it up, or type a number in "Go to No.", which ignores outer spaces and leading zeros.
+- **Press a finished entry to admire it.** Its ornament comes up already fanned open, to see at full size and spin, with the sentence and the buttons of a puzzle that you've just finished. On a phone it scrolls into sight. It's a visit like any other, but only a look, so no confetti falls and the garland doesn't change. It folds shut in the usual ways.
+- **A look shows the glue that finished the puzzle,** on the board too, even if you've changed its marks since. Those marks are kept, and are back when it folds shut. Clear the marks goes by them, so it still asks if they aren't right.
 - **The address names the puzzle on show,** as in `#bell-12`. The names are pineapple, strawberry, lantern, bell, balloon and queen. **Copy link** copies the whole address. A link carries no marks, so whoever opens it sees their own.
 - **Back and Forward** retrace the puzzles that you've visited, and drop any unfinished stroke, pull or question.
 - With nothing after `#`, the most recently visited puzzle comes up. So it does for anything but an exact link, and the page then says that the link doesn't name a puzzle.
@@ -38,6 +40,8 @@ These must always hold:
 - Moving between puzzles, by any route and in any tab, never loses marks or puts them on another puzzle.
 - A puzzle is called finished only if you fanned open its own right glue, and then it stays finished.
 - Neither a link nor the book reveals glue that you haven't marked.
+- Looking at a finished ornament never changes what hangs on the garland.
+- Only pressing a finished entry brings a puzzle up open.
 
 ## The rules
 
@@ -54,6 +58,7 @@ A pocket gapes if it's over one of its clues, or if it's the longest in a gap th
 ## Limits
 
 - Undo doesn't outlast a reload or a change of puzzle.
+- A bad link that's pasted leaves an extra step for Back, so one Back may seem to do nothing.
 - A browser that's killed may lose its last minute of saves.
 - A browser gives the page about 5 MB, which holds some 20,000 finished Queen pineapples. If it's full, the page says that it can't save.
 - Marks that the page from before the book had on a No. 0, which came after the last number, aren't carried over.
