@@ -25,11 +25,13 @@ pub fn let_go() {
 
 pub fn lose_hold() { @current.is_held = false }
 
-// A puzzle comes up shut, so it doesn't take over the last one's fan.
-task start_shut {
+// A puzzle comes up already shut or open, and doesn't take over the last one's fan or confetti.
+task start_at_rest {
   restart on game.visits
 
   @current = Motion {}
+  @current.jump(game.is_open)
+  @cheer = 0.0
 }
 
 task animate {
@@ -47,7 +49,7 @@ fn advance(seconds: F64) {
     @cheer = 0.0
   } else {
     @current.advance(seconds, game.is_open)
-    is_cheering = game.is_finished and @fan > 0.6
+    is_cheering = game.is_finished and not game.is_admiring and @fan > 0.6
     @cheer = if is_cheering { min(@cheer + seconds, confetti_seconds) } else { 0.0 }
   }
 }

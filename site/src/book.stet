@@ -7,6 +7,7 @@ import ./links { Number, PuzzleId, last_number, parse_number }
 import ./ornament_picture { draw_miniature }
 import ./ornaments { Ornament }
 import ./screen
+import ./shelf { Entry }
 import ./stack { Stack }
 
 pub view BookButton() {
@@ -56,6 +57,11 @@ view Book(on.close) {
 
   fn turn_to(number: Number) { game.go_to(PuzzleId { ornament: game.ornament, number }) }
 
+  fn pick(entry: Entry) {
+    if entry.glue is none { return turn_to(entry.number) }
+    game.admire(PuzzleId { ornament: game.ornament, number: entry.number })
+  }
+
   <dialog.Dialog class="book" aria-label="{game.ornament.title} book" on.close={on.close()}>
     <header>
       <hgroup>
@@ -79,7 +85,7 @@ view Book(on.close) {
             <button
               class="plain"
               aria-current={if entry.number == game.number { "true" }}
-              on.click={turn_to(entry.number)}
+              on.click={pick(entry)}
             >
               if entry.glue is some(glue) {
                 <span class="plate finished" data-number={entry.number}>

@@ -43,9 +43,14 @@ var stroke: Stroke? = none
 pub live gesture = @stroke?.gesture
 live is_marking = @gesture is some(:press | :drag)
 
+// The glue that finished this puzzle, while it's open from the book. The marks may have changed
+// since, so it's shown in their place, and is never saved.
+var admired: Stack? = none
+pub live is_admiring = @admired is not none
+
 pub live marked = match @stroke {
   some(stroke) if not @is_open => stroke.applied_to(@settled)
-  else => @settled
+  else => @admired else @settled
 }
 
 // The draft as this tab last left it, which the undo steps, the hint and the faults belong to.
@@ -77,7 +82,10 @@ pub live flawed = one_per_pocket(@current_faults.filter(fault => @revealed.has(f
 // The proofs are about `hint_for` and `faults`. These check that the page shows their answers for
 // the puzzle and the marks that are on the table, and not for earlier ones.
 tested claim if @hint is some(shown) { shown == hint_for(@puzzle, @marked) }
-tested claim if @is_open { @flawed == one_per_pocket(faults(@settled, @puzzle.clues)) }
+
+tested claim if @is_open {
+  @flawed == one_per_pocket(faults(@admired else @settled, @puzzle.clues))
+}
 
 // The address and the table only differ after Back, Forward or a pasted link.
 task follow_address {
@@ -108,7 +116,7 @@ fn take_in_old_save() {
 
 fn clues_of(id: PuzzleId) -> List<Clue> { id.ornament.puzzle(id.number).clues }
 
-// A finished puzzle's marks may have changed since, so the glue on show has to be right too.
+// A finished puzzle's marks may have changed since, so their glue has to be right too.
 pub fn has_unfinished_marks() -> Bool {
   @has_marks and not (@shelf.is_finished(@shown) and faults(@settled, @clues).is_empty())
 }
@@ -127,6 +135,13 @@ pub fn next_puzzle() {
 pub fn go_to(id: PuzzleId) {
   if id != @shown { router.step("#{id.link()}") }
   bring_up(id)
+}
+
+// Brings a finished puzzle up with its ornament open, just to look at.
+pub fn admire(id: PuzzleId) {
+  go_to(id)
+  @admired = @shelf.finished_glue(id)
+  @is_open = @is_admiring
 }
 
 fn bring_up(id: PuzzleId) {
@@ -243,5 +258,6 @@ fn shut() {
   @refused = none
   @offered = none
   @is_link_bad = false
+  @admired = none
   @is_open = false
 }

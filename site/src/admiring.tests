@@ -1,0 +1,178 @@
+// Opening a finished ornament straight from the book.
+import test_tabs { TestColor, css, open_blank_tab, role, wait }
+import ./playing { Player, first_answer, no_marks, second_answer }
+import ./tracing { Picture }
+
+with test_tabs
+
+const third_answer = "o.o.o.. .o....o ..oo... .o...o."
+const finished = "Every pocket holds. Your pineapple is finished."
+
+// Nos. 1 and 2 are finished, so No. 2's glue hangs, and a blank No. 3 is on show.
+fn with_two_finished(is_still: Bool = true, pixel_ratio: F64 = 1.0) -> Player {
+  player = Player { tab: open_blank_tab() }
+  player.tab.set_reduced_motion(true)
+  player.tab.set_frame_rate(4)
+  player.tab.visit("/")
+  for answer in [first_answer, second_answer] {
+    player.glue(answer)
+    for control in ["Fan it open", "New puzzle"] { player.tab.click(control) }
+  }
+
+  player.tab.set_reduced_motion(is_still)
+  player.tab.resize(1280, 800, pixel_ratio: pixel_ratio)
+  player
+}
+
+fn pick(player: Player, entry: Str) {
+  for control in ["Book", entry] { player.tab.click(control) }
+}
+
+fn hung(player: Player) -> Text? { player.saved().hung(:pineapple)?.written() }
+
+// Which of the first two puzzles' glue an open ornament is made from.
+fn sources(player: Player, selector: Str) -> List<Int> {
+  wait(1s)
+  picture = Picture { tab: player.tab, canvas: css(selector), ornament: :pineapple }
+  [1, 2].filter(number => picture.is_made_from([first_answer, second_answer][number - 1]))
+}
+
+// Pixels across the left half of the ornament, which are clear when it's shut.
+fn left_half(player: Player) -> List<TestColor> {
+  scale = player.tab.bounding_box(css("#stage")).width / 460.0
+  List.filled_by(12, i => {
+    player.tab.color_at(css("#stage"), (125.0 + 8.0 * F64(i)) * scale, 375.0 * scale)
+  })
+}
+
+fn has_confetti(player: Player) -> Bool {
+  List
+    .filled_by(40, i => player.tab.color_at(css("#stage"), 72.0, 140.0 + 6.0 * F64(i)))
+    .any(pixel => pixel.a > 0)
+}
+
+fn expect_open(player: Player, number: Int) {
+  expect player.tab.address() == "/#pineapple-{number}" and player.tab.count(css(".book")) == 0
+  expect player.heading() == "Pineapple No. {number}" and player.status() == finished
+  expect player.tab.texts(css(".actions button")) == ["Fold it shut", "Next: Strawberry"]
+  expect player.tab.is_disabled("Undo") and player.tab.is_disabled("Redo")
+  expect left_half(player).all(pixel => pixel.a == 255)
+}
+
+fn expect_shut(player: Player, number: Int, marks: Str) {
+  expect player.heading() == "Pineapple No. {number}" and player.status().starts_with("Press a dot")
+  expect player.tab.texts(css(".actions button")) == ["Hint", "Fan it open"]
+  wait(500ms)
+  expect player.board() == marks and left_half(player).all(pixel => pixel.a == 0)
+}
+
+test "a finished entry brings its ornament up open, and a drag or S spins it" {
+  set_time_limit(120s)
+  player = with_two_finished(pixel_ratio: 3.0)
+  pick(player, "No. 1, finished")
+  expect_open(player, 1)
+  expect sources(player, "#stage") == [1]
+  for is_by_key in [true, false] {
+    before = left_half(player)
+    if is_by_key {
+      player.tab.press("s")
+    } else {
+      player.tab.point_at(css("#stage"), 200.0, 380.0)
+      player.tab.pointer_down()
+      player.tab.point_at(css("#stage"), 170.0, 380.0)
+      player.tab.pointer_up()
+    }
+
+    wait(1s)
+    expect left_half(player) != before and hung(player) == second_answer
+    expect_open(player, 1)
+  }
+}
+
+test "a look leaves the garland and the book alone, and a reload shuts it" {
+  set_time_limit(120s)
+  player = with_two_finished(pixel_ratio: 5.0)
+  pick(player, "No. 1, finished")
+  expect sources(player, "[role=tab]:first-child canvas") == [2]
+  expect player.book()[0] == "2 finished, 0 started"
+  player.tab.reload()
+  expect_shut(player, 1, first_answer)
+  expect sources(player, "[role=tab]:first-child canvas") == [2]
+}
+
+test "a look is open at once with no confetti, and fanning it again by hand cheers and hangs it" {
+  set_time_limit(120s)
+  player = with_two_finished(is_still: false)
+  pick(player, "No. 1, finished")
+  expect_open(player, 1)
+  for _ in 0..3 {
+    wait(700ms)
+    expect not has_confetti(player)
+  }
+
+  player.tab.click("Fold it shut")
+  wait(2s)
+  expect_shut(player, 1, first_answer)
+  expect hung(player) == second_answer
+  player.tab.click("Fan it open")
+  wait(2s)
+  expect has_confetti(player) and hung(player) == first_answer
+
+  // A look at the puzzle on show ends its confetti.
+  pick(player, "No. 1, finished")
+  expect_open(player, 1)
+  expect not has_confetti(player)
+}
+
+test "a look is a visit like any other, and no other route opens a finished puzzle" {
+  set_time_limit(120s)
+  player = with_two_finished(pixel_ratio: 3.0)
+  tab = player.tab
+  pick(player, "No. 1, finished")
+  tab.press("enter")
+  for _ in 0..5 { tab.press("tab") }
+  expect tab.is_focused("No. 2, finished")
+  tab.press("enter")
+  expect_open(player, 2)
+  expect sources(player, "#stage") == [2]
+  tab.back()
+  expect_shut(player, 1, first_answer)
+  tab.back()
+  expect_shut(player, 3, no_marks)
+  tab.click("Book")
+  tab.type("Go to No.", "2")
+  tab.click("Go")
+  expect_shut(player, 2, second_answer)
+  tab.visit("/#pineapple-1")
+  expect_shut(player, 1, first_answer)
+  pick(player, "No. 1, finished")
+  expect_open(player, 1)
+  tab.back()
+  expect_shut(player, 2, second_answer)
+  tab.forward()
+  expect_shut(player, 1, first_answer)
+}
+
+test "the garland and Go to No. bring the puzzle that was being admired up shut" {
+  set_time_limit(120s)
+  player = with_two_finished()
+  pick(player, "No. 1, finished")
+  for ornament in ["Bell", "Pineapple , finished"] { player.tab.click(role(:tab, ornament)) }
+  expect_shut(player, 1, first_answer)
+  pick(player, "No. 1, finished")
+  player.tab.click("Book")
+  player.tab.type("Go to No.", "1")
+  player.tab.click("Go")
+  expect_shut(player, 1, first_answer)
+}
+
+test "a started entry comes up shut and unfinished, even with the right glue" {
+  set_time_limit(120s)
+  player = with_two_finished()
+  player.glue(third_answer)
+  pick(player, "No. 1, finished")
+  expect_open(player, 1)
+  pick(player, "No. 3, started")
+  expect_shut(player, 3, third_answer)
+  expect player.book()[0] == "2 finished, 1 started" and hung(player) == second_answer
+}
