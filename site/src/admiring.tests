@@ -1,6 +1,6 @@
 // Opening a finished ornament straight from the book.
 import test_tabs { TestColor, css, open_blank_tab, role, wait }
-import ./playing { Player, first_answer, no_marks, second_answer }
+import ./playing { Player, first_answer, no_marks, one_slip, pineapple, second_answer }
 import ./tracing { Picture }
 
 with test_tabs
@@ -175,4 +175,85 @@ test "a started entry comes up shut and unfinished, even with the right glue" {
   pick(player, "No. 3, started")
   expect_shut(player, 3, third_answer)
   expect player.book()[0] == "2 finished, 1 started" and hung(player) == second_answer
+}
+
+test "a look shows the glue that finished a puzzle, and every way of folding it gives the marks back" {
+  set_time_limit(240s)
+  player = with_two_finished(pixel_ratio: 3.0)
+  tab = player.tab
+  marks = each(no_marks, one_slip)
+  player.mark_elsewhere(pineapple(1), marks)
+  for way in ["button", "key", "board", "stage"] {
+    pick(player, "No. 1, finished")
+    expect_open(player, 1)
+    expect sources(player, "#stage") == [1]
+    expect tab.texts(css("#gaps li"))[3].ends_with(". Glue after cell 4. Glue after cell 7.")
+    match way {
+      "button" => tab.click("Fold it shut")
+      "key" => tab.press("o")
+      "board" => player.press(0, 1)
+      else => tab.click(css("#stage"))
+    }
+
+    expect_shut(player, 1, marks)
+    expect player.saved_marks(pineapple(1)) == marks and hung(player) == second_answer
+  }
+
+  tab.click("Fan it open")
+  expect player.status().contains("gaping") and hung(player) == second_answer
+}
+
+test "during a look, Hint and Clear go by the marks and not by the glue on show" {
+  set_time_limit(120s)
+  player = with_two_finished()
+  player.mark_elsewhere(pineapple(1), one_slip)
+  pick(player, "No. 1, finished")
+  player.tab.press("h")
+  expect player.status() == "The ringed glue doesn't belong."
+  pick(player, "No. 1, finished")
+  for control in ["Clear the marks", "Keep working"] { player.tab.click(control) }
+  expect_open(player, 1)
+  player.clear()
+  expect_shut(player, 1, no_marks)
+  player.tab.click("Undo")
+  expect_shut(player, 1, one_slip)
+
+  // That left a step to redo, which a look at the puzzle on show drops.
+  pick(player, "No. 1, finished")
+  expect_open(player, 1)
+}
+
+test "a look survives a save that this tab missed, and other tabs' work on other puzzles" {
+  set_time_limit(120s)
+  player = with_two_finished()
+  player.tab.click("Book")
+  player.mark_elsewhere(pineapple(1), one_slip, is_heard: false)
+  player.tab.click("No. 1, finished")
+  player.finish_elsewhere(pineapple(3))
+  expect_open(player, 1)
+  player.tab.click("Fold it shut")
+  expect_shut(player, 1, one_slip)
+  expect hung(player)?.replace("x", ".") == third_answer
+}
+
+test "a hand that's spinning an ornament doesn't hang it if the look ends meanwhile" {
+  set_time_limit(120s)
+  player = with_two_finished()
+  for is_by_key in [true, false] {
+    pick(player, "No. 1, finished")
+    player.tab.point_at(css("#stage"), 200.0, 380.0)
+    player.tab.pointer_down()
+    player.tab.point_at(css("#stage"), 170.0, 380.0)
+    if is_by_key {
+      player.tab.press("o")
+    } else {
+      player.mark_elsewhere(pineapple(1), first_answer.replace(".", "x"))
+    }
+
+    player.tab.point_at(css("#stage"), 160.0, 380.0)
+    player.tab.pointer_up()
+    expect player.tab.is_visible("Fan it open") and hung(player) == second_answer
+    wait(500ms)
+    expect left_half(player).all(pixel => pixel.a == 0)
+  }
 }

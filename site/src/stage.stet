@@ -48,11 +48,13 @@ task show_off {
 
 var pointers = gestures.Pointers.new()
 
-// Otherwise a hand that was pulling one puzzle would go on to open the next.
+// Otherwise a hand that was pulling one puzzle would go on to open the next, and one that was
+// spinning an admired ornament as it shut would fan it open again, and hang it.
 task drop_pull {
-  restart on game.visits
+  restart on game.visits, game.is_admiring
 
   @pointers = gestures.Pointers.new()
+  animation.lose_hold()
 }
 
 fn lift(event: PointerEvent) {
