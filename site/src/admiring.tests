@@ -1,5 +1,5 @@
 // Opening a finished ornament straight from the book.
-import test_tabs { TestColor, css, open_blank_tab, role, wait }
+import test_tabs { TestColor, becomes_true, css, open_blank_tab, role, wait }
 import ./playing { Player, first_answer, no_marks, one_slip, pineapple, second_answer }
 import ./tracing { Picture }
 
@@ -9,8 +9,13 @@ const third_answer = "o.o.o.. .o....o ..oo... .o...o."
 const finished = "Every pocket holds. Your pineapple is finished."
 
 // Nos. 1 and 2 are finished, so No. 2's glue hangs, and a blank No. 3 is on show.
-fn with_two_finished(is_still: Bool = true, pixel_ratio: F64 = 1.0) -> Player {
+fn with_two_finished(
+  is_still: Bool = true,
+  pixel_ratio: F64 = 1.0,
+  has_touch: Bool = false,
+) -> Player {
   player = Player { tab: open_blank_tab() }
+  if has_touch { player.tab.add_touch_screen() }
   player.tab.set_reduced_motion(true)
   player.tab.set_frame_rate(4)
   player.tab.visit("/")
@@ -256,4 +261,31 @@ test "a hand that's spinning an ornament doesn't hang it if the look ends meanwh
     wait(500ms)
     expect left_half(player).all(pixel => pixel.a == 0)
   }
+}
+
+fn is_stage_in_sight(player: Player) -> Bool {
+  box = player.tab.bounding_box(css("#stage"))
+  -1.0 < box.y and box.y + box.height < 801.0
+}
+
+test "on a phone, each look brings the ornament into sight" {
+  set_time_limit(240s)
+  player = with_two_finished(is_still: each(true, false), has_touch: true)
+  tab = player.tab
+  tab.resize(390, 800)
+  for entry in ["No. 1, finished", "No. 2, finished", "No. 2, finished"] {
+    tab.scroll_by(css("#stage"), 0.0, -2000.0)
+    expect becomes_true(10s, () => not is_stage_in_sight(player))
+    for control in ["Book", entry] { tab.tap(control) }
+    expect becomes_true(10s, () => is_stage_in_sight(player))
+    wait(1s)
+    expect is_stage_in_sight(player) and player.status() == finished
+  }
+
+  // The focus goes back to Book, which is now off the screen, and that mustn't scroll to it.
+  expect tab.is_focused("Book") and tab.bounding_box("Book").y < 0.0
+  tab.press("enter")
+  tab.tap("No. 1, finished")
+  wait(2s)
+  expect becomes_true(10s, () => is_stage_in_sight(player))
 }

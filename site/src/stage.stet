@@ -41,6 +41,7 @@ fn draw(canvas: HTMLCanvasElement) {
 // On a phone the stage is below the board, where its best moment would be missed.
 task show_off {
   run while game.is_finished
+  restart on game.visits
 
   await next_draw()
   Window.scroll_into_view("stage")
