@@ -51,7 +51,7 @@ These must always hold:
 4. Glue never sits directly above glue in the next gap. The page refuses such a mark.
 5. Every gap has at least two spots.
 6. The clues force every spot.
-7. The ornament is made only from the glue that you've marked. It repeats your stack in mirror image, round the spine and from the waist down.
+7. The ornament is made only from the glue that you've marked, or during a look, the glue that you finished it with. It repeats your stack in mirror image, round the spine and from the waist down.
 
 A pocket gapes if it's over one of its clues, or if it's the longest in a gap that's short of glue. Otherwise it's pinched if it's under one.
 
@@ -91,18 +91,20 @@ The claims and the code share the few lines that read a stack: `has_spot`, `mark
 ## What's checked as it's built, or as it runs
 
 - The compiler lets only game.stet ask for a puzzle or a hint, and lets no view call the setter or the solver (package.stet). That game.stet doesn't pass the answer on is only tested.
+- The compiler lets only the book start a look (package.stet), and checks that starting one calls nothing that finishes a puzzle, hangs an ornament or saves marks (game.stet).
 - Each time that you ask for a hint, the page checks that the marks are the size of their puzzle, and that an unfinished puzzle has a step to offer. It stops that action with an error if not.
 
 ## What's only tested
 
-- **That the ornament is made only from your glue (rule 7).** The sheets' shapes meet at the glue and nowhere else, on scattered stacks of all six sizes. Page tests then find those shapes in the pixels: on the board, on the stage when it's folded, held or open, and on the garland. Those are still pictures, seen from the front. They find them in the book's pictures too. A folded ornament on the garland isn't traced, but looks the same for two different puzzles.
+- **That the ornament is made only from your glue (rule 7).** The sheets' shapes meet at the glue and nowhere else, on scattered stacks of all six sizes. Page tests then find those shapes in the pixels: on the board, on the stage when it's folded, held or open, and on the garland. Those are still pictures, seen from the front. They find them in the book's pictures too, and on the stage during a look. A folded ornament on the garland isn't traced, but looks the same for two different puzzles.
 - **That the clues are drawn as they are.** Tests read the place, kind and number of each from the pixels of three puzzles. The numbers in those go up to 7, and an 8 is read from a fourth. A diamond could say 9 or 10, but too rarely for one to have been found.
 - **That a saved number keeps its puzzle.** Every clue of 16 puzzles of each ornament is pinned, and one of each is also read from the page.
 - **That the setter finishes.** Every gap that it accepts is tried, and leaves a way to glue the next. Beyond that it relies on chance.
 - **That hints always have a next step,** by following them to the end on each ornament. Small puzzles are also checked for one answer by trying every gluing, with separate code.
-- **That the page shows the hint and the faults for the marks that are on the table.** game.stet's two claims check that after every event of a page test.
+- **That the page shows the hint and the faults for the marks that are on the table,** and that a look is open on a finished puzzle's right glue. game.stet's three claims check that after every event of a page test.
 - **That tabs don't lose each other's work.** The rule for a save is proved, but not that the page passes it the puzzle and the marks that were on show, or that Undo is wiped just when another tab changes that puzzle's marks. Two tabs also wander by every route beside a plain model.
 - **That a puzzle is finished only by fanning it open,** and that the page checks the glue against that puzzle's own clues.
+- **That only a finished entry brings a puzzle up open,** and that spinning it or folding it shut leaves the garland and your marks alone.
 - **That old saves are carried over,** with their numbers, marks and garland.
 - **That the address follows the puzzle,** through links, Back, Forward and reloads, and what "Go to No." accepts. That Copy link reports a refusal was only tried by hand.
 - **That a long book draws just the pictures in sight.** Its speed was measured by hand. With 500 finished Queen pineapples, it shows in about 60 ms and has those pictures within 0.7 s, on a desktop processor with no GPU.

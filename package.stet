@@ -10,4 +10,7 @@ limits site
   only site/src/setter may use site/src/puzzle.Puzzle.from_clues
   only site/src/puzzle, site/src/hints may use site/src/solver.deduce, site/src/solver.follow
 
+  // Only the book brings a puzzle up open.
+  only site/src/book may use site/src/game.admire
+
 ui site/

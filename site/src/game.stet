@@ -87,6 +87,9 @@ tested claim if @is_open {
   @flawed == one_per_pocket(faults(@admired else @settled, @puzzle.clues))
 }
 
+// Only a finished puzzle is admired, and it's open with the right glue.
+tested claim if @is_admiring { @is_finished and @shelf.is_finished(@shown) }
+
 // The address and the table only differ after Back, Forward or a pasted link.
 task follow_address {
   take_in_old_save()
@@ -139,6 +142,11 @@ pub fn go_to(id: PuzzleId) {
 
 // Brings a finished puzzle up with its ornament open, just to look at.
 pub fn admire(id: PuzzleId) {
+  // All that a look saves is its visit, which changes no marks and nothing that hangs.
+  claim never uses Shelf.finish
+  claim never uses Shelf.keep_marks
+  claim never uses Shelf.take_in
+
   go_to(id)
   @admired = @shelf.finished_glue(id)
   @is_open = @is_admiring
