@@ -70,7 +70,9 @@ view Help(on.close) {
     <p>
       "Every puzzle keeps its own marks, so you can skip one and come back. "
       <b>"Book"</b>
-      " lists the ones of this ornament that you've started or finished, and goes to any number."
+      " lists the ones of this ornament that you've started or finished, and goes to any number. "
+      "Press a finished one to see its ornament fanned open and spin it, "
+      "without changing what hangs on the garland."
     </p>
     <p>
       "Each puzzle has its own address, so Back and Forward retrace your steps. "

@@ -10,6 +10,7 @@ test "the rules open and close, and keep the game's keys out meanwhile" with tes
   expect tab.is_visible("How the paper works")
   expect tab.has_text(css(".help"), "hold a finger still on it for half a second")
   expect tab.has_text(css(".help"), "Book lists") and tab.has_text(css(".help"), "Copy link")
+  expect tab.has_text(css(".help"), "Press a finished one to see its ornament fanned open")
   tab.press("o")
   tab.click("Got it")
   expect not tab.is_visible("How the paper works") and tab.is_visible("Fan it open")
