@@ -66,25 +66,38 @@ A pocket gapes if it's over one of its clues, or if it's the longest in a gap th
 
 ## What's proved
 
-These hold for every input, whenever the code returns. They're about values, and stop short of the page and of what's drawn.
+These rules hold for every input, whenever their code gives an answer. That the page hands them the right puzzle, spot and marks, and draws what they answer, is only tested.
+
+Puzzles and hints:
 
 - No stack has glue directly above glue, whether it's an answer, your marks or a saved game (stack.stet).
-- A diamond's count is the number of pockets that share a sheet with its own, each counted once. The code counts the glue that a pocket passes, and always gets that number (pockets.stet).
-- Every puzzle's answer fits its clues and has two or more spots in each gap, and no other gluing does (puzzle.stet). That the answer fits is checked as each puzzle is made, and no puzzle can be made without that check.
-- The check finds a fault in any glue that differs from the answer, and none in the right glue, whatever is crossed out (puzzle.stet).
-- Each broken rule gets a fault, and no other does. It's in the clue's own pocket, or the longest of a gap that's short of glue, and gapes or is pinched as the rules above say, also where a pocket has several (clues.stet).
-- A hint points out a wrong mark if there is one, and never a right one. Otherwise it says that you've found it all just when you have (hints.stet).
+- A diamond's count is the number of pockets that border its own, each counted once (pockets.stet).
+- Every puzzle has just one answer that fits its clues and has two or more spots in each gap. That it fits is checked as each puzzle is made (puzzle.stet).
+- Any glue that differs from the answer has a fault, and the right glue has none, whatever is crossed out (puzzle.stet).
+- Each broken rule gets a fault, and no other does. The fault is in the clue's own pocket, or in the longest pocket of a gap that's short of glue. That pocket gapes or is pinched as the rules above say, even if it has several faults (clues.stet).
+- A hint points out a wrong mark if there is one, and never a right one. If there's none, it says that you've found all the glue just when you have (hints.stet).
 - Any other hint keeps all of your marks, and adds at least one, all of them right. The one rule that it names forces them, given your marks and any other clue in the same pocket (hints.stet).
-- A press toggles its own spot, unless that would put glue above glue, and changes no other.
-- Once a press has moved nearer to another spot it's a drag, even if it comes back, unless the page says that it only wobbled. A drag crosses out the unglued spots of its gap from end to end, or rubs them out if it starts on a cross with Cross out. It changes no others, and never adds or removes glue (strokes.stet).
-- A hold stays a hold wherever it goes, and changes no mark. A drag never turns into one (strokes.stet).
-- A save replaces a puzzle's marks just when they're the ones that the page says it was showing. It changes no other puzzle, and nothing that's finished or hung. A visit changes no puzzle's marks or finish, and no ornament that hangs (shelf.stet).
-- Fanned glue finishes a puzzle, and hangs, just when it fits the clues that the page gives with it. That changes no marks and no other puzzle. Nothing that's done to the books makes a finished puzzle unfinished (shelf.stet).
-- The next fresh puzzle is the first one that isn't in the book, counting up and wrapping round to 1 (shelf.stet).
-- A book lists just its marked and finished puzzles, once each and in rising order. The only glue in an entry is what's saved as having finished that puzzle (shelf.stet).
-- Every puzzle's link is read as that puzzle, and no other text is read as any (links.stet).
 
-One more is about the page itself, and relies on Stet's experimental model of pages: no control calls Clear without a yes, unless `has_unfinished_marks` in game.stet says that there are none (app.stet). What that function answers, and that the yes is about the marks that get cleared, are only tested.
+Marking (strokes.stet):
+
+- A press toggles its own spot, unless that would put glue above glue, and changes no other.
+- A press that moves to another spot is a drag, even if it comes back, unless it only wobbled. What counts as a wobble is only tested.
+- A drag crosses out the unglued spots of its gap, from where it starts to where it ends. With Cross out, one that starts on a cross rubs them out instead. It changes no other spots, and never adds or removes glue.
+- A hold stays a hold wherever it goes, and changes no mark. A drag never turns into one.
+
+The books (shelf.stet) and links (links.stet):
+
+- New marks replace a puzzle's saved ones just when those are the ones that you were looking at. That changes no other puzzle, and nothing that's finished or hung.
+- Recording a visit changes no marks, and nothing that's finished or hung.
+- Glue that's fanned open finishes its puzzle, and hangs, just when it fits the clues and has two or more spots in each gap. That changes no marks and no other puzzle.
+- No change to the books makes a finished puzzle unfinished.
+- New puzzle's number is the next one that isn't in the book, counting up and wrapping round to 1.
+- A book lists just its marked and finished puzzles, once each and in rising order. The only glue in an entry is the glue that's saved as having finished that puzzle.
+- Every puzzle's link is read as that puzzle, and no other text is read as a link.
+
+The rules about the books cover one change at a time, in one tab's memory. Storing the books in the browser and reading them back is only tested, and so is what an old save does to your marks and garland. Marks, and even a finish, can still be lost if two tabs save at once, or if the browser is killed or has no room.
+
+One more rule is about the page itself, and relies on Stet's experimental model of pages. No control runs Clear without your yes, unless the page finds that you have no unfinished marks (app.stet). That it's right about that, and that your yes is about the marks that get cleared, are only tested.
 
 The claims and the code share the few lines that read a stack: `has_spot`, `mark`, `is_glued`, `is_blocked` and `is_undecided` in stack.stet, and `has_cell` in pockets.stet. So read those as part of the claims, along with `is_wrong` in hints.stet, `is_refused_by` in strokes.stet, `link` in links.stet, and the functions that read a save in shelf.stet: `attempt`, `finished_glue`, `is_finished`, `is_marked`, `is_in_book`, `hung` and `read_stack`.
 
