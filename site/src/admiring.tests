@@ -1,39 +1,11 @@
 // Opening a finished ornament straight from the book.
-import test_tabs { TestColor, becomes_true, css, open_blank_tab, role, wait }
-import ./playing { Player, first_answer, no_marks, one_slip, pineapple, second_answer }
+import test_tabs { TestColor, becomes_true, css, role, wait }
+import ./playing { Player, first_answer, no_marks, one_slip, pineapple, second_answer, third_answer, with_two_finished }
 import ./tracing { Picture }
 
 with test_tabs
 
-const third_answer = "o.o.o.. .o....o ..oo... .o...o."
 const finished = "Every pocket holds. Your pineapple is finished."
-
-// Nos. 1 and 2 are finished, so No. 2's glue hangs, and a blank No. 3 is on show.
-fn with_two_finished(
-  is_still: Bool = true,
-  pixel_ratio: F64 = 1.0,
-  has_touch: Bool = false,
-) -> Player {
-  player = Player { tab: open_blank_tab() }
-  if has_touch { player.tab.add_touch_screen() }
-  player.tab.set_reduced_motion(true)
-  player.tab.set_frame_rate(4)
-  player.tab.visit("/")
-  for answer in [first_answer, second_answer] {
-    player.glue(answer)
-    for control in ["Fan it open", "New puzzle"] { player.tab.click(control) }
-  }
-
-  player.tab.set_reduced_motion(is_still)
-  player.tab.resize(1280, 800, pixel_ratio: pixel_ratio)
-  player
-}
-
-fn pick(player: Player, entry: Str) {
-  for control in ["Book", entry] { player.tab.click(control) }
-}
-
-fn hung(player: Player) -> Text? { player.saved().hung(:pineapple)?.written() }
 
 // Which of the first two puzzles' glue an open ornament is made from.
 fn sources(player: Player, selector: Str) -> List<Int> {
@@ -74,7 +46,7 @@ fn expect_shut(player: Player, number: Int, marks: Str) {
 test "a finished entry brings its ornament up open, and a drag or S spins it" {
   set_time_limit(120s)
   player = with_two_finished(pixel_ratio: 3.0)
-  pick(player, "No. 1, finished")
+  player.pick("No. 1, finished")
   expect_open(player, 1)
   expect sources(player, "#stage") == [1]
   for is_by_key in [true, false] {
@@ -89,7 +61,7 @@ test "a finished entry brings its ornament up open, and a drag or S spins it" {
     }
 
     wait(1s)
-    expect left_half(player) != before and hung(player) == second_answer
+    expect left_half(player) != before and player.hung() == second_answer
     expect_open(player, 1)
   }
 }
@@ -97,7 +69,7 @@ test "a finished entry brings its ornament up open, and a drag or S spins it" {
 test "a look leaves the garland and the book alone, and a reload shuts it" {
   set_time_limit(120s)
   player = with_two_finished(pixel_ratio: 5.0)
-  pick(player, "No. 1, finished")
+  player.pick("No. 1, finished")
   expect sources(player, "[role=tab]:first-child canvas") == [2]
   expect player.book()[0] == "2 finished, 0 started"
   player.tab.reload()
@@ -108,7 +80,7 @@ test "a look leaves the garland and the book alone, and a reload shuts it" {
 test "a look is open at once with no confetti, and fanning it again by hand cheers and hangs it" {
   set_time_limit(120s)
   player = with_two_finished(is_still: false)
-  pick(player, "No. 1, finished")
+  player.pick("No. 1, finished")
   expect_open(player, 1)
   for _ in 0..3 {
     wait(700ms)
@@ -118,13 +90,13 @@ test "a look is open at once with no confetti, and fanning it again by hand chee
   player.tab.click("Fold it shut")
   wait(2s)
   expect_shut(player, 1, first_answer)
-  expect hung(player) == second_answer
+  expect player.hung() == second_answer
   player.tab.click("Fan it open")
   wait(2s)
-  expect has_confetti(player) and hung(player) == first_answer
+  expect has_confetti(player) and player.hung() == first_answer
 
   // A look at the puzzle on show ends its confetti.
-  pick(player, "No. 1, finished")
+  player.pick("No. 1, finished")
   expect_open(player, 1)
   expect not has_confetti(player)
 }
@@ -133,7 +105,7 @@ test "a look is a visit like any other, and no other route opens a finished puzz
   set_time_limit(120s)
   player = with_two_finished(pixel_ratio: 3.0)
   tab = player.tab
-  pick(player, "No. 1, finished")
+  player.pick("No. 1, finished")
   tab.press("enter")
   for _ in 0..5 { tab.press("tab") }
   expect tab.is_focused("No. 2, finished")
@@ -150,7 +122,7 @@ test "a look is a visit like any other, and no other route opens a finished puzz
   expect_shut(player, 2, second_answer)
   tab.visit("/#pineapple-1")
   expect_shut(player, 1, first_answer)
-  pick(player, "No. 1, finished")
+  player.pick("No. 1, finished")
   expect_open(player, 1)
   tab.back()
   expect_shut(player, 2, second_answer)
@@ -161,10 +133,10 @@ test "a look is a visit like any other, and no other route opens a finished puzz
 test "the garland and Go to No. bring the puzzle that was being admired up shut" {
   set_time_limit(120s)
   player = with_two_finished()
-  pick(player, "No. 1, finished")
+  player.pick("No. 1, finished")
   for ornament in ["Bell", "Pineapple , finished"] { player.tab.click(role(:tab, ornament)) }
   expect_shut(player, 1, first_answer)
-  pick(player, "No. 1, finished")
+  player.pick("No. 1, finished")
   player.tab.click("Book")
   player.tab.type("Go to No.", "1")
   player.tab.click("Go")
@@ -175,11 +147,11 @@ test "a started entry comes up shut and unfinished, even with the right glue" {
   set_time_limit(120s)
   player = with_two_finished()
   player.glue(third_answer)
-  pick(player, "No. 1, finished")
+  player.pick("No. 1, finished")
   expect_open(player, 1)
-  pick(player, "No. 3, started")
+  player.pick("No. 3, started")
   expect_shut(player, 3, third_answer)
-  expect player.book()[0] == "2 finished, 1 started" and hung(player) == second_answer
+  expect player.book()[0] == "2 finished, 1 started" and player.hung() == second_answer
 }
 
 test "a look shows the glue that finished a puzzle, and every way of folding it gives the marks back" {
@@ -189,7 +161,7 @@ test "a look shows the glue that finished a puzzle, and every way of folding it 
   marks = each(no_marks, one_slip)
   player.mark_elsewhere(pineapple(1), marks)
   for way in ["button", "key", "board", "stage"] {
-    pick(player, "No. 1, finished")
+    player.pick("No. 1, finished")
     expect_open(player, 1)
     expect sources(player, "#stage") == [1]
     expect tab.texts(css("#gaps li"))[3].ends_with(". Glue after cell 4. Glue after cell 7.")
@@ -201,21 +173,21 @@ test "a look shows the glue that finished a puzzle, and every way of folding it 
     }
 
     expect_shut(player, 1, marks)
-    expect player.saved_marks(pineapple(1)) == marks and hung(player) == second_answer
+    expect player.saved_marks(pineapple(1)) == marks and player.hung() == second_answer
   }
 
   tab.click("Fan it open")
-  expect player.status().contains("gaping") and hung(player) == second_answer
+  expect player.status().contains("gaping") and player.hung() == second_answer
 }
 
 test "during a look, Hint and Clear go by the marks and not by the glue on show" {
   set_time_limit(120s)
   player = with_two_finished()
   player.mark_elsewhere(pineapple(1), one_slip)
-  pick(player, "No. 1, finished")
+  player.pick("No. 1, finished")
   player.tab.press("h")
   expect player.status() == "The ringed glue doesn't belong."
-  pick(player, "No. 1, finished")
+  player.pick("No. 1, finished")
   for control in ["Clear the marks", "Keep working"] { player.tab.click(control) }
   expect_open(player, 1)
   player.clear()
@@ -224,7 +196,7 @@ test "during a look, Hint and Clear go by the marks and not by the glue on show"
   expect_shut(player, 1, one_slip)
 
   // That left a step to redo, which a look at the puzzle on show drops.
-  pick(player, "No. 1, finished")
+  player.pick("No. 1, finished")
   expect_open(player, 1)
 }
 
@@ -238,14 +210,14 @@ test "a look survives a save that this tab missed, and other tabs' work on other
   expect_open(player, 1)
   player.tab.click("Fold it shut")
   expect_shut(player, 1, one_slip)
-  expect hung(player)?.replace("x", ".") == third_answer
+  expect player.hung()?.replace("x", ".") == third_answer
 }
 
 test "a hand that's spinning an ornament doesn't hang it if the look ends meanwhile" {
   set_time_limit(120s)
   player = with_two_finished()
   for is_by_key in [true, false] {
-    pick(player, "No. 1, finished")
+    player.pick("No. 1, finished")
     player.tab.point_at(css("#stage"), 200.0, 380.0)
     player.tab.pointer_down()
     player.tab.point_at(css("#stage"), 170.0, 380.0)
@@ -257,7 +229,7 @@ test "a hand that's spinning an ornament doesn't hang it if the look ends meanwh
 
     player.tab.point_at(css("#stage"), 160.0, 380.0)
     player.tab.pointer_up()
-    expect player.tab.is_visible("Fan it open") and hung(player) == second_answer
+    expect player.tab.is_visible("Fan it open") and player.hung() == second_answer
     wait(500ms)
     expect left_half(player).all(pixel => pixel.a == 0)
   }

@@ -12,6 +12,7 @@ pub const no_marks = "....... ....... ....... ......."
 pub const first_answer = ".o..oo. ..oo... .o...o. ...o..o"
 
 pub const second_answer = "..o.o.o ...o.o. .o..o.. ..o..o."
+pub const third_answer = "o.o.o.. .o....o ..oo... .o...o."
 
 // The answer, but with the first spot of the last gap one place too far to the right.
 pub const one_slip = ".o..oo. ..oo... .o...o. ....o.o"
@@ -40,6 +41,27 @@ pub fn returning_player(ornament: Ornament, work: Work, pixel_ratio: F64 = 1.0) 
   tab.set_frame_rate(4)
   tab.visit("/")
   Player { tab, cells: ornament.cells }
+}
+
+// Nos. 1 and 2 are finished, so No. 2's glue hangs, and a blank No. 3 is on show.
+pub fn with_two_finished(
+  is_still: Bool = true,
+  pixel_ratio: F64 = 1.0,
+  has_touch: Bool = false,
+) -> Player {
+  player = Player { tab: open_blank_tab() }
+  if has_touch { player.tab.add_touch_screen() }
+  player.tab.set_reduced_motion(true)
+  player.tab.set_frame_rate(4)
+  player.tab.visit("/")
+  for answer in [first_answer, second_answer] {
+    player.glue(answer)
+    for control in ["Fan it open", "New puzzle"] { player.tab.click(control) }
+  }
+
+  player.tab.set_reduced_motion(is_still)
+  player.tab.resize(1280, 800, pixel_ratio: pixel_ratio)
+  player
 }
 
 // A place on the board in pixels, from a number of cells across and a gap.
@@ -77,6 +99,10 @@ pub fn Player.glue(self, text: Str) {
 pub fn Player.clear(self) {
   @tab.click("Clear the marks")
   @tab.click("Clear them")
+}
+
+pub fn Player.pick(self, entry: Str) {
+  for control in ["Book", entry] { @tab.click(control) }
 }
 
 // Reads the glue and the player's crosses in a gap back from the pixels.
@@ -118,6 +144,8 @@ pub fn Player.saved(self) -> Shelf {
 }
 
 pub fn Player.saved_marks(self, id: PuzzleId) -> Text { @saved().attempt(id).marks }
+
+pub fn Player.hung(self) -> Text? { @saved().hung(:pineapple)?.written() }
 
 // These three save as another tab would, and this one may miss it.
 pub fn Player.save_elsewhere(self, shelf: Shelf, is_heard: Bool = true) {

@@ -1,0 +1,178 @@
+// The second half of a double click or tap.
+import test_tabs { css, open_blank_tab, wait }
+import ./drawing { Point }
+import ./playing {
+  Player, first_answer, no_marks, pineapple, second_answer, third_answer, with_two_finished,
+}
+
+with test_tabs
+
+const finished = "Every pocket holds. Your pineapple is finished."
+
+type Pointer = mouse | finger
+
+// Points are measured from the corner of the window, so they stay put when the page scrolls.
+fn middle(player: Player, target: Str) -> Point {
+  box = player.tab.bounding_box(target)
+  Point { x: box.x + box.width / 2.0, y: box.y + box.height / 2.0 }
+}
+
+fn spot(player: Player, gap: Int, joint: Int) -> Point {
+  (box, (x, y)) = (player.tab.bounding_box(css("#board")), player.place(gap, F64(joint)))
+  Point { x: box.x + x, y: box.y + y }
+}
+
+// A step needs an element to measure from, and can't use one that's behind a dialog.
+fn in_front(player: Player, at: Point) -> (Text, F64, F64) {
+  front = css(if player.tab.count(css("dialog[open]")) > 0 { "dialog[open]" } else { "html" })
+  box = player.tab.bounding_box(front)
+  (front, at.x - box.x, at.y - box.y)
+}
+
+fn Pointer.land(self, player: Player, at: Point) {
+  (front, x, y) = in_front(player, at)
+  if self == :finger { return player.tab.finger_down(front, x, y) }
+  player.tab.point_at(front, x, y)
+  player.tab.pointer_down()
+}
+
+fn Pointer.lift(self, player: Player) {
+  if self == :finger { player.tab.finger_up() } else { player.tab.pointer_up() }
+}
+
+fn Pointer.press(self, player: Player, at: Point) {
+  @land(player, at)
+  @lift(player)
+}
+
+fn Pointer.double_press(self, player: Player, at: Point, apart: Duration = 150ms) {
+  @press(player, at)
+  wait(apart)
+  @press(player, at)
+  wait(1s)
+}
+
+fn touch_player(link: Str, width: Int = 390, height: Int = 800, is_still: Bool = true) -> Player {
+  tab = open_blank_tab()
+  tab.add_touch_screen()
+  tab.resize(width, height)
+  tab.set_reduced_motion(is_still)
+  tab.set_frame_rate(4)
+  tab.visit("/#{link}")
+  Player { tab }
+}
+
+test "a double click in the book doesn't press what was behind it" {
+  set_time_limit(120s)
+  player = with_two_finished()
+  tab = player.tab
+  player.glue(third_answer)
+  for control in ["New puzzle", "Book"] { tab.click(control) }
+  entry = tab.bounding_box("No. 3, started")
+  words = Point { x: entry.x + entry.width / 2.0, y: entry.y + entry.height - 8.0 }
+  Pointer.mouse.double_press(player, words)
+  expect player.board() == third_answer and player.saved_marks(pineapple(3)) == third_answer
+
+  tab.click("Book")
+  Pointer.mouse.double_press(player, middle(player, "No. 1, finished"))
+  expect player.heading() == "Pineapple No. 1" and player.status() == finished
+
+  tab.click("Book")
+  tab.type("Go to No.", "9")
+  Pointer.mouse.double_press(player, middle(player, "Go"))
+  expect player.heading() == "Pineapple No. 9" and player.board() == no_marks
+  expect player.book()[0] == "2 finished, 1 started"
+
+  tab.visit("/#pineapple-1")
+  tab.click("Book")
+  Pointer.mouse.double_press(player, middle(player, "Close the book"))
+  expect tab.is_visible("Fan it open") and player.hung() == second_answer
+}
+
+test "a double tap on Keep working keeps all the glue" {
+  set_time_limit(120s)
+  player = touch_player("pineapple-3")
+  player.glue(third_answer)
+  player.tab.tap("Clear the marks")
+  Pointer.finger.double_press(player, middle(player, "Keep working"))
+  expect player.board() == third_answer
+}
+
+test "a double tap on Clear them leaves a blank board, and one step to undo" {
+  set_time_limit(120s)
+  player = touch_player("pineapple-1")
+  player.glue(first_answer)
+  player.tab.tap("Clear the marks")
+  Pointer.finger.double_press(player, middle(player, "Clear them"))
+  expect player.board() == no_marks
+  player.tab.tap("Undo")
+  expect player.board() == first_answer
+}
+
+test "a double tap on Got it leaves the garland alone" {
+  set_time_limit(120s)
+  player = with_two_finished(has_touch: true)
+  player.tab.resize(390, 800)
+  player.tab.visit("/#pineapple-1")
+  player.tab.tap("How to play")
+  player.tab.focus("Got it")
+  Pointer.finger.double_press(player, middle(player, "Got it"))
+  expect player.tab.is_visible("Fan it open") and player.hung() == second_answer
+}
+
+test "a double tap on Fan it open leaves the finished ornament open" {
+  set_time_limit(120s)
+  player = touch_player("pineapple-1", is_still: each(true, false))
+  player.glue(first_answer)
+  button = middle(player, "Fan it open")
+  Pointer.finger.double_press(player, button, apart: each(80ms, 150ms, 250ms))
+  expect player.status() == finished
+}
+
+test "a double tap on Next leaves the next puzzle blank" {
+  set_time_limit(120s)
+  player = touch_player("pineapple-1", width: 820, height: 1180)
+  player.glue(first_answer)
+  player.tab.tap("Fan it open")
+  wait(1s)
+  Pointer.finger.double_press(player, middle(player, "Next: Strawberry"))
+  expect player.heading() == "Strawberry No. 1" and player.book() == ["0 finished, 0 started"]
+}
+
+test "a double click on a look only folds it" {
+  set_time_limit(120s)
+  player = with_two_finished()
+  player.pick("No. 1, finished")
+  wait(1s)
+  Pointer.mouse.double_press(player, each(middle(player, css("#stage")), spot(player, 0, 2)))
+  expect player.tab.is_visible("Fan it open") and player.board() == first_answer
+  expect player.hung() == second_answer
+}
+
+test "other quick presses all count" {
+  set_time_limit(120s)
+  player = with_two_finished()
+  for joint in [1, 3, 5] {
+    player.press(0, joint)
+    wait(150ms)
+  }
+
+  expect player.drawn(0) == "o.o.o.."
+  Pointer.mouse.double_press(player, middle(player, "Undo"))
+  expect player.drawn(0) == "o......"
+  Pointer.mouse.double_press(player, spot(player, 0, 7))
+  for marks in ["o......", "o.....o"] {
+    expect player.drawn(0) == marks
+    player.tab.click("Undo")
+  }
+
+  for control in ["Clear the marks", "Keep working"] { player.tab.click(control) }
+  wait(150ms)
+  player.press(0, 1)
+  expect player.board() == no_marks
+
+  for control in ["Undo", "Clear the marks"] { player.tab.click(control) }
+  button = middle(player, "Keep working")
+  Pointer.mouse.double_press(player, button, apart: 600ms)
+  expect player.board().bytes.count(letter => letter == 'o') == 2
+}
