@@ -1,9 +1,14 @@
 // The second half of a double click or tap.
-import test_tabs { css, open_blank_tab, wait }
+import math { tau }
+import random { Rng }
+import test_tabs { BoundingBox, css, open_blank_tab, role, wait }
 import ./drawing { Point }
+import ./links { Number }
 import ./playing {
-  Player, first_answer, no_marks, pineapple, second_answer, third_answer, with_two_finished,
+  Player, first_answer, new_player, no_marks, pineapple, second_answer, third_answer,
+  with_two_finished,
 }
+import ./shelf { Shelf }
 
 with test_tabs
 
@@ -12,10 +17,11 @@ const finished = "Every pocket holds. Your pineapple is finished."
 type Pointer = mouse | finger
 
 // Points are measured from the corner of the window, so they stay put when the page scrolls.
-fn middle(player: Player, target: Str) -> Point {
-  box = player.tab.bounding_box(target)
+fn middle_of(box: BoundingBox) -> Point {
   Point { x: box.x + box.width / 2.0, y: box.y + box.height / 2.0 }
 }
+
+fn middle(player: Player, target: Str) -> Point { middle_of(player.tab.bounding_box(target)) }
 
 fn spot(player: Player, gap: Int, joint: Int) -> Point {
   (box, (x, y)) = (player.tab.bounding_box(css("#board")), player.place(gap, F64(joint)))
@@ -34,6 +40,15 @@ fn Pointer.land(self, player: Player, at: Point) {
   if self == :finger { return player.tab.finger_down(front, x, y) }
   player.tab.point_at(front, x, y)
   player.tab.pointer_down()
+}
+
+fn Pointer.slide(self, player: Player, to: Point) {
+  (front, x, y) = in_front(player, to)
+  if self == :finger {
+    player.tab.finger_move(front, x, y)
+  } else {
+    player.tab.point_at(front, x, y)
+  }
 }
 
 fn Pointer.lift(self, player: Player) {
@@ -175,4 +190,85 @@ test "other quick presses all count" {
   button = middle(player, "Keep working")
   Pointer.mouse.double_press(player, button, apart: 600ms)
   expect player.board().bytes.count(letter => letter == 'o') == 2
+}
+
+// No. 1 is finished and No. 2's glue hangs. No. 3 is on show, with its right glue still unopened.
+fn about_to_finish(pointer: Pointer) -> Player {
+  player = if pointer == :finger { touch_player("pineapple-3") } else { new_player() }
+  player.tab.set_reduced_motion(true)
+  for number in [1, 2] { player.finish_elsewhere(pineapple(Number(number))) }
+  player.mark_elsewhere(pineapple(3), third_answer)
+  player.tab.visit("/#pineapple-3")
+  player
+}
+
+// All that a press can change. A mouse also measures the pocket under it, just by being there.
+fn Pointer.effects(self, player: Player) -> (List<Text>, (List<Text>, Bool, Bool), Shelf, F64) {
+  measure = if self == :finger { "#readout, " } else { "" }
+  shown = player.tab.texts(css("{measure}h2, #gaps, [aria-pressed=true], :focus"))
+  (shown, player.unsaved_state(), player.saved(), player.tab.bounding_box(css("html")).y)
+}
+
+// Presses once, and then taps, drags each way and holds, all soon after and near by.
+fn Pointer.expect_no_second_press(self, player: Player, at: Point, edit rng: Rng) {
+  @press(player, at)
+  wait(Duration.from_ms(rng.below(500)))
+  once = @effects(player)
+  for (right, down, time) in [(0.0, 0.0, 0s), (-90.0, 0.0, 0s), (0.0, -90.0, 0s), (0.0, 0.0, 1s)] {
+    (reach, angle) = (29.0 * rng.float(), tau * rng.float())
+    near = Point { x: at.x + reach * angle.cos(), y: at.y + reach * angle.sin() }
+    @land(player, near)
+    @slide(player, Point { x: near.x + right, y: near.y + down })
+    wait(time)
+    @lift(player)
+    expect @effects(player) == once
+  }
+}
+
+// This finds each dialog's buttons for itself, so it covers any that's added.
+test "however a press shuts a dialog, no tap, drag or hold just after it does anything" {
+  set_time_limit(240s)
+  pointer = each(Pointer.all)
+  player = about_to_finish(pointer)
+  tab = player.tab
+  var rng = random.new(Int(pointer))
+  for opener in ["How to play", "Book", "Clear the marks"] {
+    tab.click(opener)
+    for i in 0..tab.count(css("dialog[open] button")) {
+      if tab.count(css("dialog[open]")) == 0 { tab.click(opener) }
+      if opener == "Book" { tab.type("Go to No.", "3") }
+      if opener == "How to play" { tab.focus("Got it") }
+      box = tab.bounding_boxes(css("dialog[open] button"))[i]
+      pointer.expect_no_second_press(player, middle_of(box), edit rng)
+      expect tab.count(css("dialog[open]")) == 0
+    }
+  }
+
+  // A press outside the book shuts it too.
+  tab.click("Book")
+  pointer.expect_no_second_press(player, middle(player, "Copy link"), edit rng)
+  expect tab.count(css("dialog[open]")) == 0
+}
+
+test "however a press finishes a puzzle, ends a look or moves on, none just after it does anything" {
+  set_time_limit(240s)
+  pointer = each(Pointer.all)
+  player = about_to_finish(pointer)
+  player.tab.resize(820, 1400)
+  var rng = random.new(Int(pointer))
+  for target in ["Fan it open", css("#stage")] {
+    if player.status() == finished { player.tab.press("o") }
+    pointer.expect_no_second_press(player, middle(player, target), edit rng)
+    expect player.status() == finished
+  }
+
+  pointer.expect_no_second_press(player, middle(player, "Next: Strawberry"), edit rng)
+  expect player.heading() == "Strawberry No. 1"
+  for target in ["Fold it shut", "New puzzle", css("#board"), css("#stage"), role(:tab, "Bell")] {
+    player.tab.visit("/#pineapple-3")
+    player.pick("No. 1, finished")
+    wait(1s)
+    pointer.expect_no_second_press(player, middle(player, target), edit rng)
+    expect player.tab.is_visible("Fan it open") and player.hung() == third_answer
+  }
 }
