@@ -19,6 +19,7 @@ It's written in Stet, whose pages are experimental, and it has only been tried i
 - **Fan it open** with the button, or by pulling the ornament. Faults stay marked until they change.
 - **Hint** points out a wrong mark, or shows the next step and the rule that forces it.
 - **Clear the marks** asks first, unless the puzzle is finished and the glue in your marks is right. One Undo brings cleared marks back.
+- **A double click or tap counts once** if its first press shuts a dialog, finishes a puzzle, ends a look, or is on Next or Make another. A second press then does nothing if it begins within half a second and 30 CSS pixels of where the first was let go, on the screen. Nor does any drag or hold that it turns into. Other presses, and keys, act at once.
 - On the board, the arrows move, Space marks and X crosses out. O opens, S spins the open ornament, H hints and Ctrl+Z undoes. Only the arrows, S, Undo and Redo repeat when they're held.
 
 ## The book and links
@@ -42,6 +43,7 @@ These must always hold:
 - Neither a link nor the book reveals glue that you haven't marked.
 - Looking at a finished ornament never changes what hangs on the garland.
 - Only pressing a finished entry brings a puzzle up open.
+- A double click or tap on anything that shuts a dialog does just what a single one does.
 
 ## The rules
 
@@ -62,7 +64,7 @@ A pocket gapes if it's over one of its clues, or if it's the longest in a gap th
 - A browser that's killed may lose its last minute of saves.
 - A browser gives the page about 5 MB, which holds some 20,000 finished Queen pineapples. If it's full, the page says that it can't save.
 - Marks that the page from before the book had on a No. 0, which came after the last number, aren't carried over.
-- A press while the stack folds acts at once, and goes by where the spots will be.
+- A press while the stack folds goes by where the spots will be.
 
 ## What's proved
 
@@ -122,6 +124,7 @@ The claims and the code share the few lines that read a stack: `has_spot`, `mark
 - **That the address follows the puzzle,** through links, Back, Forward and reloads, and what "Go to No." accepts. That Copy link reports a refusal was only tried by hand.
 - **That a long book draws just the pictures in sight.** Its speed was measured by hand. With 500 finished Queen pineapples, it shows in about 60 ms and has those pictures within 0.7 s, on a desktop processor with no GPU.
 - **That a finger is a hold after half a second,** that a move of under 10 pixels is a wobble, that a hold measures what a mouse would, and that it leaves Undo, Redo and the hint alone. The tests use Chromium's simulated touches, and it hasn't been tried on a real phone.
+- **That a second press does nothing,** as a tap, a drag or a hold, by mouse and by finger. The tests try every button of every dialog, both taps that finish a puzzle, Next, and five ways to end a look.
 - **The rest of the page:** its controls, sentences, undo, saving and layout, which spot the pointer is at, and where hints and faults are drawn.
 
 ## The code
@@ -134,7 +137,7 @@ It's all in site/src.
 | Solving and setting | fitting, solver, setter, hints, ornaments |
 | Shapes and movement | honeycomb, ring, outlines, board_layout, motion |
 | Painting | board_picture, ornament_picture, trimmings, confetti, drawing, inks |
-| State | game, shelf, old_save, animation, screen |
+| State | game, shelf, old_save, animation, screen, presses |
 | Views | app, board, readout, stage, garland, book, controls, status, help |
 
 A saved game has its puzzle's number and not its clues. So a change to the setter, to what the solver can deduce, or to the ornaments' order would leave saved marks on a different puzzle. The fingerprints in ornaments.tests are there to catch that.

@@ -1,6 +1,9 @@
 // Opening a finished ornament straight from the book.
 import test_tabs { TestColor, becomes_true, css, role, wait }
-import ./playing { Player, first_answer, no_marks, one_slip, pineapple, second_answer, third_answer, with_two_finished }
+import ./playing {
+  Player, first_answer, no_marks, one_slip, pause, pineapple, second_answer, third_answer,
+  with_two_finished,
+}
 import ./tracing { Picture }
 
 with test_tabs
@@ -187,9 +190,11 @@ test "during a look, Hint and Clear go by the marks and not by the glue on show"
   player.pick("No. 1, finished")
   player.tab.press("h")
   expect player.status() == "The ringed glue doesn't belong."
+  pause()
   player.pick("No. 1, finished")
   for control in ["Clear the marks", "Keep working"] { player.tab.click(control) }
   expect_open(player, 1)
+  pause()
   player.clear()
   expect_shut(player, 1, no_marks)
   player.tab.click("Undo")
@@ -232,6 +237,7 @@ test "a hand that's spinning an ornament doesn't hang it if the look ends meanwh
     expect player.tab.is_visible("Fan it open") and player.hung() == second_answer
     wait(500ms)
     expect left_half(player).all(pixel => pixel.a == 0)
+    pause()
   }
 }
 

@@ -8,6 +8,7 @@ import ./controls { Actions, CopyLink, Toolbar, press_shortcut }
 import ./game
 import ./garland { Garland }
 import ./help { Key }
+import ./presses
 import ./stage { Stage }
 import ./status { Status }
 
@@ -17,7 +18,7 @@ claim before game.clear {
 }
 
 view Page() {
-  <div class="page light" on.keydown={press_shortcut(event)}>
+  <div class="page light" on.mount={presses.drop_strays()} on.keydown={press_shortcut(event)}>
     <header class="masthead">
       <hgroup>
         <h1>"Glue for a " <em>"Paper Pineapple"</em></h1>

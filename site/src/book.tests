@@ -1,7 +1,7 @@
 // The book's list, and the cases of finishing that it shows.
 import test_tabs { css, open_blank_tab }
 import ./ornaments { Ornament }
-import ./playing { Player, first_answer, new_player, no_marks, one_slip, pineapple }
+import ./playing { Player, first_answer, new_player, no_marks, one_slip, pause, pineapple }
 
 with test_tabs
 
@@ -63,6 +63,7 @@ test "one puzzle's right glue doesn't finish another" {
   player.tab.click("Fan it open")
   player.tab.click("New puzzle")
   player.glue(first_answer)
+  pause()
   player.tab.click("Fan it open")
   expect player.status().starts_with("2 gaping 4 pinched ")
   expect player.book() == ["1 finished, 1 started", "No. 1, finished", "No. 2, started"]

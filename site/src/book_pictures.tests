@@ -3,7 +3,7 @@ import test_tabs { becomes_true, css, open_blank_tab, wait }
 import ./links { Number, PuzzleId, last_number }
 import ./old_save { Work }
 import ./ornaments { Ornament }
-import ./playing { Player, first_answer, pineapple, returning_player, second_answer }
+import ./playing { Player, first_answer, pause, pineapple, returning_player, second_answer }
 import ./shelf { Shelf }
 import ./tracing { Picture }
 
@@ -37,6 +37,7 @@ test "a puzzle is pictured once it's fanned open, and keeps that picture whateve
   expect player.tab.count(css(".book canvas")) == 0
   for control in ["Close the book", "Fan it open", "New puzzle"] { player.tab.click(control) }
   player.glue(second_answer)
+  pause()
   player.tab.click("Fan it open")
   expect_both_finished(player)
   player.tab.click("Clear the marks")

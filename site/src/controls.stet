@@ -7,6 +7,7 @@ import widgets/shortcuts { Command }
 import widgets/toasts
 import ./animation
 import ./game
+import ./presses
 import ./strokes { Tool }
 
 // Only an action that `repeats` goes on while its key is held. A held H would solve the puzzle.
@@ -64,6 +65,7 @@ action copy_link() {
 }
 
 fn move_on() {
+  presses.guard_latest()
   if game.next_ornament is some(next) { game.choose(next) } else { game.next_puzzle() }
 }
 

@@ -3,7 +3,8 @@ import ./links { PuzzleId }
 import ./old_save { Work }
 import ./ornaments { Ornament }
 import ./playing {
-  Player, first_answer, new_player, no_marks, one_slip, pineapple, returning_player, second_answer,
+  Player, first_answer, new_player, no_marks, one_slip, pause, pineapple, returning_player,
+  second_answer,
 }
 import ./tracing { Picture }
 
@@ -83,7 +84,9 @@ test "the whole garland can be finished by following Next" {
 
   for ornament in Ornament.all {
     if ornament != :pineapple { tab.click("Next: {ornament.title}") }
+    pause()
     tab.click("Fan it open")
+    pause()
   }
 
   expect tab.has_text(css("#status"), "The whole garland is up!")

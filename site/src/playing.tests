@@ -1,6 +1,6 @@
 // Steps for page tests to share. They work out places on the board for themselves.
 import json
-import test_tabs { BrowserTab, css, open_blank_tab, open_tab }
+import test_tabs { BrowserTab, css, open_blank_tab, open_tab, wait }
 import ./links { Number, PuzzleId }
 import ./old_save { OldSave, Work }
 import ./ornaments { Ornament }
@@ -18,6 +18,9 @@ pub const third_answer = "o.o.o.. .o....o ..oo... .o...o."
 pub const one_slip = ".o..oo. ..oo... .o...o. ....o.o"
 
 pub fn pineapple(number: Number) -> PuzzleId { PuzzleId { ornament: :pineapple, number } }
+
+// Waits until a press in the same place would no longer be the second half of a double one.
+pub fn pause() { wait(750ms) }
 
 // A page with the size of the stack that it's showing.
 pub data Player { tab: BrowserTab, cells: Int = 8 }
@@ -57,6 +60,7 @@ pub fn with_two_finished(
   for answer in [first_answer, second_answer] {
     player.glue(answer)
     for control in ["Fan it open", "New puzzle"] { player.tab.click(control) }
+    pause()
   }
 
   player.tab.set_reduced_motion(is_still)

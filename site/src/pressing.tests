@@ -5,7 +5,7 @@ import test_tabs { BoundingBox, css, open_blank_tab, role, wait }
 import ./drawing { Point }
 import ./links { Number }
 import ./playing {
-  Player, first_answer, new_player, no_marks, pineapple, second_answer, third_answer,
+  Player, first_answer, new_player, no_marks, pause, pineapple, second_answer, third_answer,
   with_two_finished,
 }
 import ./shelf { Shelf }
@@ -186,6 +186,7 @@ test "other quick presses all count" {
   player.press(0, 1)
   expect player.board() == no_marks
 
+  pause()
   for control in ["Undo", "Clear the marks"] { player.tab.click(control) }
   button = middle(player, "Keep working")
   Pointer.mouse.double_press(player, button, apart: 600ms)
@@ -205,16 +206,20 @@ fn about_to_finish(pointer: Pointer) -> Player {
 // All that a press can change. A mouse also measures the pocket under it, just by being there.
 fn Pointer.effects(self, player: Player) -> (List<Text>, (List<Text>, Bool, Bool), Shelf, F64) {
   measure = if self == :finger { "#readout, " } else { "" }
-  shown = player.tab.texts(css("{measure}h2, #gaps, [aria-pressed=true], :focus"))
+  shown = player.tab.texts(css("{measure}h2, #gaps, [aria-pressed=true], button:focus"))
   (shown, player.unsaved_state(), player.saved(), player.tab.bounding_box(css("html")).y)
 }
 
-// Presses once, and then taps, drags each way and holds, all soon after and near by.
+// Presses once, and then taps, drags each way and holds, all soon after and near by. The time stays
+// clear of the limit, since the page allows for the real milliseconds that a press took to reach
+// it.
 fn Pointer.expect_no_second_press(self, player: Player, at: Point, edit rng: Rng) {
   @press(player, at)
-  wait(Duration.from_ms(rng.below(500)))
+  wait(Duration.from_ms(rng.below(300)))
   once = @effects(player)
-  for (right, down, time) in [(0.0, 0.0, 0s), (-90.0, 0.0, 0s), (0.0, -90.0, 0s), (0.0, 0.0, 1s)] {
+  across = if at.x > 150.0 { -90.0 } else { 90.0 }
+  along = if at.y > 150.0 { -90.0 } else { 90.0 }
+  for (right, down, time) in [(0.0, 0.0, 0s), (across, 0.0, 0s), (0.0, along, 0s), (0.0, 0.0, 1s)] {
     (reach, angle) = (29.0 * rng.float(), tau * rng.float())
     near = Point { x: at.x + reach * angle.cos(), y: at.y + reach * angle.sin() }
     @land(player, near)
@@ -270,5 +275,53 @@ test "however a press finishes a puzzle, ends a look or moves on, none just afte
     wait(1s)
     pointer.expect_no_second_press(player, middle(player, target), edit rng)
     expect player.tab.is_visible("Fan it open") and player.hung() == third_answer
+  }
+}
+
+test "a press counts once it's over half a second or 30 pixels from the first" {
+  set_time_limit(120s)
+  pointer = each(Pointer.all)
+  player = about_to_finish(pointer)
+  for (apart, right, down, counts) in [
+    (300ms, 21.0, 21.0, false),
+    (700ms, 0.0, 0.0, true),
+    (0ms, 22.0, 22.0, true),
+  ] {
+    player.pick("No. 1, finished")
+    wait(1s)
+    first = middle(player, css("#stage"))
+    pointer.press(player, first)
+    wait(apart)
+    pointer.press(player, Point { x: first.x + right, y: first.y + down })
+    expect player.tab.is_visible("Fold it shut") == counts
+  }
+}
+
+test "a key is never dropped, and holds up no press" {
+  set_time_limit(120s)
+  player = about_to_finish(:mouse)
+  tab = player.tab
+  stage = middle(player, css("#stage"))
+  for _ in 0..2 { Pointer.mouse.press(player, stage) }
+  expect player.status() == finished
+  tab.press_in("Fold it shut", "enter")
+  expect tab.is_visible("Fan it open")
+
+  // Each of these keys does what would hold a press up, just after a press at the same point.
+  joint = spot(player, 0, 1)
+  for keys in ["o,o", "book,escape", "o,next"] {
+    Pointer.mouse.press(player, joint)
+    tab.press("ctrl+z")
+    for key in keys.split(',') {
+      match key {
+        "book" => tab.press_in("Book", "enter")
+        "next" => tab.press_in("Next: Strawberry", "enter")
+        else => tab.press(key)
+      }
+    }
+
+    Pointer.mouse.press(player, joint)
+    expect tab.is_enabled("Undo")
+    tab.press("ctrl+z")
   }
 }

@@ -2,7 +2,7 @@
 // show.
 import random { Rng }
 import test_tabs { css, role }
-import ./playing { Player, new_player }
+import ./playing { Player, new_player, pause }
 
 with test_tabs
 
@@ -51,6 +51,7 @@ fn Wanderer.move(edit self, edit model: Model, edit rng: Rng) {
       tab.click("Book")
       tab.type("Go to No.", "{next.1}")
       tab.click("Go")
+      pause()
     }
     3 => {
       next.0 = other
