@@ -325,3 +325,23 @@ test "a key is never dropped, and holds up no press" {
     tab.press("ctrl+z")
   }
 }
+
+// This finds the buttons and canvases for itself. test/gliding.mjs has a real flick.
+test "while the page is moving, no tap, drag or hold on anything acts" {
+  set_time_limit(240s)
+  player = about_to_finish(:finger)
+  tab = player.tab
+  tab.resize(390, 1000)
+  before = Pointer.finger.effects(player)
+  for box in tab.bounding_boxes(css(".worktop button, main canvas")) {
+    for (right, time) in [(0.0, 0s), (-90.0, 0s), (0.0, 1s)] {
+      for down in [5.0, -5.0] { tab.scroll_by(css(".key"), 0.0, down) }
+      at = middle_of(box)
+      Pointer.finger.land(player, at)
+      Pointer.finger.slide(player, Point { x: max(at.x + right, 1.0), y: at.y })
+      wait(time)
+      Pointer.finger.lift(player)
+      expect Pointer.finger.effects(player) == before
+    }
+  }
+}
