@@ -8,6 +8,7 @@ It's written in Stet, whose pages are experimental, and it has only been tried i
 
     stet run --watch    # serves it at http://127.0.0.1:8080, and needs Node 22.15 or later
     stet test           # runs the tests, some of them in Chromium
+    stet test --scripts # also runs test/*.mjs, which drive the built page in real time
     stet prove          # proves the claims
     stet release        # writes the site to site/dist
 
@@ -20,6 +21,7 @@ It's written in Stet, whose pages are experimental, and it has only been tried i
 - **Hint** points out a wrong mark, or shows the next step and the rule that forces it.
 - **Clear the marks** asks first, unless the puzzle is finished and the glue in your marks is right. One Undo brings cleared marks back.
 - **A double click or tap counts once** if its first press shuts a dialog, finishes a puzzle, ends a look, or is on Next or Make another. A second press then does nothing if it begins within half a second and 30 CSS pixels of where the first was let go, on the screen. Nor does any drag or hold that it turns into. Other presses, and keys, act at once.
+- **A touch that lands while the page glides** only stops it, though it can go on to scroll it again.
 - On the board, the arrows move, Space marks and X crosses out. O opens, S spins the open ornament, H hints and Ctrl+Z undoes. Only the arrows, S, Undo and Redo repeat when they're held.
 
 ## The book and links
@@ -64,6 +66,7 @@ A pocket gapes if it's over one of its clues, or if it's the longest in a gap th
 - A browser that's killed may lose its last minute of saves.
 - A browser gives the page about 5 MB, which holds some 20,000 finished Queen pineapples. If it's full, the page says that it can't save.
 - Marks that the page from before the book had on a No. 0, which came after the last number, aren't carried over.
+- The page counts as gliding until it's been still for a tenth of a second, and then drawn one more frame. So a touch that soon after any scrolling is ignored, even if the page has just stopped.
 - A press while the stack folds goes by where the spots will be.
 
 ## What's proved
@@ -125,6 +128,7 @@ The claims and the code share the few lines that read a stack: `has_spot`, `mark
 - **That a long book draws just the pictures in sight.** Its speed was measured by hand. With 500 finished Queen pineapples, it shows in about 60 ms and has those pictures within 0.7 s, on a desktop processor with no GPU.
 - **That a finger is a hold after half a second,** that a move of under 10 pixels is a wobble, that a hold measures what a mouse would, and that it leaves Undo, Redo and the hint alone. The tests use Chromium's simulated touches, and it hasn't been tried on a real phone.
 - **That a second press does nothing,** as a tap, a drag or a hold, by mouse and by finger. The tests try every button of every dialog, both taps that finish a puzzle, Next, and five ways to end a look.
+- **That a touch on a gliding page presses nothing.** Page tests try every button and canvas on the table just after a scroll, and test/gliding.mjs stops a simulated flick in real time.
 - **The rest of the page:** its controls, sentences, undo, saving and layout, which spot the pointer is at, and where hints and faults are drawn.
 
 ## The code

@@ -41,7 +41,8 @@ async function stopGlideOn(tab, id, { top, from, down, aim }) {
     await tab.run(it => scrollTo({ top: it, behavior: "instant" }), top)
     await sleep(1000)
     await tab.run(() => addEventListener("touchstart", event => {
-      window.landing = { id: event.target.id, isGliding: !event.cancelable }
+      const isAtEnd = scrollY < 1 || scrollY + innerHeight > document.body.scrollHeight - 1
+      window.landing = { id: event.target.id, isGliding: !event.cancelable && !isAtEnd }
     }, { capture: true, passive: false }))
     await flick(tab, from, down)
     await sleep(100)

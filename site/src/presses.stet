@@ -7,6 +7,9 @@ import ./game
 const repeat_ms = 500
 const repeat_reach = 30.0
 
+// A page can't ask whether it's gliding, so it counts as that until it's been still for this long.
+const glide_pause = 100ms
+
 // Where a press was on the screen, and when.
 data Press { x: F64 = 0.0, y: F64 = 0.0, time: F64 = 0.0 }
 
@@ -62,8 +65,11 @@ var guarded: Press? = none
 // The pointers that are down for a stray press.
 var strays = Set<Int>()
 
+// A touch that stops a glide may go on to scroll the page, but a repeat does nothing at all.
+type Landing = counts | repeat | stops_glide
+
 // The browser follows a press with mouse and touch events, which don't say whose they are.
-var is_latest_stray = false
+var landing = Landing.counts
 
 // Call this from a control that mustn't be pressed twice, if the scene doesn't show that.
 pub fn guard_latest() {
@@ -85,28 +91,42 @@ fn note_press(event: browser.PointerEvent) -> Bool {
 }
 
 pub fn drop_strays() {
+  window.on_scroll(_ => glide())
+  if window.visual_viewport is some(view) { view.on_scroll(_ => glide()) }
   window.on_keydown(_ => press_key(), capture: true)
   window.on_pointerdown(event => land(event), capture: true)
   window.on_pointermove(event => follow(event), capture: true)
   window.on_pointerup(event => lift(event), capture: true)
   window.on_pointercancel(event => forget(event), capture: true)
-  window.on_mousedown(event => if @is_latest_stray { drop(event) }, capture: true)
-  window.on_contextmenu(event => if @is_latest_stray { drop(event) }, capture: true)
+  window.on_mousedown(event => if @landing != :counts { drop(event) }, capture: true)
+  window.on_contextmenu(event => if @landing != :counts { drop(event) }, capture: true)
   window.on_click(event => click(event), capture: true)
+}
+
+// Scrolling is only reported once a frame, and a busy page's frames may be far apart.
+action glide() {
+  restart if running
+
+  await sleep(glide_pause)
+  _ = await Window.next_frame()
 }
 
 fn press_key() {
   note(none)
-  @is_latest_stray = false
+  @landing = :counts
 }
 
 fn land(event: browser.PointerEvent) {
-  @is_latest_stray = note_press(event)
-  if @is_latest_stray {
-    _ = @strays.add(event.pointer_id)
+  @landing = if note_press(event) {
+    :repeat
+  } else if glide.running and event.pointer_type != "mouse" {
+    :stops_glide
   } else {
-    _ = @strays.swap_remove(event.pointer_id)
+    :counts
   }
+
+  _ = @strays.swap_remove(event.pointer_id)
+  if @landing != :counts { _ = @strays.add(event.pointer_id) }
 
   follow(event)
 }
@@ -129,7 +149,7 @@ fn lift(event: browser.PointerEvent) {
 // On a busy page, a second tap can land before the first one's click, so it's judged again here.
 fn click(event: browser.PointerEvent) {
   is_from_key = event.detail == 0
-  if not is_from_key and (note_press(event) or @is_latest_stray) { drop(event) }
+  if not is_from_key and (note_press(event) or @landing != :counts) { drop(event) }
 }
 
 fn drop(event: Event) {
@@ -144,7 +164,7 @@ task keep_repeats_from_scrolling {
   run while @has_just_lifted
   restart on @latest
 
-  window.on_touchstart(event => if @is_latest_stray { drop(event) }, passive: false)
+  window.on_touchstart(event => if @landing == :repeat { drop(event) }, passive: false)
   await sleep(Duration.from_ms(repeat_ms))
   @has_just_lifted = false
 }

@@ -345,3 +345,22 @@ test "while the page is moving, no tap, drag or hold on anything acts" {
     }
   }
 }
+
+test "a touch on a moving page can scroll it, and a mouse or a later touch presses as usual" {
+  set_time_limit(120s)
+  player = touch_player("pineapple-1")
+  tab = player.tab
+  tab.set_frame_rate(60)
+  tab.scroll_by(css(".key"), 0.0, 5.0)
+  start = spot(player, 3, 2)
+  Pointer.finger.land(player, start)
+  Pointer.finger.slide(player, Point { ..start, y: start.y - 100.0 })
+  Pointer.finger.lift(player)
+  expect spot(player, 3, 2).y < start.y - 50.0
+  Pointer.mouse.press(player, spot(player, 0, 1))
+  wait(90ms)
+  Pointer.finger.press(player, spot(player, 0, 3))
+  wait(40ms)
+  Pointer.finger.press(player, spot(player, 0, 5))
+  expect player.board() == "o...o.. ....... ....... ......."
+}
