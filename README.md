@@ -36,6 +36,7 @@ It's written in Stet, whose pages are experimental, and it has only been tried i
 - **Back and Forward** retrace the puzzles that you've visited, and drop any unfinished stroke, pull or question.
 - With nothing after `#`, the most recently visited puzzle comes up. So it does for anything but an exact link, and the page then says that the link doesn't name a puzzle.
 - **Each tab stays on its own puzzle,** also through a reload. Work on another puzzle leaves its marks, hint and Undo alone, while its book and garland keep up. A visit is a puzzle coming up in any tab.
+- **Work that there's no room for waits in its tab,** and is saved with the next change or visit that has room. If another tab has changed the same puzzle's marks meanwhile, its marks win, and a finish is kept either way. The warning comes at the first save that fails, and comes back with each change to your marks, or finish, that isn't saved. It goes once a save works.
 - **Saves from before the book** keep their numbers, marks and garland. A hung ornament finishes the saved number only if its glue is right for that puzzle. Otherwise it isn't in the book, and hangs until that ornament is next finished.
 
 These must always hold:
@@ -46,6 +47,7 @@ These must always hold:
 - Looking at a finished ornament never changes what hangs on the garland.
 - Only pressing a finished entry brings a puzzle up open.
 - A double click or tap on anything that shuts a dialog does just what a single one does.
+- When your marks or a finish can't be saved, the page says so.
 
 ## The rules
 
@@ -64,7 +66,7 @@ A pocket gapes if it's over one of its clues, or if it's the longest in a gap th
 - Undo doesn't outlast a reload or a change of puzzle.
 - A bad link that's pasted leaves an extra step for Back, so one Back may seem to do nothing.
 - A browser that's killed may lose its last minute of saves.
-- A browser gives the page about 5 MB, which holds some 20,000 finished Queen pineapples. If it's full, the page says that it can't save.
+- A browser gives the page about 5 MB, which holds some 20,000 finished Queen pineapples. If it's full, the page says that it can't save, and work that's still waiting is lost at a reload.
 - Marks that the page from before the book had on a No. 0, which came after the last number, aren't carried over.
 - The page counts as gliding until it's been still for a tenth of a second, and then drawn one more frame. So a touch that soon after any scrolling is ignored, even if the page has just stopped.
 - A press while the stack folds goes by where the spots will be.
@@ -95,21 +97,22 @@ The books (shelf.stet) and links (links.stet):
 - New marks replace a puzzle's saved ones just when those are the ones that you were looking at. That changes no other puzzle, and nothing that's finished or hung.
 - Recording a visit changes no marks, and nothing that's finished or hung.
 - Glue that's fanned open finishes its puzzle, and hangs, just when it fits the clues and has two or more spots in each gap. That changes no marks and no other puzzle.
+- Adding work that was waiting to a newer save keeps the newer marks of any puzzle whose marks changed there. Each other puzzle that the tab worked on gets the marks that were waiting, and no finish that was waiting is lost. What then hangs is only tested.
 - No change to the books makes a finished puzzle unfinished.
 - New puzzle's number is the next one that isn't in the book, counting up and wrapping round to 1.
 - A book lists just its marked and finished puzzles, once each and in rising order. The only glue in an entry is the glue that's saved as having finished that puzzle.
 - Every puzzle's link is read as that puzzle, and no other text is read as a link.
 
-The rules about the books cover one change at a time, in one tab's memory. Storing the books in the browser and reading them back is only tested, and so is what an old save does to your marks and garland. Marks, and even a finish, can still be lost if two tabs save at once, or if the browser is killed or has no room.
+The rules about the books cover one change at a time, in one tab's memory. Storing the books in the browser and reading them back is only tested, and so is what an old save does to your marks and garland. Marks, and even a finish, can still be lost if two tabs save at once, or if the browser is killed, or if a tab is closed while it has no room.
 
 One more rule is about the page itself, and relies on Stet's experimental model of pages. No control runs Clear without your yes, unless the page finds that you have no unfinished marks (app.stet). That it's right about that, and that your yes is about the marks that get cleared, are only tested.
 
-The claims and the code share the few lines that read a stack: `has_spot`, `mark`, `is_glued`, `is_blocked` and `is_undecided` in stack.stet, and `has_cell` in pockets.stet. So read those as part of the claims, along with `is_wrong` in hints.stet, `is_refused_by` in strokes.stet, `link` in links.stet, and the functions that read a save in shelf.stet: `attempt`, `finished_glue`, `is_finished`, `is_marked`, `is_in_book`, `hung` and `read_stack`.
+The claims and the code share the few lines that read a stack: `has_spot`, `mark`, `is_glued`, `is_blocked` and `is_undecided` in stack.stet, and `has_cell` in pockets.stet. So read those as part of the claims, along with `is_wrong` in hints.stet, `is_refused_by` in strokes.stet, `link` in links.stet, and the functions that read a save in shelf.stet: `attempt`, `finished_glue`, `is_finished`, `is_marked`, `is_in_book`, `has_attempt`, `hung` and `read_stack`.
 
 ## What's checked as it's built, or as it runs
 
 - The compiler lets only game.stet ask for a puzzle or a hint, and lets no view call the setter or the solver (package.stet). That game.stet doesn't pass the answer on is only tested.
-- The compiler lets only the book start a look (package.stet), and checks that starting one calls nothing that finishes a puzzle, hangs an ornament or saves marks (game.stet).
+- The compiler lets only the book start a look (package.stet), and checks that starting one calls nothing that finishes a puzzle, hangs an ornament or saves marks, except to carry along work that was already waiting for room (game.stet).
 - Each time that you ask for a hint, the page checks that the marks are the size of their puzzle, and that an unfinished puzzle has a step to offer. It stops that action with an error if not.
 
 ## What's only tested
@@ -121,6 +124,7 @@ The claims and the code share the few lines that read a stack: `has_spot`, `mark
 - **That hints always have a next step,** by following them to the end on each ornament. Small puzzles are also checked for one answer by trying every gluing, with separate code.
 - **That the page shows the hint and the faults for the marks that are on the table,** and that a look is open on a finished puzzle's right glue. game.stet's three claims check that after every event of a page test.
 - **That tabs don't lose each other's work.** The rule for a save is proved, but not that the page passes it the puzzle and the marks that were on show, or that Undo is wiped just when another tab changes that puzzle's marks. Two tabs also wander by every route beside a plain model.
+- **That each change is either saved or warned of,** and that waiting work is saved once there's room. One tab plays beside a plain model, while storage fills and empties and another tab saves.
 - **That a puzzle is finished only by fanning it open,** and that the page checks the glue against that puzzle's own clues.
 - **That only a finished entry brings a puzzle up open,** and that spinning it or folding it shut leaves the garland and your marks alone.
 - **That old saves are carried over,** with their numbers, marks and garland.
@@ -141,7 +145,7 @@ It's all in site/src.
 | Solving and setting | fitting, solver, setter, hints, ornaments |
 | Shapes and movement | honeycomb, ring, outlines, board_layout, motion |
 | Painting | board_picture, ornament_picture, trimmings, confetti, drawing, inks |
-| State | game, shelf, old_save, animation, screen, presses |
+| State | game, shelf, saves, old_save, animation, screen, presses |
 | Views | app, board, readout, stage, garland, book, controls, status, help |
 
 A saved game has its puzzle's number and not its clues. So a change to the setter, to what the solver can deduce, or to the ornaments' order would leave saved marks on a different puzzle. The fingerprints in ornaments.tests are there to catch that.
@@ -150,4 +154,4 @@ Tabs share one save. If a tab has missed a change to its puzzle's marks, its nex
 
 The books are saved under "paper-pineapple-books". The save from before them, under "paper-pineapple", is only read, so a tab that still has the old page open can't erase them. What's new in it is taken in at each load, except marks on a puzzle that has since been marked on the new page.
 
-The page uses Stet's look, icons, tabs, dialog, tooltips, toasts, shortcuts, extra/undo and extra/gestures. Only Copy link has a toast, because the other messages are about the board and have to stay beside it. The book is a grid of pictures with nothing to sort, so it isn't an extra/data_table, and a loop's `row_height` doesn't work in a grid. The books are one slot and not `storage.records`, where the later of two tabs' saves always wins. The board doesn't use extra/gestures, since a stroke starts at the press and goes by spots and not by distance, and that part has no long press.
+The page uses Stet's look, icons, tabs, dialog, tooltips, toasts, shortcuts, extra/undo and extra/gestures. Only Copy link and the warning about saving have toasts, because the other messages are about the board and have to stay beside it. The book is a grid of pictures with nothing to sort, so it isn't an extra/data_table, and a loop's `row_height` doesn't work in a grid. The books are one slot and not `storage.records`, where the later of two tabs' saves always wins. The board doesn't use extra/gestures, since a stroke starts at the press and goes by spots and not by distance, and that part has no long press.

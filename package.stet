@@ -10,6 +10,9 @@ limits site
   only site/src/setter may use site/src/puzzle.Puzzle.from_clues
   only site/src/puzzle, site/src/hints may use site/src/solver.deduce, site/src/solver.follow
 
+  // Only the game changes the books.
+  only site/src/game may use site/src/saves.change
+
   // Only the book brings a puzzle up open.
   only site/src/book may use site/src/game.admire
 

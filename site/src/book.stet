@@ -6,6 +6,7 @@ import ./game
 import ./links { Number, PuzzleId, last_number, parse_number }
 import ./ornament_picture { draw_miniature }
 import ./ornaments { Ornament }
+import ./saves
 import ./screen
 import ./shelf { Entry }
 import ./stack { Stack }
@@ -21,7 +22,7 @@ pub view BookButton() {
   }
 
   fn open() {
-    game.read_saves()
+    saves.read_again()
     @is_open = true
   }
 

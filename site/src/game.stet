@@ -7,6 +7,7 @@ import ./hints { Hint, hint_for }
 import ./links { PuzzleId, parse_link }
 import ./old_save { OldSave }
 import ./ornaments { Ornament }
+import ./saves
 import ./shelf { Shelf, read_stack }
 import ./stack { Spot, Stack }
 import ./strokes { Stroke, Tool }
@@ -14,8 +15,7 @@ import ./strokes { Stroke, Tool }
 // What's on the table: which puzzle it is, and the marks that are saved for it.
 pub data Draft { id: PuzzleId, marks: Text }
 
-live saved = storage.slot("paper-pineapple-books", Shelf(), on.outside_change: catch_up())
-pub live shelf = @saved.value
+pub live shelf = saves.books
 
 // The books have a key of their own, since a tab that still has the old page open would erase them.
 live earlier = storage.slot("paper-pineapple", OldSave {})
@@ -100,7 +100,7 @@ task follow_address {
 }
 
 fn open_link() {
-  read_saves()
+  saves.read_again()
   linked = parse_link(@link)
   bring_up(linked else @shelf.latest_puzzle())
   if linked is none {
@@ -109,15 +109,12 @@ fn open_link() {
   }
 }
 
-// A tab that was asleep may have missed another's saves.
-pub fn read_saves() { @saved.read_again() }
-
 fn take_in_old_save() {
   found = @earlier.found else return
-  if found != @shelf.taken_in { @saved.change(it => it.take_in(found, clues_of)) }
+  if found != @shelf.taken_in { saves.change(it => it.take_in(found, clues_of)) }
 }
 
-fn clues_of(id: PuzzleId) -> List<Clue> { id.ornament.puzzle(id.number).clues }
+pub fn clues_of(id: PuzzleId) -> List<Clue> { id.ornament.puzzle(id.number).clues }
 
 // A finished puzzle's marks may have changed since, so their glue has to be right too.
 pub fn has_unfinished_marks() -> Bool {
@@ -126,12 +123,12 @@ pub fn has_unfinished_marks() -> Bool {
 
 pub fn choose(chosen: Ornament) {
   if chosen == @ornament { return }
-  read_saves()
+  saves.read_again()
   go_to(@shelf.last_visited(chosen))
 }
 
 pub fn next_puzzle() {
-  read_saves()
+  saves.read_again()
   go_to(@shelf.next_fresh(@shown))
 }
 
@@ -142,10 +139,11 @@ pub fn go_to(id: PuzzleId) {
 
 // Brings a finished puzzle up with its ornament open, just to look at.
 pub fn admire(id: PuzzleId) {
-  // All that a look saves is its visit, which changes no marks and nothing that hangs.
-  claim never uses Shelf.finish
-  claim never uses Shelf.keep_marks
-  claim never uses Shelf.take_in
+  // All that a look adds to the save is its visit, which changes no marks and nothing that hangs.
+  // Like any save, it also carries earlier work that was waiting for room.
+  claim never uses Shelf.finish except [saves.take_newer_save]
+  claim never uses Shelf.keep_marks except [saves.take_newer_save]
+  claim never uses Shelf.take_in except [saves.take_newer_save]
 
   go_to(id)
   @admired = @shelf.finished_glue(id)
@@ -157,7 +155,7 @@ fn bring_up(id: PuzzleId) {
   @shown = id
   @visits += 1
   @own_draft = @draft
-  @saved.change(it => it.visit(id))
+  saves.change(it => it.visit(id), is_quiet: true)
 }
 
 pub fn open() {
@@ -215,7 +213,7 @@ pub fn end_stroke() {
 
 // The player agreed to lose the marks that they saw, and not any that have been saved since.
 pub fn clear(seen: Draft) {
-  read_saves()
+  saves.read_again()
   if @draft == seen { settle(@puzzle.blank()) }
 }
 
@@ -238,17 +236,20 @@ fn save_marks(marks: Stack) {
   shut()
   seen = copy @draft
 
-  // If this turns up a save that was missed, the slot calls `catch_up` before it makes the change.
-  @saved.change(it => it.keep_marks(seen.id, seen.marks, marks.written()))
+  // If this turns up a save that was missed, `catch_up` runs before the change is made.
+  saves.change(
+    it => it.keep_marks(seen.id, seen.marks, marks.written()),
+    is_quiet: marks == @settled,
+  )
   @own_draft = @draft
 }
 
 fn finish(opened: Draft, its_clues: [Clue]) {
-  @saved.change(it => it.finish(opened.id, opened.marks, its_clues))
+  saves.change(it => it.finish(opened.id, opened.marks, its_clues))
 }
 
 // Once another tab has changed this puzzle's marks, undoing here could erase its work.
-fn catch_up() {
+pub fn catch_up() {
   if @draft == @own_draft { return }
   start_afresh()
   @own_draft = @draft

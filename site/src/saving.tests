@@ -1,11 +1,12 @@
 // What happens to a player's work while the browser has no room for it, and afterward.
+import json
 import random
-import test_tabs { css }
+import test_tabs { open_blank_tab, wait }
+import ./old_save { OldSave, Work }
 import ./links { Number }
 import ./shelf { Shelf }
 import ./playing {
-  Player, first_answer, new_player, pause, pineapple, second_answer, third_answer,
-  with_two_finished,
+  Player, first_answer, new_player, pineapple, second_answer, third_answer, with_two_finished,
 }
 
 with test_tabs
@@ -21,6 +22,7 @@ test "the warning comes back with the next mark that isn't saved" {
   for joint in [1, 3] {
     expect not is_warned(player)
     player.press(0, joint)
+    wait(30s)
     expect is_warned(player)
     player.tab.click("Dismiss")
   }
@@ -110,8 +112,106 @@ test "however room comes and goes, each change is saved or warned of, and no tab
     }
 
     if kind <= 3 and not is_full { saved = copy seen }
-    if kind <= 2 { expect is_warned(player) == is_full }
+
+    // A change that puts back just what's saved may need no room.
+    if kind <= 2 and (seen != saved or not is_full) { expect is_warned(player) == is_full }
     if is_warned(player) { tab.click("Dismiss") }
     expect books_of(player.saved()) == saved and player.drawn(0) == seen.marks[shown][..7]
   }
+}
+
+test "another tab's marks beat those that were waiting on the same puzzle, but not a finish" {
+  set_time_limit(120s)
+  player = new_player()
+  player.tab.set_storage_full(true)
+  player.glue(first_answer)
+  player.tab.click("Fan it open")
+  player.tab.set_storage_full(false)
+
+  // These are the marks that this tab had after its first press.
+  newer = ".o..... ....... ....... ......."
+  is_heard = each(true, false)
+  player.mark_elsewhere(pineapple(1), newer, is_heard: is_heard)
+  if not is_heard { player.tab.click("Undo") }
+  expect player.board() == newer and player.tab.is_disabled("Undo")
+  player.press(0, 5)
+  expect player.saved_marks(pineapple(1)) == ".o..o.. ....... ....... ......."
+  expect player.saved().is_finished(pineapple(1)) and player.hung() == first_answer
+}
+
+test "Undo, a hint and Clear bring the warning back too, but a visit or a refused spot doesn't" {
+  set_time_limit(120s)
+  player = new_player()
+  player.tab.set_storage_full(true)
+  player.press(0, 2)
+  player.tab.click("Dismiss")
+  for controls in ["Undo", "Redo", "Hint,Mark it", "Clear the marks,Clear them", "Undo"] {
+    for control in controls.split(',') { player.tab.click(control) }
+    expect is_warned(player)
+    player.tab.click("Dismiss")
+  }
+
+  player.press(1, 2)
+  player.tab.click("New puzzle")
+  expect not is_warned(player)
+}
+
+test "the warning goes once a save works, even if that's of the very change that failed" {
+  set_time_limit(120s)
+  player = new_player()
+  player.glue(first_answer)
+  for is_full in [true, false] {
+    player.tab.set_storage_full(is_full)
+    for _ in 0..2 { player.tab.press("o") }
+    expect is_warned(player) == is_full and player.saved().is_finished(pineapple(1)) != is_full
+  }
+}
+
+test "work on an old save waits for room, and isn't undone when another tab takes that save in" {
+  set_time_limit(120s)
+  var earlier = OldSave {}
+  earlier.works["pineapple"] = Work { marks: ".o..... ....... ....... ......." }
+  player = Player { tab: open_blank_tab() }
+  player.tab.store(:local, "paper-pineapple", json.encode(earlier))
+  player.tab.set_storage_full(true)
+  player.tab.visit("/")
+  player.press(0, 5)
+  player.tab.set_storage_full(false)
+  _ = new_player(address: "/#bell-1")
+  player.press(0, 6)
+  expect player.saved_marks(pineapple(1)) == ".o..oo. ....... ....... ......."
+}
+
+test "a tab saves all of its books again, if it was the save itself that was cleared to make room" {
+  set_time_limit(120s)
+  player = new_player()
+  player.finish_elsewhere(pineapple(2))
+  player.tab.set_storage_full(true)
+  player.press(0, 2)
+  player.tab.set_storage_full(false)
+  player.tab.store(:local, "paper-pineapple-books", none)
+  player.press(0, 5)
+  player.tab.reload()
+  expect player.drawn(0) == ".o..o.." and player.book()[0] == "1 finished, 1 started"
+}
+
+test "a change that puts back what's saved leaves nothing to warn of" {
+  player = new_player()
+  player.press(0, 2)
+  player.tab.set_storage_full(true)
+  player.press(0, 5)
+  expect is_warned(player)
+  player.tab.click("Undo")
+  expect not is_warned(player) and player.saved_marks(pineapple(1)) == player.board()
+}
+
+test "a change is saved over another tab's, even if it puts back what this tab last saved" {
+  player = new_player()
+  player.press(0, 2)
+  player.tab.set_storage_full(true)
+  player.press(0, 5)
+  player.tab.set_storage_full(false)
+  player.mark_elsewhere(pineapple(1), ".o....o ....... ....... .......")
+  player.press(0, 7)
+  expect player.saved_marks(pineapple(1)) == ".o..... ....... ....... ......."
 }

@@ -110,6 +110,85 @@ pub fn Shelf.finish(edit self, id: PuzzleId, marks: Str, clues: [Clue]) {
   book.hung = marks
 }
 
+// Adds the work that took one tab from `base` to `unsaved`. Other tabs have since taken `base` to
+// this shelf, so where both have changed something, this one's stays.
+pub fn Shelf.add_unsaved(edit self, base: Shelf, unsaved: Shelf) {
+  claim every id: PuzzleId {
+    if unsaved.has_attempt(id) {
+      is_merged(id, @attempt(id), (old self).attempt(id), base.attempt(id), unsaved.attempt(id))
+    } else {
+      @attempt(id) == (old self).attempt(id)
+    }
+  }
+
+  ids = unsaved.attempted()
+  for i, id in ids {
+    invariant every it: PuzzleId {
+      if ids[..i].has(it) {
+        is_merged(it, @attempt(it), (old self).attempt(it), base.attempt(it), unsaved.attempt(it))
+      } else {
+        @attempt(it) == (old self).attempt(it)
+      }
+    }
+
+    @add_unsaved_attempt(id, base.attempt(id), unsaved.attempt(id))
+  }
+
+  for ornament in Ornament.all {
+    @add_unsaved_book(ornament, base.book(ornament), unsaved.book(ornament))
+  }
+
+  if @latest == base.latest { @latest = unsaved.latest }
+  if @taken_in == base.taken_in { @taken_in = unsaved.taken_in }
+}
+
+// Marks that were waiting are kept unless another tab has changed them, and a finish always is.
+spec fn is_merged(
+  id: PuzzleId,
+  now: Attempt,
+  theirs: Attempt,
+  base: Attempt,
+  ours: Attempt,
+) -> Bool {
+  is_new_finish =
+    ours.finished != base.finished and read_stack(id.ornament, ours.finished) is not none
+  now.marks == (if theirs.marks == base.marks { ours.marks } else { theirs.marks })
+    and now.finished == if is_new_finish { ours.finished } else { theirs.finished }
+}
+
+fn Shelf.book(self, ornament: Ornament) -> Book { @books.get(ornament.name) else Book {} }
+
+spec fn Shelf.has_attempt(self, id: PuzzleId) -> Bool {
+  @books.get(id.ornament.name) is some(book) and book.attempts.has(id.number)
+}
+
+fn Shelf.attempted(self) -> List<PuzzleId> {
+  claim every id: PuzzleId { result.has(id) == @has_attempt(id) }
+
+  Ornament.all.flat_map(ornament => {
+    @book(ornament).attempts.keys().map(number => PuzzleId { ornament, number })
+  })
+}
+
+fn Shelf.add_unsaved_attempt(edit self, id: PuzzleId, base: Attempt, unsaved: Attempt) {
+  claim is_merged(id, @attempt(id), (old self).attempt(id), base, unsaved)
+  claim every other: PuzzleId { other == id or @attempt(other) == (old self).attempt(other) }
+
+  @keep_marks(id, base.marks, unsaved.marks)
+  if unsaved.finished == base.finished { return }
+  if read_stack(id.ornament, unsaved.finished) is none { return }
+  edit book = @books.get_or_insert(id.ornament.name, Book {})
+  book.attempts.get_or_insert(id.number, Attempt {}).finished = unsaved.finished
+}
+
+fn Shelf.add_unsaved_book(edit self, ornament: Ornament, base: Book, unsaved: Book) {
+  claim every id: PuzzleId { @attempt(id) == (old self).attempt(id) }
+
+  edit book = @books.get_or_insert(ornament.name, Book {})
+  if book.hung == base.hung { book.hung = unsaved.hung }
+  if book.visited == base.visited { book.visited = unsaved.visited }
+}
+
 // The next puzzle after `from` that's neither marked nor finished.
 pub fn Shelf.next_fresh(self, from: PuzzleId) -> PuzzleId {
   claim result.ornament == from.ornament and not @is_in_book(result)
