@@ -241,6 +241,33 @@ test "a hand that's spinning an ornament doesn't hang it if the look ends meanwh
   }
 }
 
+fn drag_ornament(player: Player, from: F64, to: F64) {
+  player.tab.point_at(css("#stage"), from, 200.0)
+  player.tab.pointer_down()
+  player.tab.point_at(css("#stage"), to, 200.0)
+  player.tab.pointer_up()
+}
+
+test "pushing a look shut as it folds doesn't hang it, and pulling it open again does" {
+  set_time_limit(240s)
+  player = with_two_finished(is_still: false)
+  player.tab.set_frame_rate(10)
+  for way in ["Fold it shut", "o", css("#stage")] {
+    for delay in [100ms, 250ms] {
+      player.pick("No. 1, finished")
+      pause()
+      if way == "o" { player.tab.press(way) } else { player.tab.click(way) }
+      wait(delay)
+      drag_ornament(player, 200.0, 240.0)
+      expect player.tab.is_visible("Fan it open") and player.hung() == second_answer
+    }
+  }
+
+  wait(1s)
+  drag_ornament(player, 300.0, 120.0)
+  expect player.status() == finished and player.hung() == first_answer
+}
+
 fn is_stage_in_sight(player: Player) -> Bool {
   box = player.tab.bounding_box(css("#stage"))
   -1.0 < box.y and box.y + box.height < 801.0
