@@ -11,7 +11,7 @@ pub live turn = @current.turn
 // How many seconds a finished ornament has been celebrated for.
 pub var cheer = 0.0
 
-pub fn pull(share: F64) { @current.pull(share, game.is_open) }
+pub fn pull(right: F64, width: F64) { @current.pull(right, width, game.is_open) }
 
 pub fn nudge() {
   if game.is_open { @current.nudge() }
@@ -19,11 +19,10 @@ pub fn nudge() {
 
 // If a hand has fanned it far enough, it goes the rest of the way. Otherwise it springs back.
 pub fn let_go() {
-  if @current.is_held and @fan > 0.35 and not game.is_open { game.open() }
-  lose_hold()
+  if @current.let_go() and not game.is_open { game.open() }
 }
 
-pub fn lose_hold() { @current.is_held = false }
+pub fn lose_hold() { _ = @current.let_go() }
 
 // A puzzle comes up already shut or open, and doesn't take over the last one's fan or confetti.
 task start_at_rest {

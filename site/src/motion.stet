@@ -40,8 +40,10 @@ pub fn Motion.jump(edit self, is_open: Bool) {
   self = if is_open { Motion { fan: 1.0, severity: 1.0, turn: @turn } } else { Motion {} }
 }
 
-// A hand has moved right by a share of the stage. That turns an open ornament, or fans a shut one.
-pub fn Motion.pull(edit self, share: F64, is_open: Bool) {
+// A hand has moved right by some pixels of a stage that's `width` across. That turns an open
+// ornament, or fans a shut one.
+pub fn Motion.pull(edit self, right: F64, width: F64, is_open: Bool) {
+  share = right / width
   @is_held = true
   if is_open {
     @turn += 3.0 * share
@@ -49,6 +51,13 @@ pub fn Motion.pull(edit self, share: F64, is_open: Bool) {
   } else {
     @fan = (@fan - 2.2 * share).clamp(0.0, 1.0)
   }
+}
+
+// Returns whether the hand fanned it far enough to go the rest of the way.
+pub fn Motion.let_go(edit self) -> Bool {
+  is_opened = @is_held and @fan > 0.35
+  @is_held = false
+  is_opened
 }
 
 // A key turns it a little way, in the direction that it drifts.

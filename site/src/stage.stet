@@ -79,7 +79,7 @@ pub view Stage() {
       on.mount={await keep_drawn(element)}
       on.pointerdown={if event.button == 0 { @pointers.press(event) }}
       on.pointermove={
-        if @pointers.move(event) is some(moved) { animation.pull(moved.dx / event.width) }
+        if @pointers.move(event) is some(moved) { animation.pull(moved.dx, event.width) }
       }
       on.pointerup={lift(event)}
       on.pointercancel={cancel(event)}
