@@ -17,7 +17,7 @@ pub fn nudge() {
   if game.is_open { @current.nudge() }
 }
 
-// If a hand has fanned it far enough, it goes the rest of the way. Otherwise it springs back.
+// If a hand has pulled it far enough, it goes the rest of the way. Otherwise it springs back.
 pub fn let_go() {
   if @current.let_go() and not game.is_open { game.open() }
 }

@@ -1,5 +1,6 @@
 // How the ornament moves from one frame to the next.
 import math { tau }
+import ./strokes { is_within_slack }
 
 // An open ornament turns at this speed, in radians a second.
 const idle_spin = 0.22
@@ -13,6 +14,11 @@ pub data Motion {
   turn: F64 = 0.0,
   spin: F64 = 0.0,
   is_held: Bool = false,
+
+  // How many pixels left of its start the hand has gone, and of its furthest push. A spin adds
+  // none.
+  from_start: F64 = 0.0,
+  from_furthest: F64 = 0.0,
 }
 
 pub fn Motion.advance(edit self, seconds: F64, is_open: Bool) {
@@ -50,14 +56,17 @@ pub fn Motion.pull(edit self, right: F64, width: F64, is_open: Bool) {
     @spin += 30.0 * share
   } else {
     @fan = (@fan - 2.2 * share).clamp(0.0, 1.0)
+    @from_start -= right
+    @from_furthest = max(@from_furthest - right, 0.0)
   }
 }
 
-// Returns whether the hand fanned it far enough to go the rest of the way.
+// Returns whether the hand has pulled it far enough open to go the rest of the way. One that's
+// caught as it folds may be that far open already, so a push mustn't count, even if it wobbles.
 pub fn Motion.let_go(edit self) -> Bool {
-  is_opened = @is_held and @fan > 0.35
-  @is_held = false
-  is_opened
+  is_pulled = @from_start > 0.0 or not is_within_slack(@from_furthest, 0.0)
+  self = Motion { ..self, is_held: false, from_start: 0.0, from_furthest: 0.0 }
+  is_pulled and @fan > 0.35
 }
 
 // A key turns it a little way, in the direction that it drifts.

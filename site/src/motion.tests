@@ -38,3 +38,10 @@ test "a drag on an ornament at rest opens it just when it's fanned far enough" (
   is_far_enough = motion.fan > 0.35
   expect motion.let_go() == is_far_enough
 }
+
+test "any pull opens an ornament that's caught as it folds, but a wobble after a push doesn't" {
+  (moves, opens) = each(([0.0, -5.0], true), ([40.0, -10.0], true), ([40.0, -9.0], false))
+  var motion = Motion { fan: 0.9 }
+  for right in moves { motion.pull(right, stage_width, false) }
+  expect motion.let_go() == opens and not motion.let_go()
+}
