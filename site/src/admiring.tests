@@ -281,6 +281,8 @@ test "on a phone, each look brings the ornament into sight" {
   for entry in ["No. 1, finished", "No. 2, finished", "No. 2, finished"] {
     tab.scroll_by(css("#stage"), 0.0, -2000.0)
     expect becomes_true(10s, () => not is_stage_in_sight(player))
+    expect becomes_true(10s, () => tab.bounding_box(css("html")).y == 0.0)
+    pause()
     for control in ["Book", entry] { tab.tap(control) }
     expect becomes_true(10s, () => is_stage_in_sight(player))
     wait(1s)
