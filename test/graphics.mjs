@@ -41,11 +41,23 @@ async function expectPicturesBack(tab, send, count) {
   return true
 }
 
+// It finds the canvases for itself, on the table and in each dialog that has any.
 await withTab(acceleratedCanvases, async (tab, send) => {
+  await tab.send("Emulation.setEmulatedMedia", {
+    features: [{ name: "prefers-reduced-motion", value: "reduce" }],
+  })
   await tab.visit("pineapple-1", { width: 1280, height: 800 })
   await tab.glue([[2, 5, 6]])
   await tab.send("Input.dispatchMouseEvent", { type: "mouseMoved", x: 1, y: 1 })
   if (!await expectPicturesBack(tab, send, 8)) {
     return writeFileSync(process.env.SKIP_FILE, "this Chromium's canvases aren't accelerated")
+  }
+
+  await tab.glue([[], [3, 4], [2, 6], [4, 7]])
+  await tab.press("Fan it open")
+  for (const [opener, closer] of [["Book", "Close the book"], ["How to play", "Got it"]]) {
+    await tab.press(opener)
+    assert.ok(await expectPicturesBack(tab, send, 9), `the graphics restart behind ${opener}`)
+    await tab.press(closer)
   }
 })
