@@ -134,6 +134,7 @@ The claims and the code share the few lines that read a stack: `has_spot`, `mark
 - **That a finger is a hold after half a second,** that a move of under 10 pixels is a wobble, that a hold measures what a mouse would, and that it leaves Undo, Redo and the hint alone. The tests use Chromium's simulated touches, and it hasn't been tried on a real phone.
 - **That a second press does nothing,** as a tap, a drag or a hold, by mouse and by finger. The tests try every button of every dialog, both taps that finish a puzzle, Next, and five ways to end a look.
 - **That a touch on a gliding page presses nothing.** Page tests try every button and canvas on the table just after a scroll, and test/gliding.mjs stops a simulated flick in real time.
+- **That every picture comes back by itself when the browser's graphics restart.** test/graphics.mjs ends Chromium's graphics process, and compares each canvas with what it had, in the book and How to play too.
 - **The rest of the page:** its controls, sentences, undo, saving and layout, which spot the pointer is at, and where hints and faults are drawn.
 
 ## The code

@@ -43,14 +43,16 @@ live scene = BoardScene {
   hint: game.hint,
 }
 
-var resizes = 0
+// How often the canvas has been resized, or has come back blank after the graphics restarted.
+var wipes = 0
 
 fn keep_drawn(canvas: HTMLCanvasElement) {
-  ResizeObserver(_ => @resizes += 1).observe(canvas)
+  ResizeObserver(_ => @wipes += 1).observe(canvas)
+  canvas.on_contextrestored(_ => @wipes += 1)
   loop {
-    drawn = (@scene, @resizes, screen.pixel_ratio)
+    drawn = (@scene, @wipes, screen.pixel_ratio)
     @scene.draw(canvas)
-    await until (@scene, @resizes, screen.pixel_ratio) != drawn
+    await until (@scene, @wipes, screen.pixel_ratio) != drawn
   }
 }
 

@@ -142,15 +142,17 @@ fn take_frame() {
 
 view Picture(ornament: Ornament, glue: Stack) {
   var width = 0
+  var restorations = 0
 
   fn keep_drawn(canvas: HTMLCanvasElement) {
     @width = canvas.client_width
     ResizeObserver(_ => @width = canvas.client_width).observe(canvas)
+    canvas.on_contextrestored(_ => @restorations += 1)
     loop {
       await take_frame()
-      drawn = (@width, screen.pixel_ratio)
+      drawn = (@width, @restorations, screen.pixel_ratio)
       draw_miniature(canvas, ornament, glue)
-      await until (@width, screen.pixel_ratio) != drawn
+      await until (@width, @restorations, screen.pixel_ratio) != drawn
     }
   }
 

@@ -33,6 +33,7 @@ pub view Garland() {
 
 fn keep_drawn(canvas: HTMLCanvasElement, ornament: Ornament) {
   ResizeObserver(_ => draw(canvas, ornament)).observe(canvas)
+  canvas.on_contextrestored(_ => draw(canvas, ornament))
   loop {
     await screen.next_pixel_ratio()
     draw(canvas, ornament)

@@ -92,6 +92,7 @@ view Help(on.close) {
 
 fn keep_drawn(canvas: HTMLCanvasElement) {
   ResizeObserver(_ => example_scene().draw(canvas)).observe(canvas)
+  canvas.on_contextrestored(_ => example_scene().draw(canvas))
   loop {
     await screen.next_pixel_ratio()
     example_scene().draw(canvas)

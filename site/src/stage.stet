@@ -21,14 +21,16 @@ live scene = OrnamentScene {
   turn: animation.turn,
 }
 
-var resizes = 0
+// How often the canvas has been resized, or has come back blank after the graphics restarted.
+var wipes = 0
 
 fn keep_drawn(canvas: HTMLCanvasElement) {
-  ResizeObserver(_ => @resizes += 1).observe(canvas)
+  ResizeObserver(_ => @wipes += 1).observe(canvas)
+  canvas.on_contextrestored(_ => @wipes += 1)
   loop {
-    drawn = (@scene, animation.cheer, @resizes, screen.pixel_ratio)
+    drawn = (@scene, animation.cheer, @wipes, screen.pixel_ratio)
     draw(canvas)
-    await until (@scene, animation.cheer, @resizes, screen.pixel_ratio) != drawn
+    await until (@scene, animation.cheer, @wipes, screen.pixel_ratio) != drawn
   }
 }
 
