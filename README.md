@@ -67,6 +67,11 @@ A pocket gapes if it's over one of its clues, or if it's the longest in a gap th
 - A bad link that's pasted leaves an extra step for Back, so one Back may seem to do nothing.
 - A browser that's killed may lose its last minute of saves.
 - A browser gives the page about 5 MB, which holds some 20,000 finished Queen pineapples. If it's full, the page says that it can't save, and work that's still waiting is lost at a reload.
+- A damaged save starts an empty book.
+- X needs a keyboard layout that types an x.
+- Next can leave a short phone's board partly off the screen.
+- A look outlasts pasting its own link.
+- Scrolling from the board drops the hint.
 - Marks that the page from before the book had on a No. 0, which came after the last number, aren't carried over.
 - The page counts as gliding until it's been still for a tenth of a second, and then drawn one more frame. So a touch that soon after any scrolling is ignored, even if the page has just stopped.
 - A press while the stack folds goes by where the spots will be.
