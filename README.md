@@ -137,14 +137,14 @@ The claims and the code share the few lines that read a stack: `has_spot`, `mark
 - **That the address follows the puzzle,** through links, Back, Forward and reloads, and what "Go to No." accepts. That Copy link reports a refusal was only tried by hand.
 - **That a long book draws just the pictures in sight.** Its speed was measured by hand. With 500 finished Queen pineapples, it shows in about 60 ms and has those pictures within 0.7 s, on a desktop processor with no GPU.
 - **That a finger is a hold after half a second,** that a move of under 10 pixels is a wobble, that a hold measures what a mouse would, and that it leaves Undo, Redo and the hint alone. The tests use Chromium's simulated touches, and it hasn't been tried on a real phone.
-- **That a second press does nothing,** as a tap, a drag or a hold, by mouse and by finger. The tests try every button of every dialog, both taps that finish a puzzle, Next, and five ways to end a look.
+- **That a second press does nothing,** as a tap, a drag or a hold, by mouse and by finger. The tests try every button of every dialog, both taps that finish a puzzle, Next, and five ways to end a look. test/busy.mjs double-taps a page that's stalled for a second.
 - **That a touch on a gliding page presses nothing.** Page tests try every button and canvas on the table just after a scroll, and test/gliding.mjs stops a simulated flick in real time.
 - **That every picture comes back by itself when the browser's graphics restart.** test/graphics.mjs ends Chromium's graphics process, and compares each canvas with what it had, in the book and How to play too.
 - **The rest of the page:** its controls, sentences, undo, saving and layout, which spot the pointer is at, and where hints and faults are drawn.
 
 ## The code
 
-It's all in site/src.
+It's all in site/src, apart from the scripts in test/.
 
 | Part | Files |
 |-|-|
@@ -161,4 +161,4 @@ Tabs share one save. If a tab has missed a change to its puzzle's marks, its nex
 
 The books are saved under "paper-pineapple-books". The save from before them, under "paper-pineapple", is only read, so a tab that still has the old page open can't erase them. What's new in it is taken in at each load, except marks on a puzzle that has since been marked on the new page.
 
-The page uses Stet's look, icons, tabs, dialog, tooltips, toasts, shortcuts, extra/undo and extra/gestures. Only Copy link and the warning about saving have toasts, because the other messages are about the board and have to stay beside it. The book is a grid of pictures with nothing to sort, so it isn't an extra/data_table, and a loop's `row_height` doesn't work in a grid. The books are one slot and not `storage.records`, where the later of two tabs' saves always wins. The board doesn't use extra/gestures, since a stroke starts at the press and goes by spots and not by distance, and that part has no long press.
+The page uses Stet's look, icons, tabs, dialog, tooltips, toasts, shortcuts, extra/undo and extra/gestures. Only Copy link and the warning about saving have toasts, because the other messages are about the board and have to stay beside it. The book is a grid of pictures with nothing to sort, so it isn't an extra/data_table, and a loop's `row_height` doesn't work in a grid. The books are one slot and not `storage.records`, where the later of two tabs' saves always wins. presses.stet doesn't use the `Taps` of extra/gestures, which only tells of a double tap once the second has lifted. The board doesn't use extra/gestures, since a stroke starts at the press and goes by spots and not by distance, and that part has no long press.

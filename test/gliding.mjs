@@ -7,24 +7,14 @@ const phone = { width: 390, height: 664, isPhone: true }
 const firstAnswer = [[2, 5, 6], [3, 4], [2, 6], [4, 7]]
 const thirdAnswer = [[1, 3, 5], [2, 7], [3, 4], [2, 6]]
 
-// A touch is given its time, so that a slow machine still makes a quick flick and a brief tap.
-function touch(tab, type, at, ms) {
-  return tab.send("Input.dispatchTouchEvent", { type, touchPoints: at ? [at] : [], timestamp: ms / 1000 })
-}
-
-async function tap(tab, at) {
-  const start = Date.now()
-  await Promise.all([touch(tab, "touchStart", at, start), touch(tab, "touchEnd", null, start + 40)])
-}
-
 async function flick(tab, from, down) {
   const start = Date.now()
-  await touch(tab, "touchStart", from, start)
+  await tab.touch("touchStart", from, start)
   for (let step = 1; step <= 8; step++) {
-    await touch(tab, "touchMove", { x: from.x, y: from.y + down * step / 8 }, start + 17 * step)
+    await tab.touch("touchMove", { x: from.x, y: from.y + down * step / 8 }, start + 17 * step)
   }
 
-  await touch(tab, "touchEnd", null, start + 140)
+  await tab.touch("touchEnd", null, start + 140)
 }
 
 // The sentence would tell of a touch on a spot that refuses glue.
@@ -46,7 +36,7 @@ async function stopGlideOn(tab, id, { top, from, down, aim }) {
     }, { capture: true, passive: false }))
     await flick(tab, from, down)
     await sleep(100)
-    await tap(tab, await aim())
+    await tab.tap(await aim())
     await sleep(1000)
     const landing = await tab.run(() => window.landing)
     if (landing.id === id && landing.isGliding) return assert.deepEqual(await outcome(tab), before)
@@ -66,7 +56,7 @@ await withTab([], async tab => {
   await stopGlideOn(tab, "board", { top: 9999, from: { x: 195, y: 300 }, down: 200, aim })
 
   const before = await tab.saved()
-  await tap(tab, await aim())
+  await tab.tap(await aim())
   assert.ok(await becomesTrue(async () => await tab.saved() !== before), "a later tap counts")
 
   await tab.visit("pineapple-1", phone)

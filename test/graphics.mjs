@@ -14,7 +14,8 @@ const acceleratedCanvases = [
 // read is moved off the graphics process.
 function pictures(tab) {
   return tab.run(() => [...document.querySelectorAll("canvas")].map(canvas => {
-    const pen = new OffscreenCanvas(canvas.width, canvas.height).getContext("2d", { willReadFrequently: true })
+    const copy = new OffscreenCanvas(canvas.width, canvas.height)
+    const pen = copy.getContext("2d", { willReadFrequently: true })
     pen.drawImage(canvas, 0, 0)
     const { data } = pen.getImageData(0, 0, canvas.width, canvas.height)
     return data.some(byte => byte > 0) ? data.reduce((sum, byte) => (31 * sum + byte) | 0) : "blank"

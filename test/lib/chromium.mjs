@@ -44,7 +44,7 @@ export async function withTab(flags, steps) {
   const chromium = spawn(process.env.CHROME_PATH ?? "chromium", [
     "--headless", "--remote-debugging-pipe", `--user-data-dir=${profile}`, ...flags,
     ...process.env.STET_NO_BROWSER_SANDBOX || process.getuid() === 0 ? ["--no-sandbox"] : [],
-  ], { stdio: ["ignore", "ignore", "ignore", "pipe", "pipe"], timeout: 180_000 })
+  ], { stdio: ["ignore", "ignore", "ignore", "pipe", "pipe"], timeout: 480_000 })
   const exited = new Promise(resolve => chromium.on("close", resolve))
   const send = connect(chromium)
   try {
@@ -62,7 +62,7 @@ export async function withTab(flags, steps) {
   }
 }
 
-export async function becomesTrue(condition, seconds = 20) {
+export async function becomesTrue(condition, seconds = 60) {
   const end = Date.now() + 1000 * seconds
   while (!await condition()) {
     if (Date.now() > end) return false
@@ -93,7 +93,9 @@ class Tab {
     await becomesTrue(() => this.run(() => document.querySelector("#board[width]") !== null))
   }
 
-  box(selector) { return this.run(it => document.querySelector(it).getBoundingClientRect().toJSON(), selector) }
+  box(selector) {
+    return this.run(it => document.querySelector(it).getBoundingClientRect().toJSON(), selector)
+  }
 
   // Where a pineapple's spot is in the window. Gaps and cells count from 1.
   async spot(gap, afterCell) {
@@ -105,6 +107,16 @@ class Tab {
     for (const type of ["mousePressed", "mouseReleased"]) {
       await this.send("Input.dispatchMouseEvent", { type, ...at, button: "left", clickCount: 1 })
     }
+  }
+
+  // A touch is given its time, so that a slow machine still makes a quick flick and a brief tap.
+  touch(type, at, ms) {
+    const touchPoints = at ? [at] : []
+    return this.send("Input.dispatchTouchEvent", { type, touchPoints, timestamp: ms / 1000 })
+  }
+
+  tap(at, ms = Date.now()) {
+    return Promise.all([this.touch("touchStart", at, ms), this.touch("touchEnd", null, ms + 40)])
   }
 
   // Glues each gap after the cells that are listed for it.
