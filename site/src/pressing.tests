@@ -214,6 +214,7 @@ fn Pointer.effects(self, player: Player) -> (List<Text>, (List<Text>, Bool, Bool
 // clear of the limit, since the page allows for the real milliseconds that a press took to reach
 // it.
 fn Pointer.expect_no_second_press(self, player: Player, at: Point, edit rng: Rng) {
+  pause()
   @press(player, at)
   wait(Duration.from_ms(rng.below(300)))
   once = @effects(player)
