@@ -17,7 +17,7 @@ It's written in Stet, whose pages are experimental, and it has only been tried i
 - **Press a dot** to glue it. To cross spots out, drag along a gap, right-click, or pick Cross out.
 - **Point at a pocket** of the shut stack to measure it, and to see which pockets border it.
 - **Hold a finger** on the shut stack for half a second to do the same, with either tool. It can then slide to any pocket, and the last one stays lit when you lift it. A hold leaves your marks, Undo, Redo and the hint as they were, and doesn't scroll the page. Until the half second is up, the finger shows the mark that a tap would make where it landed. It becomes a drag once it's both nearer to another spot and 10 CSS pixels or more from where it landed. A second finger can still tap or drag during a hold, and has the same 10 pixels.
-- **Fan it open** with the button, or by pulling the ornament to the left. A push to the right never opens it, even while it's still folding, unless the hand comes back by 10 CSS pixels or more, or past where it began. Faults stay marked until they change.
+- **Fan it open** with the button, or by pulling the ornament to the left. A drag to the right never opens it, even while it's still folding, unless the hand comes back by 10 CSS pixels or more, or past where it began. Faults stay marked until they change.
 - **Hint** points out a wrong mark, or shows the next step and the rule that forces it.
 - **Clear the marks** asks first, unless the puzzle is finished and the glue in your marks is right. One Undo brings cleared marks back.
 - **A double click or tap counts once** if its first press shuts a dialog, finishes a puzzle, ends a look, or is on Next or Make another. A second press then does nothing if it begins within half a second and 30 CSS pixels of where the first was let go, on the screen. Nor does any drag or hold that it turns into. Other presses, and keys, act at once.
@@ -117,7 +117,7 @@ The claims and the code share the few lines that read a stack: `has_spot`, `mark
 ## What's checked as it's built, or as it runs
 
 - The compiler lets only game.stet ask for a puzzle or a hint, and lets no view call the setter or the solver (package.stet). That game.stet doesn't pass the answer on is only tested.
-- The compiler lets only the book start a look (package.stet), and checks that starting one calls nothing that finishes a puzzle, hangs an ornament or saves marks, except to carry along work that was already waiting for room (game.stet).
+- The compiler lets only game.stet change the books, and only the book start a look (package.stet). It also checks that starting one calls nothing that finishes a puzzle, hangs an ornament or saves marks, except to carry along work that was already waiting for room (game.stet).
 - Each time that you ask for a hint, the page checks that the marks are the size of their puzzle, and that an unfinished puzzle has a step to offer. It stops that action with an error if not.
 
 ## What's only tested
@@ -132,7 +132,7 @@ The claims and the code share the few lines that read a stack: `has_spot`, `mark
 - **That each change is either saved or warned of,** and that waiting work is saved once there's room. One tab plays beside a plain model, while storage fills and empties and another tab saves.
 - **That a puzzle is finished only by fanning it open,** and that the page checks the glue against that puzzle's own clues.
 - **That only a finished entry brings a puzzle up open,** and that spinning it or folding it shut leaves the garland and your marks alone.
-- **That a push never opens an ornament,** on drawn mixes of folds, frames and drags.
+- **That a drag to the right never opens an ornament,** on drawn mixes of folds, frames and drags.
 - **That old saves are carried over,** with their numbers, marks and garland.
 - **That the address follows the puzzle,** through links, Back, Forward and reloads, and what "Go to No." accepts. That Copy link reports a refusal was only tried by hand.
 - **That a long book draws just the pictures in sight.** Its speed was measured by hand. With 500 finished Queen pineapples, it shows in about 60 ms and has those pictures within 0.7 s, on a desktop processor with no GPU.
