@@ -1,5 +1,6 @@
 // Drives the built page in Chromium, in real time, for what a page test can't bring about.
 import { spawn } from "node:child_process"
+import { once } from "node:events"
 import { mkdtempSync, readFileSync, rmSync } from "node:fs"
 import { createServer } from "node:http"
 import { tmpdir } from "node:os"
@@ -39,7 +40,8 @@ function connect(chromium) {
 
 // Runs `steps` on a blank tab in a new browser.
 export async function withTab(flags, steps) {
-  const server = createServer(serve).listen(process.env.PORT, "127.0.0.1")
+  const server = createServer(serve).listen(0, "127.0.0.1")
+  await once(server, "listening")
   const profile = mkdtempSync(join(tmpdir(), "pineapple-"))
   const chromium = spawn(process.env.CHROME_PATH ?? "chromium", [
     "--headless", "--remote-debugging-pipe", `--user-data-dir=${profile}`, ...flags,
@@ -50,8 +52,9 @@ export async function withTab(flags, steps) {
   try {
     const { targetId } = await send("Target.createTarget", { url: "about:blank" })
     const { sessionId } = await send("Target.attachToTarget", { targetId, flatten: true })
+    const tab = new Tab((method, params) => send(method, params, sessionId), server.address().port)
     await Promise.race([
-      steps(new Tab((method, params) => send(method, params, sessionId)), send),
+      steps(tab, send),
       exited.then(() => { throw new Error("Chromium ended before the test did") }),
     ])
   } finally {
@@ -73,7 +76,10 @@ export async function becomesTrue(condition, seconds = 60) {
 }
 
 class Tab {
-  constructor(send) { this.send = send }
+  constructor(send, port) {
+    this.send = send
+    this.port = port
+  }
 
   // Runs a function in the page.
   async run(code, ...args) {
@@ -89,7 +95,7 @@ class Tab {
       width, height, deviceScaleFactor: 1, mobile: isPhone,
     })
     await this.send("Emulation.setTouchEmulationEnabled", { enabled: isPhone })
-    await this.send("Page.navigate", { url: `http://127.0.0.1:${process.env.PORT}/#${link}` })
+    await this.send("Page.navigate", { url: `http://127.0.0.1:${this.port}/#${link}` })
     await becomesTrue(() => this.run(() => document.querySelector("#board[width]") !== null))
   }
 
