@@ -4,7 +4,7 @@ import ./digits { read_digit }
 import ./honeycomb { sheets_of, steps_per_cell, warped }
 import ./old_save { Work }
 import ./ornaments { Ornament }
-import ./playing { Player, first_answer, new_player, one_slip, returning_player }
+import ./playing { Player, first_answer, new_player, no_marks, one_slip, returning_player }
 import ./samples { clues_written, stack_of }
 
 with test_tabs
@@ -153,6 +153,17 @@ test "a touch that's interrupted leaves no mark" {
   expect player.drawn(1) == "......." and player.tab.is_disabled("Undo")
 }
 
+test "Escape drops a drag that's under way" {
+  player = new_player()
+  player.point(0, 2.0)
+  player.tab.pointer_down()
+  player.point(0, 5.0)
+  expect player.drawn(0) == ".xxxx.."
+  player.tab.press("escape")
+  player.tab.pointer_up()
+  expect player.board() == no_marks and player.tab.is_disabled("Undo")
+}
+
 test "the keys move and mark, and stop at the edge" {
   player = new_player()
   player.tab.focus(css("#board"))
@@ -179,6 +190,15 @@ test "pointing at a pocket measures it" {
   expect player.tab.texts(css("#readout")) == ["This pocket is 4 cells long and borders 5 pockets."]
   player.point(0, 2.5)
   expect player.tab.texts(css("#readout")) == ["This pocket is 2 cells long and borders 1 pocket."]
+}
+
+test "the measure goes when the mouse leaves the board" {
+  player = new_player()
+  player.press(0, 2)
+  player.point(0, 3.5)
+  expect player.tab.texts(css("#readout")) == ["This pocket is 6 cells long and borders 1 pocket."]
+  player.tab.hover(css("h1"))
+  expect player.tab.texts(css("#readout")).join("") == ""
 }
 
 test "pointing at a gaping pocket doesn't give the measures of the one that it has pushed aside" {

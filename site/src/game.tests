@@ -115,6 +115,18 @@ test "a hint points out a wrong cross, and says when all the glue is there" {
   expect player.status() == "That's all the glue. Fan it open!"
 }
 
+test "a hint folds a finished ornament shut, and leaves it hanging" {
+  player = new_player()
+  player.glue(first_answer)
+  player.tab.click("Fan it open")
+  wait(1s)
+  player.tab.press("h")
+  expect player.status() == "That's all the glue. Fan it open!"
+  expect player.tab.attribute(css("#stage"), "aria-label") == "Pineapple, folded shut"
+  expect player.tab.texts(css(".actions button")) == ["Hint", "Fan it open"]
+  expect player.hung() == first_answer
+}
+
 // Reads a hint's red rings as "o", and its red crosses as "x". A diamond may cover a ring's side.
 fn hinted(player: Player, gap: Int) -> Text {
   var text = ""

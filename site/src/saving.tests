@@ -11,6 +11,23 @@ import ./playing {
 
 with test_tabs
 
+// Players have saves like this one, so if its test fails, mend the code and keep the text.
+const stored_text = `{"latest":"pineapple","books":{"pineapple":{"visited":3,"hung":"..o.o.o ...o.o. .o..o.. ..o..o.","attempts":[[2,{"marks":"","finished":"..o.o.o ...o.o. .o..o.. ..o..o."}],[3,{"marks":"ox..... ....... ....... .......","finished":""}]]}},"taken_in":{"latest":"","works":{}}}`
+
+test "a save is read, and written again, in the form that it has always had" {
+  set_time_limit(120s)
+  player = Player { tab: open_blank_tab() }
+  player.tab.store(:local, "paper-pineapple-books", stored_text)
+  player.tab.set_frame_rate(4)
+  player.tab.visit("/")
+  expect player.heading() == "Pineapple No. 3" and player.tab.is_visible("Fan it open")
+  expect player.board() == "ox..... ....... ....... ......." and player.hung() == second_answer
+  expect player.book() == ["1 finished, 1 started", "No. 2, finished", "No. 3, started"]
+  player.press(0, 3)
+  expect player.tab.stored(:local, "paper-pineapple-books")
+    == stored_text.replace("ox.....", "oxo....")
+}
+
 fn is_warned(player: Player) -> Bool {
   player.tab.is_visible("Your changes couldn't be saved on this device.")
 }
@@ -26,6 +43,26 @@ test "the warning comes back with the next mark that isn't saved" {
     expect is_warned(player)
     player.tab.click("Dismiss")
   }
+}
+
+test "OK dismisses the warning, and a look saves the work that was waiting" {
+  set_time_limit(120s)
+  player = with_two_finished()
+  player.tab.set_storage_full(true)
+  player.press(0, 1)
+  player.tab.click("OK")
+  wait(1s)
+  expect not is_warned(player)
+  player.press(0, 3)
+  expect is_warned(player)
+  player.tab.set_storage_full(false)
+  player.pick("No. 1, finished")
+  wait(1s)
+  expect player.heading() == "Pineapple No. 1" and player.tab.is_visible("Fold it shut")
+  expect not is_warned(player)
+  player.tab.reload()
+  expect player.book()[0] == "2 finished, 1 started" and player.hung() == second_answer
+  expect player.saved_marks(pineapple(3)) == "o.o.... ....... ....... ......."
 }
 
 test "once there's room the work that was waiting is saved, though another tab has saved since" {

@@ -118,3 +118,31 @@ test "a press that turns up a missed save of another puzzle is kept, and can be 
   for _ in 0..2 { player.tab.click("Undo") }
   expect player.drawn(0) == "......."
 }
+
+test "Undo is wiped even if another tab changes the marks and puts them back, behind this one" {
+  player = new_player()
+  player.press(0, 2)
+  own = player.board()
+  player.tab.hide()
+  for marks in [Text(one_slip), own] { player.mark_elsewhere(pineapple(1), marks) }
+  player.tab.show()
+  expect player.board() == own and player.tab.is_disabled("Undo")
+}
+
+test "a press can't be undone if a save that this tab missed had made the very same mark" {
+  player = new_player()
+  player.mark_elsewhere(pineapple(1), ".o..... ....... ....... .......", is_heard: false)
+  player.press(0, 2)
+  expect player.drawn(0) == ".o....." and player.tab.is_disabled("Undo")
+}
+
+test "a finish that turns up newer marks is kept, and those marks come up shut" {
+  set_time_limit(120s)
+  player = new_player()
+  player.glue(first_answer)
+  player.mark_elsewhere(pineapple(1), one_slip, is_heard: false)
+  player.tab.click("Fan it open")
+  expect player.status().starts_with("Press a dot") and player.tab.is_visible("Fan it open")
+  expect player.board() == one_slip and player.tab.is_disabled("Undo")
+  expect player.hung() == first_answer
+}

@@ -109,9 +109,9 @@ class Tab {
     return { x: x + (8 + 60 * afterCell) * scale, y: y + (8 + 64 * (gap - 0.5)) * scale }
   }
 
-  async click(at) {
+  async click(at, { button = "left", modifiers = 0 } = {}) {
     for (const type of ["mousePressed", "mouseReleased"]) {
-      await this.send("Input.dispatchMouseEvent", { type, ...at, button: "left", clickCount: 1 })
+      await this.send("Input.dispatchMouseEvent", { type, ...at, button, modifiers, clickCount: 1 })
     }
   }
 
