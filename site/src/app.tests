@@ -1,8 +1,8 @@
 import json
 import test_tabs { becomes_true, css, open_blank_tab, role }
-import ./old_save { OldSave, Work }
 import ./ornaments { Ornament }
 import ./playing { first_answer, new_player }
+import ./shelf { OldSave, Work }
 
 with test_tabs
 

@@ -2,10 +2,10 @@ import test_tabs { css, wait }
 import ./clues { Fault, faults, one_per_pocket }
 import ./digits { read_digit }
 import ./honeycomb { sheets_of, steps_per_cell, warped }
-import ./old_save { Work }
 import ./ornaments { Ornament }
 import ./playing { Player, first_answer, new_player, no_marks, one_slip, returning_player }
 import ./samples { clues_written, stack_of }
+import ./shelf { Work }
 
 with test_tabs
 

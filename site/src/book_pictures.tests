@@ -1,10 +1,9 @@
 // The pictures in the book, and how it looks on a phone.
 import test_tabs { becomes_true, css, open_blank_tab, wait }
 import ./links { Number, PuzzleId, last_number }
-import ./old_save { Work }
 import ./ornaments { Ornament }
 import ./playing { Player, first_answer, pause, pineapple, returning_player, second_answer }
-import ./shelf { Shelf }
+import ./shelf { Shelf, Work }
 import ./tracing { Picture }
 
 with test_tabs

@@ -1,9 +1,8 @@
 // When Clear the marks asks first, and what each answer does.
 import test_tabs { css, role }
 import ./links { Number }
-import ./old_save { Work }
 import ./playing { first_answer, new_player, no_marks, one_slip, pineapple, returning_player }
-import ./shelf { Attempt }
+import ./shelf { Attempt, Work }
 
 with test_tabs
 

@@ -1,11 +1,9 @@
 // The puzzle that's on the table, and what the player has done to it.
 import router
-import storage
 import extra/undo { History }
 import ./clues { Clue, Fault, faults, one_per_pocket }
 import ./hints { Hint, hint_for }
 import ./links { PuzzleId, parse_link }
-import ./old_save { OldSave }
 import ./ornaments { Ornament }
 import ./saves
 import ./shelf { Shelf, read_stack }
@@ -16,9 +14,6 @@ import ./strokes { Stroke, Tool }
 pub data Draft { id: PuzzleId, marks: Text }
 
 pub live shelf = saves.books
-
-// The books have a key of their own, since a tab that still has the old page open would erase them.
-live earlier = storage.slot("paper-pineapple", OldSave {})
 
 // `router.fragment` would decode it, and so accept links that aren't exact.
 live link = Text(router.url.cut('#').1 else "")
@@ -92,7 +87,6 @@ tested claim if @is_admiring { @is_finished and @shelf.is_finished(@shown) }
 
 // The address and the table only differ after Back, Forward or a pasted link.
 task follow_address {
-  take_in_old_save()
   loop {
     open_link()
     await until @link != @shown.link()
@@ -108,13 +102,6 @@ fn open_link() {
     router.replace("#{@shown.link()}")
   }
 }
-
-fn take_in_old_save() {
-  found = @earlier.found else return
-  if found != @shelf.taken_in { saves.change(it => it.take_in(found, clues_of)) }
-}
-
-pub fn clues_of(id: PuzzleId) -> List<Clue> { id.ornament.puzzle(id.number).clues }
 
 // A finished puzzle's marks may have changed since, so their glue has to be right too.
 pub fn has_unfinished_marks() -> Bool {

@@ -1,8 +1,8 @@
 import test_tabs { TestColor, css, role, wait }
-import ./old_save { Work }
 import ./playing {
   Player, first_answer, new_player, no_marks, one_slip, pineapple, returning_player,
 }
+import ./shelf { Work }
 
 with test_tabs
 

@@ -1,11 +1,11 @@
 import test_tabs { TestColor, css, role, wait }
 import ./links { PuzzleId }
-import ./old_save { Work }
 import ./ornaments { Ornament }
 import ./playing {
   Player, first_answer, new_player, no_marks, one_slip, pause, pineapple, returning_player,
   second_answer,
 }
+import ./shelf { Work }
 import ./tracing { Picture }
 
 with test_tabs

@@ -2,10 +2,10 @@
 import json
 import random
 import test_tabs { css, open_blank_tab, wait }
-import ./old_save { OldSave, Work }
 import ./ornaments { Ornament }
 import ./playing { Player, first_answer, no_marks, pineapple }
 import ./samples { scattered }
+import ./shelf { OldSave, Work }
 
 with test_tabs
 

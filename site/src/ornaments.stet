@@ -1,5 +1,6 @@
 // The ornaments on the garland, from the easiest to the hardest.
 import colors { Color }
+import ./clues { Clue }
 import ./inks { hex }
 import ./puzzle { Puzzle }
 import ./setter { Recipe, set_puzzle }
@@ -22,3 +23,6 @@ pub fn Ornament.puzzle(self, number: u32) -> Puzzle {
   seed = Int(number) * 100 + Int(self)
   set_puzzle(Recipe { gaps: @gaps, cells: @cells, neighbor_share }, seed)
 }
+
+// Any file may have the clues, though only the game may have the puzzle, with its answer.
+pub fn Ornament.clues(self, number: u32) -> List<Clue> { @puzzle(number).clues }

@@ -2,9 +2,8 @@
 import json
 import test_tabs { BrowserTab, css, open_blank_tab, open_tab, wait }
 import ./links { Number, PuzzleId }
-import ./old_save { OldSave, Work }
 import ./ornaments { Ornament }
-import ./shelf { Shelf }
+import ./shelf { OldSave, Shelf, Work }
 
 pub const no_marks = "....... ....... ....... ......."
 

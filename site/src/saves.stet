@@ -3,7 +3,7 @@ import json
 import storage
 import widgets/toasts
 import ./game
-import ./shelf { Shelf }
+import ./shelf { OldSave, Shelf, old_save_key }
 
 const key = "paper-pineapple-books"
 
@@ -18,6 +18,14 @@ var waiting: Waiting? = none
 live other_tabs = storage.watch(key, on.outside_change: take_newer_save())
 
 pub live books = @waiting?.books else @slot.value
+
+live old_slot = storage.slot(old_save_key, OldSave {})
+
+// This runs before the tasks of any file that imports this one, so before a puzzle comes up.
+task take_in_old_save {
+  found = @old_slot.found else return
+  if found != @books.taken_in { change(it => it.take_in(found)) }
+}
 
 var is_warning = false
 
@@ -57,13 +65,7 @@ pub fn take_newer_save() {
   newest = stored() else return
   if newest == earlier.base { return }
   var work = copy earlier
-
-  // A tab that has only taken in the old save hasn't changed any marks itself.
-  if newest.taken_in != work.base.taken_in {
-    work.base.take_in(newest.taken_in, game.clues_of)
-    work.books.take_in(newest.taken_in, game.clues_of)
-  }
-
+  newest.share_old_save(edit work.base, edit work.books)
   var merged = copy newest
   merged.add_unsaved(work.base, work.books)
   @waiting = Waiting { books: merged, base: newest }

@@ -2,12 +2,11 @@
 import json
 import random
 import test_tabs { open_blank_tab, wait }
-import ./old_save { OldSave, Work }
 import ./links { Number }
-import ./shelf { Shelf }
 import ./playing {
   Player, first_answer, new_player, pineapple, second_answer, third_answer, with_two_finished,
 }
+import ./shelf { OldSave, Shelf, Work }
 
 with test_tabs
 

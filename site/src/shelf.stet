@@ -2,9 +2,10 @@
 import json { Json }
 import ./clues { Clue, faults, solves }
 import ./links { Number, PuzzleId, last_number }
-import ./old_save { OldSave, Work }
 import ./ornaments { Ornament }
 import ./stack { Stack }
+
+part old_save
 
 // Stacks are kept as `Stack.written` gives them. `finished` is the one that finished the puzzle.
 pub data Attempt { marks: Text = "", finished: Text = "" }
@@ -232,37 +233,6 @@ fn Shelf.numbers_in_book(self, ornament: Ornament) -> List<Number> {
 
   book = @books.get(ornament.name) else return []
   book.attempts.keys().filter(number => @is_in_book(PuzzleId { ornament, number })).sorted()
-}
-
-// Takes in what's new in a save from before the book. The first time that's all of it, and after
-// that it's whatever was done in a tab that still had the old page open.
-pub fn Shelf.take_in(edit self, save: OldSave, clues_of: fn(PuzzleId) -> List<Clue>) {
-  for ornament in Ornament.all {
-    (was, work) = (@taken_in.work_on(ornament), save.work_on(ornament))
-    if work != was { @take_in_work(ornament, was, work, clues_of) }
-  }
-
-  if save.latest != @taken_in.latest { @latest = save.latest }
-  @taken_in = save
-}
-
-fn Shelf.take_in_work(
-  edit self,
-  ornament: Ornament,
-  was: Work,
-  work: Work,
-  clues_of: fn(PuzzleId) -> List<Clue>,
-) {
-  is_newly_hung = work.hung != was.hung
-  if is_newly_hung {
-    @books.get_or_insert(ornament.name, Book {}).hung = work.hung
-  }
-
-  // The old page counted on from the last number to 0, which is no longer a puzzle.
-  id = PuzzleId { ornament, number: Number.of(work.number) else return }
-  @books.get_or_insert(ornament.name, Book {}).visited = id.number
-  @keep_marks(id, if work.number == was.number { was.marks } else { "" }, work.marks)
-  if is_newly_hung { @finish(id, work.hung, clues_of(id)) }
 }
 
 // Saved text that isn't a stack of the right size counts as nothing.

@@ -1,9 +1,9 @@
 import test_tabs { TestColor, css, wait }
 import ./clues { faults, one_per_pocket }
-import ./old_save { Work }
 import ./ornaments { Ornament }
 import ./playing { Player, first_answer, new_player, one_slip, pineapple, returning_player }
 import ./samples { stack_of }
+import ./shelf { Work }
 import ./tracing { Picture, Spread }
 
 with test_tabs
