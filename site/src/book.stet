@@ -22,7 +22,7 @@ pub view BookButton() {
   }
 
   fn open() {
-    saves.read_again()
+    saves.refresh()
     @is_open = true
   }
 
@@ -31,7 +31,7 @@ pub view BookButton() {
 }
 
 view Book(on.close) {
-  live entries = game.shelf.entries(game.ornament)
+  live entries = saves.shelf.entries(game.ornament)
   live finished = @entries.count(entry => entry.glue is not none)
 
   // A book may have thousands of entries, so only these have their pictures.

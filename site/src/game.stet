@@ -13,22 +13,22 @@ import ./strokes { Stroke, Tool }
 // What's on the table: which puzzle it is, and the marks that are saved for it.
 pub data Draft { id: PuzzleId, marks: Text }
 
-pub live shelf = saves.books
+fn draft_of(shelf: Shelf, id: PuzzleId) -> Draft { Draft { id, marks: shelf.attempt(id).marks } }
 
 // `router.fragment` would decode it, and so accept links that aren't exact.
 live link = Text(router.url.cut('#').1 else "")
 pub var is_link_bad = false
 
 // This is the tab's own, and no save changes it.
-pub var shown = parse_link(@link) else @shelf.latest_puzzle()
+pub var shown = parse_link(@link) else saves.shelf.latest_puzzle()
 pub live ornament = @shown.ornament
 pub live number = @shown.number
-pub live next_ornament = Ornament.all.first_where(it => @shelf.hung(it) is none)
+pub live next_ornament = Ornament.all.first_where(it => saves.shelf.hung(it) is none)
 
 // How many times a puzzle has come up, even if it was the one on show.
 pub var visits = 0
 
-pub live draft = Draft { id: @shown, marks: @shelf.attempt(@shown).marks }
+pub live draft = draft_of(saves.shelf, @shown)
 live puzzle = @ornament.puzzle(@number)
 pub live clues = @puzzle.clues
 
@@ -83,7 +83,7 @@ tested claim if @is_open {
 }
 
 // Only a finished puzzle is admired, and it's open with the right glue.
-tested claim if @is_admiring { @is_finished and @shelf.is_finished(@shown) }
+tested claim if @is_admiring { @is_finished and saves.shelf.is_finished(@shown) }
 
 // The address and the table only differ after Back, Forward or a pasted link.
 task follow_address {
@@ -94,9 +94,8 @@ task follow_address {
 }
 
 fn open_link() {
-  saves.read_again()
   linked = parse_link(@link)
-  bring_up(linked else @shelf.latest_puzzle())
+  bring_up(saves.read(it => linked else it.latest_puzzle()))
   if linked is none {
     @is_link_bad = @link != ""
     router.replace("#{@shown.link()}")
@@ -105,19 +104,14 @@ fn open_link() {
 
 // A finished puzzle's marks may have changed since, so their glue has to be right too.
 pub fn has_unfinished_marks() -> Bool {
-  @has_marks and not (@shelf.is_finished(@shown) and faults(@settled, @clues).is_empty())
+  @has_marks and not (saves.shelf.is_finished(@shown) and faults(@settled, @clues).is_empty())
 }
 
 pub fn choose(chosen: Ornament) {
-  if chosen == @ornament { return }
-  saves.read_again()
-  go_to(@shelf.last_visited(chosen))
+  if chosen != @ornament { go_to(saves.read(it => it.last_visited(chosen))) }
 }
 
-pub fn next_puzzle() {
-  saves.read_again()
-  go_to(@shelf.next_fresh(@shown))
-}
+pub fn next_puzzle() { go_to(saves.read(it => it.next_fresh(@shown))) }
 
 pub fn go_to(id: PuzzleId) {
   if id != @shown { router.step("#{id.link()}") }
@@ -133,16 +127,15 @@ pub fn admire(id: PuzzleId) {
   claim never uses Shelf.take_in except [saves.take_newer_save]
 
   go_to(id)
-  @admired = @shelf.finished_glue(id)
+  @admired = saves.shelf.finished_glue(id)
   @is_open = @is_admiring
 }
 
 fn bring_up(id: PuzzleId) {
-  start_afresh()
   @shown = id
   @visits += 1
-  @own_draft = @draft
   saves.change(it => it.visit(id), is_quiet: true)
+  start_afresh()
 }
 
 pub fn open() {
@@ -200,8 +193,7 @@ pub fn end_stroke() {
 
 // The player agreed to lose the marks that they saw, and not any that have been saved since.
 pub fn clear(seen: Draft) {
-  saves.read_again()
-  if @draft == seen { settle(@puzzle.blank()) }
+  if saves.read(it => draft_of(it, @shown)) == seen { settle(@puzzle.blank()) }
 }
 
 pub fn step_back() {
@@ -222,13 +214,13 @@ fn settle(marks: Stack) {
 fn save_marks(marks: Stack) {
   shut()
   seen = copy @draft
-
-  // If this turns up a save that was missed, `catch_up` runs before the change is made.
-  saves.change(
+  is_kept = saves.change(
     it => it.keep_marks(seen.id, seen.marks, marks.written()),
     is_quiet: marks == @settled,
   )
-  @own_draft = @draft
+
+  // They aren't kept if the change turns up newer marks, which this tab had missed.
+  if is_kept { @own_draft = @draft } else { start_afresh() }
 }
 
 fn finish(opened: Draft, its_clues: [Clue]) {
@@ -236,16 +228,17 @@ fn finish(opened: Draft, its_clues: [Clue]) {
 }
 
 // Once another tab has changed this puzzle's marks, undoing here could erase its work.
-pub fn catch_up() {
-  if @draft == @own_draft { return }
+task catch_up {
+  run while @draft != @own_draft
+
   start_afresh()
-  @own_draft = @draft
 }
 
 fn start_afresh() {
   shut()
   @history.clear()
   @revealed.clear()
+  @own_draft = @draft
 }
 
 // Every change to the marks comes here, since what was being shown no longer applies.

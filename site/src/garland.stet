@@ -4,6 +4,7 @@ import widgets/tabs
 import ./game
 import ./ornament_picture { draw_miniature, picture_height, picture_width }
 import ./ornaments { Ornament }
+import ./saves
 import ./screen
 
 pub view Garland() {
@@ -16,7 +17,7 @@ pub view Garland() {
     on.select={game.choose(value)}
   >
     view label(ornament) {
-      hung = game.shelf.hung(ornament)
+      hung = saves.shelf.hung(ornament)
       <canvas
         key={hung?.written() else ""}
         class.unfinished={hung is none}
@@ -41,5 +42,5 @@ fn keep_drawn(canvas: HTMLCanvasElement, ornament: Ornament) {
 }
 
 fn draw(canvas: HTMLCanvasElement, ornament: Ornament) {
-  draw_miniature(canvas, ornament, game.shelf.hung(ornament))
+  draw_miniature(canvas, ornament, saves.shelf.hung(ornament))
 }

@@ -75,17 +75,19 @@ pub fn Shelf.visit(edit self, id: PuzzleId) {
   @books.get_or_insert(id.ornament.name, Book {}).visited = id.number
 }
 
-// `seen` is what the player was looking at. Another tab may have saved since, unheard.
-pub fn Shelf.keep_marks(edit self, id: PuzzleId, seen: Str, marks: Str) {
+// `seen` is what the player was looking at. Returns false if another tab has changed that since.
+pub fn Shelf.keep_marks(edit self, id: PuzzleId, seen: Str, marks: Str) -> ignorable Bool {
   // Marks that the player hasn't seen are never replaced, and those that they have always are.
   spec found = (old self).attempt(id)
+  claim result == (found.marks == seen)
   claim @attempt(id) == if found.marks == seen { Attempt { ..found, marks } } else { found }
   claim every other: PuzzleId { other == id or @attempt(other) == (old self).attempt(other) }
   claim every other: Ornament { @hung(other) == (old self).hung(other) }
 
-  if @attempt(id).marks != seen { return }
+  if @attempt(id).marks != seen { return false }
   edit book = @books.get_or_insert(id.ornament.name, Book {})
   book.attempts.get_or_insert(id.number, Attempt {}).marks = marks
+  true
 }
 
 // Marks have been fanned open on the puzzle that has these clues. They finish it if they're right.
