@@ -14,6 +14,6 @@ limits site
   only site/src/game may use site/src/saves.change
 
   // Only the book brings a puzzle up open.
-  only site/src/book may use site/src/game.admire
+  only site/src/book may use site/src/game.look_at
 
 ui site/

@@ -48,7 +48,7 @@ fn advance(seconds: F64) {
     @cheer = 0.0
   } else {
     @current.advance(seconds, game.is_open)
-    is_cheering = game.is_finished and not game.is_admiring and @fan > 0.6
+    is_cheering = game.is_finished and not game.is_looking and @fan > 0.6
     @cheer = if is_cheering { min(@cheer + seconds, confetti_seconds) } else { 0.0 }
   }
 }

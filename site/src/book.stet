@@ -60,7 +60,7 @@ view Book(on.close) {
 
   fn pick(entry: Entry) {
     if entry.glue is none { return turn_to(entry.number) }
-    game.admire(PuzzleId { ornament: game.ornament, number: entry.number })
+    game.look_at(PuzzleId { ornament: game.ornament, number: entry.number })
   }
 
   <dialog.Dialog class="book" aria-label="{game.ornament.title} book" on.close={on.close()}>

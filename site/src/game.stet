@@ -17,7 +17,6 @@ fn draft_of(shelf: Shelf, id: PuzzleId) -> Draft { Draft { id, marks: shelf.atte
 
 // `router.fragment` would decode it, and so accept links that aren't exact.
 live link = Text(router.url.cut('#').1 else "")
-pub var is_link_bad = false
 
 // This is the tab's own, and no save changes it.
 pub var shown = parse_link(@link) else saves.shelf.latest_puzzle()
@@ -38,14 +37,19 @@ var stroke: Stroke? = none
 pub live gesture = @stroke?.gesture
 live is_marking = @gesture is some(:press | :drag)
 
-// The glue that finished this puzzle, while it's open from the book. The marks may have changed
-// since, so it's shown in their place, and is never saved.
-var admired: Stack? = none
-pub live is_admiring = @admired is not none
+// A look is open on the glue that finished the puzzle. The marks may have changed since, so that
+// glue is shown in their place, and is never saved.
+type Pose = shut | open | look(glue: Stack)
 
-pub live marked = match @stroke {
-  some(stroke) if not @is_open => stroke.applied_to(@settled)
-  else => @admired else @settled
+var pose = Pose.shut
+pub live is_open = @pose != :shut
+pub live is_looking = @pose is :look(_)
+
+// The stack that's on show.
+pub live marked = match @pose {
+  :shut => @stroke?.applied_to(@settled) else @settled
+  :open => @settled
+  :look(glue) => glue
 }
 
 // The draft as this tab last left it, which the undo steps, the hint and the faults belong to.
@@ -58,14 +62,19 @@ pub live has_marks = @settled != @puzzle.blank()
 
 pub var tool = Tool.glue
 
-// Where the player last tried to put glue above or below glue.
-pub var refused: Spot? = none
+// The page's answer to what the player last did. A refusal is of glue above or below glue.
+type Remark = hint(Hint) | refusal(Spot) | bad_link
+
+var remark: Remark? = none
+pub live refused = if @remark is some(:refusal(spot)) { some(spot) } else { none }
+pub live is_link_bad = @remark is some(:bad_link)
 
 // A stroke only hides the hint at first, since it may yet turn out to be a hold.
-var offered: Hint? = none
-pub live hint = if @is_marking { none } else { @offered }
-
-pub var is_open = false
+pub live hint = if @remark is some(:hint(offered)) and not @is_marking {
+  some(offered)
+} else {
+  none
+}
 
 live current_faults = faults(@marked, @clues)
 pub live is_finished = @is_open and @current_faults.is_empty()
@@ -79,11 +88,12 @@ pub live flawed = one_per_pocket(@current_faults.filter(fault => @revealed.has(f
 tested claim if @hint is some(shown) { shown == hint_for(@puzzle, @marked) }
 
 tested claim if @is_open {
-  @flawed == one_per_pocket(faults(@admired else @settled, @puzzle.clues))
+  @flawed
+    == one_per_pocket(faults(if @pose is :look(glue) { glue } else { @settled }, @puzzle.clues))
 }
 
-// Only a finished puzzle is admired, and it's open with the right glue.
-tested claim if @is_admiring { @is_finished and saves.shelf.is_finished(@shown) }
+// A look is only ever at a finished puzzle, and it's open with the right glue.
+tested claim if @is_looking { @is_finished and saves.shelf.is_finished(@shown) }
 
 // The address and the table only differ after Back, Forward or a pasted link.
 task follow_address {
@@ -97,7 +107,7 @@ fn open_link() {
   linked = parse_link(@link)
   bring_up(saves.read(it => linked else it.latest_puzzle()))
   if linked is none {
-    @is_link_bad = @link != ""
+    if @link != "" { @remark = :bad_link }
     router.replace("#{@shown.link()}")
   }
 }
@@ -119,7 +129,7 @@ pub fn go_to(id: PuzzleId) {
 }
 
 // Brings a finished puzzle up with its ornament open, just to look at.
-pub fn admire(id: PuzzleId) {
+pub fn look_at(id: PuzzleId) {
   // All that a look adds to the save is its visit, which changes no marks and nothing that hangs.
   // Like any save, it also carries earlier work that was waiting for room.
   claim never uses Shelf.finish except [saves.take_newer_save]
@@ -127,8 +137,7 @@ pub fn admire(id: PuzzleId) {
   claim never uses Shelf.take_in except [saves.take_newer_save]
 
   go_to(id)
-  @admired = saves.shelf.finished_glue(id)
-  @is_open = @is_admiring
+  if saves.shelf.finished_glue(id) is some(glue) { set_pose(:look(glue)) }
 }
 
 fn bring_up(id: PuzzleId) {
@@ -139,14 +148,13 @@ fn bring_up(id: PuzzleId) {
 }
 
 pub fn open() {
-  shut()
+  set_pose(:open)
   @revealed = @current_faults
-  @is_open = true
   if @is_finished { finish(@draft, @clues) }
 }
 
 pub fn toggle_open() {
-  if @is_open { shut() } else { open() }
+  if @is_open { set_pose(:shut) } else { open() }
 }
 
 // Asking once shows a hint, and asking again carries it out.
@@ -158,8 +166,8 @@ pub fn ask_for_hint() {
       if marks.put(spot, :blank) { settle(marks) }
     }
     some(:all_found) | none => {
-      shut()
-      @offered = hint_for(@puzzle, @settled)
+      set_pose(:shut)
+      @remark = :hint(hint_for(@puzzle, @settled))
     }
   }
 }
@@ -177,7 +185,7 @@ pub fn linger() {
 }
 
 pub fn drop_stroke() {
-  if @is_marking { @offered = none }
+  if @is_marking and @remark is some(:hint(_)) { @remark = none }
   @stroke = none
 }
 
@@ -186,9 +194,9 @@ pub fn end_stroke() {
   if ended.gesture == :hold { return }
 
   // The spots have moved in an open stack, so a press there only shuts it.
-  if @is_open { return shut() }
+  if @is_open { return set_pose(:shut) }
   settle(ended.applied_to(@settled))
-  if ended.is_refused_by(@settled) { @refused = ended.start }
+  if ended.is_refused_by(@settled) { @remark = :refusal(ended.start) }
 }
 
 // The player agreed to lose the marks that they saw, and not any that have been saved since.
@@ -212,7 +220,7 @@ fn settle(marks: Stack) {
 }
 
 fn save_marks(marks: Stack) {
-  shut()
+  set_pose(:shut)
   seen = copy @draft
   is_kept = saves.change(
     it => it.keep_marks(seen.id, seen.marks, marks.written()),
@@ -235,18 +243,15 @@ task catch_up {
 }
 
 fn start_afresh() {
-  shut()
+  set_pose(:shut)
   @history.clear()
   @revealed.clear()
   @own_draft = @draft
 }
 
-// Every change to the marks comes here, since what was being shown no longer applies.
-fn shut() {
+// A stroke and a remark are about the stack as it was, so they go even if the pose is the same.
+fn set_pose(pose: Pose) {
+  @pose = pose
   @stroke = none
-  @refused = none
-  @offered = none
-  @is_link_bad = false
-  @admired = none
-  @is_open = false
+  @remark = none
 }

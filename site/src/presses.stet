@@ -39,13 +39,13 @@ expect Press { x: 18.0, y: -24.0, time: 500.0 }.repeats(Press {})
 expect not Press { x: 18.0, y: -25.0 }.repeats(Press {})
 expect not Press { time: 501.0 }.repeats(Press {})
 
-data Scene { has_dialog: Bool, is_finished: Bool, is_admiring: Bool }
+data Scene { has_dialog: Bool, is_finished: Bool, is_looking: Bool }
 
 fn current_scene() -> Scene {
   Scene {
     has_dialog: page.exists("dialog[open]"),
     is_finished: game.is_finished,
-    is_admiring: game.is_admiring,
+    is_looking: game.is_looking,
   }
 }
 
@@ -53,7 +53,7 @@ fn current_scene() -> Scene {
 fn Scene.has_turned_since(self, before: Scene) -> Bool {
   (before.has_dialog and not @has_dialog)
     or (@is_finished and not before.is_finished)
-    or (before.is_admiring and not @is_admiring)
+    or (before.is_looking and not @is_looking)
 }
 
 // The player's latest input, unless it was a key, and the scene that it found.

@@ -52,9 +52,9 @@ task show_off {
 var pointers = gestures.Pointers.new()
 
 // Otherwise a hand that was pulling one puzzle would go on to open the next, and one that was
-// spinning an admired ornament as it shut would fan it open again, and hang it.
+// spinning the ornament as a look ended would fan it open again, and hang it.
 task drop_pull {
-  restart on game.visits, game.is_admiring
+  restart on game.visits, game.is_looking
 
   @pointers = gestures.Pointers.new()
   animation.lose_hold()

@@ -1,4 +1,4 @@
-// Opening a finished ornament straight from the book.
+// Looks, which open a finished ornament straight from the book.
 import test_tabs { TestColor, becomes_true, css, role, wait }
 import ./playing {
   Player, first_answer, no_marks, one_slip, pause, pineapple, second_answer, third_answer,
@@ -133,7 +133,7 @@ test "a look is a visit like any other, and no other route opens a finished puzz
   expect_shut(player, 1, first_answer)
 }
 
-test "the garland and Go to No. bring the puzzle that was being admired up shut" {
+test "the garland and Go to No. bring the puzzle that was being looked at up shut" {
   set_time_limit(120s)
   player = with_two_finished()
   player.pick("No. 1, finished")
