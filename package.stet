@@ -10,10 +10,14 @@ limits site
   only site/src/setter may use site/src/puzzle.Puzzle.from_clues
   only site/src/puzzle, site/src/hints may use site/src/solver.deduce, site/src/solver.follow
 
-  // Only the game changes the books.
+  // Only the game changes the shelf.
   only site/src/game may use site/src/saves.change
 
+  // Only these show the shelf. Any other file has to use `saves.read`, and so can't miss a save.
+  only site/src/game, site/src/book, site/src/garland may use site/src/saves.shelf
+
   // Only the book brings a puzzle up open.
-  only site/src/book may use site/src/game.look_at
+  only site/src/book may use site/src/navigation.look_at
+  only site/src/navigation may use site/src/game.bring_up, site/src/game.start_look
 
 ui site/

@@ -4,6 +4,7 @@ import icons { Icon }
 import widgets/dialog
 import ./game
 import ./links { Number, PuzzleId, last_number, parse_number }
+import ./navigation
 import ./ornament_picture { draw_miniature }
 import ./ornaments { Ornament }
 import ./saves
@@ -12,22 +13,10 @@ import ./shelf { Entry }
 import ./stack { Stack }
 
 pub view BookButton() {
-  var is_open = false
-
-  // It shuts when a puzzle comes up, whether from the book itself or by the address.
-  task shut_on_moving {
-    restart on game.visits
-
-    @is_open = false
-  }
-
-  fn open() {
-    saves.refresh()
-    @is_open = true
-  }
-
-  <button class="ghost" on.click={open()}><Icon name={icons.book_open}/>"Book"</button>
-  if @is_open { <Book on.close={@is_open = false}/> }
+  <button class="ghost" on.click={navigation.open_book()}>
+    <Icon name={icons.book_open}/>"Book"
+  </button>
+  if navigation.is_book_open { <Book on.close={navigation.close_book()}/> }
 }
 
 view Book(on.close) {
@@ -56,11 +45,13 @@ view Book(on.close) {
     }
   }
 
-  fn turn_to(number: Number) { game.go_to(PuzzleId { ornament: game.ornament, number }) }
+  fn turn_to(number: Number) {
+    navigation.go_to(PuzzleId { ornament: game.ornament, number })
+  }
 
   fn pick(entry: Entry) {
     if entry.glue is none { return turn_to(entry.number) }
-    game.look_at(PuzzleId { ornament: game.ornament, number: entry.number })
+    navigation.look_at(PuzzleId { ornament: game.ornament, number: entry.number })
   }
 
   <dialog.Dialog class="book" aria-label="{game.ornament.title} book" on.close={on.close()}>

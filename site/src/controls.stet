@@ -7,6 +7,7 @@ import widgets/shortcuts { Command }
 import widgets/toasts
 import ./animation
 import ./game
+import ./navigation
 import ./presses
 import ./strokes { Tool }
 
@@ -66,7 +67,7 @@ action copy_link() {
 
 fn move_on() {
   presses.guard_latest()
-  if game.next_ornament is some(next) { game.choose(next) } else { game.next_puzzle() }
+  if game.next_ornament is some(next) { navigation.choose(next) } else { navigation.next_puzzle() }
 }
 
 pub view Toolbar() {
@@ -88,7 +89,7 @@ pub view Toolbar() {
     <IconButton label="Clear the marks" disabled={not game.has_marks} on.click={clear_marks()}>
       <Icon name={icons.eraser}/>
     </IconButton>
-    <IconButton label="New puzzle" on.click={game.next_puzzle()}>
+    <IconButton label="New puzzle" on.click={navigation.next_puzzle()}>
       <Icon name={icons.shuffle}/>
     </IconButton>
   </div>

@@ -1,9 +1,8 @@
 // The puzzle that's on the table, and what the player has done to it.
-import router
 import extra/undo { History }
 import ./clues { Clue, Fault, faults, one_per_pocket }
 import ./hints { Hint, hint_for }
-import ./links { PuzzleId, parse_link }
+import ./links { PuzzleId }
 import ./ornaments { Ornament }
 import ./saves
 import ./shelf { Shelf, read_stack }
@@ -15,11 +14,8 @@ pub data Draft { id: PuzzleId, marks: Text }
 
 fn draft_of(shelf: Shelf, id: PuzzleId) -> Draft { Draft { id, marks: shelf.attempt(id).marks } }
 
-// `router.fragment` would decode it, and so accept links that aren't exact.
-live link = Text(router.url.cut('#').1 else "")
-
-// This is the tab's own, and no save changes it.
-pub var shown = parse_link(@link) else saves.shelf.latest_puzzle()
+// This is the tab's own, and no save changes it. The address replaces it before anything is drawn.
+pub var shown = PuzzleId { ornament: :pineapple, number: 1 }
 pub live ornament = @shown.ornament
 pub live number = @shown.number
 pub live next_ornament = Ornament.all.first_where(it => saves.shelf.hung(it) is none)
@@ -95,57 +91,23 @@ tested claim if @is_open {
 // A look is only ever at a finished puzzle, and it's open with the right glue.
 tested claim if @is_looking { @is_finished and saves.shelf.is_finished(@shown) }
 
-// The address and the table only differ after Back, Forward or a pasted link.
-task follow_address {
-  loop {
-    open_link()
-    await until @link != @shown.link()
-  }
-}
-
-fn open_link() {
-  linked = parse_link(@link)
-  bring_up(saves.read(it => linked else it.latest_puzzle()))
-  if linked is none {
-    if @link != "" { @remark = :bad_link }
-    router.replace("#{@shown.link()}")
-  }
-}
-
 // A finished puzzle's marks may have changed since, so their glue has to be right too.
 pub fn has_unfinished_marks() -> Bool {
   @has_marks and not (saves.shelf.is_finished(@shown) and faults(@settled, @clues).is_empty())
 }
 
-pub fn choose(chosen: Ornament) {
-  if chosen != @ornament { go_to(saves.read(it => it.last_visited(chosen))) }
-}
-
-pub fn next_puzzle() { go_to(saves.read(it => it.next_fresh(@shown))) }
-
-pub fn go_to(id: PuzzleId) {
-  if id != @shown { router.step("#{id.link()}") }
-  bring_up(id)
-}
-
-// Brings a finished puzzle up with its ornament open, just to look at.
-pub fn look_at(id: PuzzleId) {
-  // All that a look adds to the save is its visit, which changes no marks and nothing that hangs.
-  // Like any save, it also carries earlier work that was waiting for room.
-  claim never uses Shelf.finish except [saves.take_newer_save]
-  claim never uses Shelf.keep_marks except [saves.take_newer_save]
-  claim never uses Shelf.take_in except [saves.take_newer_save]
-
-  go_to(id)
-  if saves.shelf.finished_glue(id) is some(glue) { set_pose(:look(glue)) }
-}
-
-fn bring_up(id: PuzzleId) {
+pub fn bring_up(id: PuzzleId) {
   @shown = id
   @visits += 1
   saves.change(it => it.visit(id), is_quiet: true)
   start_afresh()
 }
+
+pub fn start_look() {
+  if saves.shelf.finished_glue(@shown) is some(glue) { set_pose(:look(glue)) }
+}
+
+pub fn report_bad_link() { @remark = :bad_link }
 
 pub fn open() {
   set_pose(:open)

@@ -2,6 +2,7 @@
 import browser
 import widgets/tabs
 import ./game
+import ./navigation
 import ./ornament_picture { draw_miniature, picture_height, picture_width }
 import ./ornaments { Ornament }
 import ./saves
@@ -14,7 +15,7 @@ pub view Garland() {
     aria-label="Ornaments"
     items={Ornament.all}
     selected={game.ornament}
-    on.select={game.choose(value)}
+    on.select={navigation.choose(value)}
   >
     view label(ornament) {
       hung = saves.shelf.hung(ornament)
