@@ -10,8 +10,9 @@ limits site
   only site/src/setter may use site/src/puzzle.Puzzle.from_clues
   only site/src/puzzle, site/src/hints may use site/src/solver.deduce, site/src/solver.follow
 
-  // Only the game changes the shelf.
+  // Only the game changes the shelf, and new marks only come from an edit.
   only site/src/game may use site/src/saves.change
+  only site/src/edits may use site/src/game.save_marks
 
   // Only these show the shelf. Any other file has to use `saves.read`, and so can't miss a save.
   only site/src/game, site/src/book, site/src/garland may use site/src/saves.shelf

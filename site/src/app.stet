@@ -5,6 +5,7 @@ import widgets/tooltips
 import ./board { Board }
 import ./book { BookButton }
 import ./controls { Actions, CopyLink, Toolbar, press_shortcut }
+import ./edits
 import ./game
 import ./garland { Garland }
 import ./help { Key }
@@ -13,7 +14,7 @@ import ./stage { Stage }
 import ./status { Status }
 
 // Undo doesn't outlast a reload, so no control may clear unfinished marks without a yes.
-claim before game.clear {
+claim before edits.clear {
   game.has_unfinished_marks returned false or dialog.confirm returned true
 }
 

@@ -3,12 +3,14 @@ import browser
 import ./animation
 import ./board_layout { Cursor, board_height, board_width, cursor_near }
 import ./board_picture { BoardScene }
+import ./edits
 import ./game
 import ./honeycomb { sheets_of, warped }
 import ./readout { Readout }
 import ./screen
 import ./stack { Spot }
 import ./strokes { Tool, is_within_slack }
+import ./stroking
 
 const hold_ms = 500
 
@@ -65,7 +67,7 @@ fn point(event: PointerEvent) -> Spot {
 fn press(event: PointerEvent) {
   if event.button is not 0 | 2 { return }
   @landing = event
-  game.begin_stroke(if event.button == 2 or event.ctrl { :cross } else { game.tool }, point(event))
+  stroking.begin(if event.button == 2 or event.ctrl { :cross } else { stroking.tool }, point(event))
   if not event.touch or game.is_open { return }
   due = event.time_stamp + F64(hold_ms)
   @holds_from[event.id] = due
@@ -81,7 +83,7 @@ action await_hold(due: F64) {
 
 // A busy page's timer can be late, so a move and a lift check the time for themselves too.
 fn notice_hold(now: F64) {
-  if @holds_from.get(@stroking_pointer) is some(due) and now >= due { game.linger() }
+  if @holds_from.get(@stroking_pointer) is some(due) and now >= due { stroking.linger() }
 }
 
 fn move(event: PointerEvent) {
@@ -89,8 +91,8 @@ fn move(event: PointerEvent) {
   if event.id != @stroking_pointer { return }
   notice_hold(event.time_stamp)
   (right, down) = (event.client_x - @landing.client_x, event.client_y - @landing.client_y)
-  game.extend_stroke(spot, event.touch and is_within_slack(right, down))
-  if game.gesture == :drag { _ = @holds_from.swap_remove(event.id) }
+  stroking.extend(spot, event.touch and is_within_slack(right, down))
+  if stroking.gesture == :drag { _ = @holds_from.swap_remove(event.id) }
 }
 
 fn lift(event: PointerEvent) {
@@ -99,13 +101,13 @@ fn lift(event: PointerEvent) {
   if event.id != @stroking_pointer { return }
 
   // A tap that wobbled leaves the cursor on the spot that it marks.
-  if event.touch and game.gesture == :press { _ = point(@landing) }
-  game.end_stroke()
+  if event.touch and stroking.gesture == :press { _ = point(@landing) }
+  edits.end_stroke()
 }
 
 fn cancel(event: PointerEvent) {
   _ = @holds_from.swap_remove(event.id)
-  game.drop_stroke()
+  edits.drop_stroke()
 }
 
 // Otherwise the browser would end a hold that slides up or down, and scroll the page.
@@ -122,9 +124,9 @@ fn press_key(event: KeyEvent) {
     "ArrowDown" => step(1, 0)
     "ArrowLeft" => step(0, -1)
     "ArrowRight" => step(0, 1)
-    " " | "Enter" => if not event.repeat { mark_cursor(game.tool) }
+    " " | "Enter" => if not event.repeat { mark_cursor(stroking.tool) }
     "x" | "X" => if not event.repeat { mark_cursor(:cross) }
-    "Escape" => game.drop_stroke()
+    "Escape" => edits.drop_stroke()
     else => return
   }
 
@@ -138,8 +140,8 @@ fn step(down: Int, right: Int) {
 
 fn mark_cursor(tool: Tool) {
   at = @cursor else return step(0, 0)
-  game.begin_stroke(tool, at.spot)
-  game.end_stroke()
+  stroking.begin(tool, at.spot)
+  edits.end_stroke()
 }
 
 pub view Board() {

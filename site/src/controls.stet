@@ -6,10 +6,12 @@ import widgets/dialog
 import widgets/shortcuts { Command }
 import widgets/toasts
 import ./animation
+import ./edits
 import ./game
 import ./navigation
 import ./presses
 import ./strokes { Tool }
+import ./stroking
 
 // Only an action that `repeats` goes on while its key is held. A held H would solve the puzzle.
 pub table Action | repeats: Bool {
@@ -36,9 +38,9 @@ pub fn press_shortcut(key: KeyEvent) {
   match chosen {
     :open => game.toggle_open()
     :spin => animation.nudge()
-    :hint => game.ask_for_hint()
-    :undo => game.step_back()
-    :redo => game.step_forward()
+    :hint => edits.ask_for_hint()
+    :undo => edits.undo()
+    :redo => edits.redo()
   }
 }
 
@@ -52,7 +54,7 @@ action clear_marks() {
     if not is_sure { return }
   }
 
-  game.clear(seen)
+  edits.clear(seen)
 }
 
 action copy_link() {
@@ -74,16 +76,16 @@ pub view Toolbar() {
   <div class="toolbar">
     <div class="segmented" role="group" aria-label="What a press marks">
       for tool in Tool.all {
-        <button aria-pressed={game.tool == tool} on.click={game.choose_tool(tool)}>
+        <button aria-pressed={stroking.tool == tool} on.click={stroking.choose_tool(tool)}>
           <Icon name={if tool == :glue { icons.droplet } else { icons.x }}/>
           {tool.label}
         </button>
       }
     </div>
-    <IconButton label="Undo" disabled={not game.can_undo} on.click={game.step_back()}>
+    <IconButton label="Undo" disabled={not edits.can_undo} on.click={edits.undo()}>
       <Icon name={icons.undo_2}/>
     </IconButton>
-    <IconButton label="Redo" disabled={not game.can_redo} on.click={game.step_forward()}>
+    <IconButton label="Redo" disabled={not edits.can_redo} on.click={edits.redo()}>
       <Icon name={icons.redo_2}/>
     </IconButton>
     <IconButton label="Clear the marks" disabled={not game.has_marks} on.click={clear_marks()}>
@@ -102,7 +104,7 @@ pub view CopyLink() {
 pub view Actions() {
   <div class="actions">
     if not game.is_finished {
-      <button on.click={game.ask_for_hint()}>
+      <button on.click={edits.ask_for_hint()}>
         <Icon name={icons.lightbulb}/>
         match game.hint {
           some(:step(_, _)) => "Mark it"

@@ -1,5 +1,5 @@
-// The puzzle that's on the table, and what the player has done to it.
-import extra/undo { History }
+// The puzzle that's on the table, and how it stands. Only this file sees the answer, or saves the
+// player's work. navigation.stet picks the puzzle, and edits.stet works out new marks.
 import ./clues { Clue, Fault, faults, one_per_pocket }
 import ./hints { Hint, hint_for }
 import ./links { PuzzleId }
@@ -7,12 +7,7 @@ import ./ornaments { Ornament }
 import ./saves
 import ./shelf { Shelf, read_stack }
 import ./stack { Spot, Stack }
-import ./strokes { Stroke, Tool }
-
-// What's on the table: which puzzle it is, and the marks that are saved for it.
-pub data Draft { id: PuzzleId, marks: Text }
-
-fn draft_of(shelf: Shelf, id: PuzzleId) -> Draft { Draft { id, marks: shelf.attempt(id).marks } }
+import ./stroking
 
 // This is the tab's own, and no save changes it. The address replaces it before anything is drawn.
 pub var shown = PuzzleId { ornament: :pineapple, number: 1 }
@@ -20,18 +15,31 @@ pub live ornament = @shown.ornament
 pub live number = @shown.number
 pub live next_ornament = Ornament.all.first_where(it => saves.shelf.hung(it) is none)
 
+live puzzle = @ornament.puzzle(@number)
+pub live clues = @puzzle.clues
+pub live blank = @puzzle.blank()
+
+// A puzzle, and the marks that are saved for it.
+pub data Draft { id: PuzzleId, marks: Text }
+
+pub fn draft_of(shelf: Shelf, id: PuzzleId) -> Draft {
+  Draft { id, marks: shelf.attempt(id).marks }
+}
+
+pub live draft = draft_of(saves.shelf, @shown)
+
+// The draft as this tab last left it, which Undo, the hint and the faults belong to.
+var own_draft = @draft
+
+// The player's marks, without any stroke that's under way.
+pub live settled = read_stack(@ornament, @draft.marks) else @blank
+pub live has_marks = @settled != @blank
+
 // How many times a puzzle has come up, even if it was the one on show.
 pub var visits = 0
 
-pub live draft = draft_of(saves.shelf, @shown)
-live puzzle = @ornament.puzzle(@number)
-pub live clues = @puzzle.clues
-
-// A stroke shows at once, but changes nothing until it ends, so it can always be dropped.
-live settled = read_stack(@ornament, @draft.marks) else @puzzle.blank()
-var stroke: Stroke? = none
-pub live gesture = @stroke?.gesture
-live is_marking = @gesture is some(:press | :drag)
+// That, and how many times another tab's marks have replaced the ones on show.
+pub var fresh_starts = 0
 
 // A look is open on the glue that finished the puzzle. The marks may have changed since, so that
 // glue is shown in their place, and is never saved.
@@ -43,20 +51,10 @@ pub live is_looking = @pose is :look(_)
 
 // The stack that's on show.
 pub live marked = match @pose {
-  :shut => @stroke?.applied_to(@settled) else @settled
+  :shut => stroking.stroke?.applied_to(@settled) else @settled
   :open => @settled
   :look(glue) => glue
 }
-
-// The draft as this tab last left it, which the undo steps, the hint and the faults belong to.
-var own_draft = @draft
-
-var history = History<Stack>.new()
-pub live can_undo = @history.can_undo()
-pub live can_redo = @history.can_redo()
-pub live has_marks = @settled != @puzzle.blank()
-
-pub var tool = Tool.glue
 
 // The page's answer to what the player last did. A refusal is of glue above or below glue.
 type Remark = hint(Hint) | refusal(Spot) | bad_link
@@ -66,13 +64,14 @@ pub live refused = if @remark is some(:refusal(spot)) { some(spot) } else { none
 pub live is_link_bad = @remark is some(:bad_link)
 
 // A stroke only hides the hint at first, since it may yet turn out to be a hold.
-pub live hint = if @remark is some(:hint(offered)) and not @is_marking {
-  some(offered)
-} else {
-  none
+pub live hint = match @remark {
+  some(:hint(offered)) if not stroking.is_marking => some(offered)
+  else => none
 }
 
 live current_faults = faults(@marked, @clues)
+
+// Whether the right glue is open now. The shelf says whether the puzzle has ever been finished.
 pub live is_finished = @is_open and @current_faults.is_empty()
 
 // Only opening the ornament reveals a fault, but it then stays in sight until it changes.
@@ -84,8 +83,8 @@ pub live flawed = one_per_pocket(@current_faults.filter(fault => @revealed.has(f
 tested claim if @hint is some(shown) { shown == hint_for(@puzzle, @marked) }
 
 tested claim if @is_open {
-  @flawed
-    == one_per_pocket(faults(if @pose is :look(glue) { glue } else { @settled }, @puzzle.clues))
+  glue = if @pose is :look(finished) { finished } else { @settled }
+  @flawed == one_per_pocket(faults(glue, @puzzle.clues))
 }
 
 // A look is only ever at a finished puzzle, and it's open with the right glue.
@@ -103,86 +102,8 @@ pub fn bring_up(id: PuzzleId) {
   start_afresh()
 }
 
-pub fn start_look() {
-  if saves.shelf.finished_glue(@shown) is some(glue) { set_pose(:look(glue)) }
-}
-
-pub fn report_bad_link() { @remark = :bad_link }
-
-pub fn open() {
-  set_pose(:open)
-  @revealed = @current_faults
-  if @is_finished { finish(@draft, @clues) }
-}
-
-pub fn toggle_open() {
-  if @is_open { set_pose(:shut) } else { open() }
-}
-
-// Asking once shows a hint, and asking again carries it out.
-pub fn ask_for_hint() {
-  match copy @hint {
-    some(:step(_, marks)) => settle(marks)
-    some(:mistake(spot)) => {
-      var marks = copy @settled
-      if marks.put(spot, :blank) { settle(marks) }
-    }
-    some(:all_found) | none => {
-      set_pose(:shut)
-      @remark = :hint(hint_for(@puzzle, @settled))
-    }
-  }
-}
-
-pub fn choose_tool(chosen: Tool) { @tool = chosen }
-
-pub fn begin_stroke(with_tool: Tool, start: Spot) { @stroke = Stroke(with_tool, start) }
-
-pub fn extend_stroke(spot: Spot, is_wobble: Bool) {
-  if edit @stroke is some(stroke) { stroke.reach(spot, is_wobble: is_wobble) }
-}
-
-pub fn linger() {
-  if edit @stroke is some(stroke) { stroke.linger() }
-}
-
-pub fn drop_stroke() {
-  if @is_marking and @remark is some(:hint(_)) { @remark = none }
-  @stroke = none
-}
-
-pub fn end_stroke() {
-  ended = @stroke.take() else return
-  if ended.gesture == :hold { return }
-
-  // The spots have moved in an open stack, so a press there only shuts it.
-  if @is_open { return set_pose(:shut) }
-  settle(ended.applied_to(@settled))
-  if ended.is_refused_by(@settled) { @remark = :refusal(ended.start) }
-}
-
-// The player agreed to lose the marks that they saw, and not any that have been saved since.
-pub fn clear(seen: Draft) {
-  if saves.read(it => draft_of(it, @shown)) == seen { settle(@puzzle.blank()) }
-}
-
-pub fn step_back() {
-  var marks = copy @settled
-  if @history.undo(edit marks) { save_marks(marks) }
-}
-
-pub fn step_forward() {
-  var marks = copy @settled
-  if @history.redo(edit marks) { save_marks(marks) }
-}
-
-fn settle(marks: Stack) {
-  if marks != @settled { @history.record(@settled) }
-  save_marks(marks)
-}
-
-fn save_marks(marks: Stack) {
-  set_pose(:shut)
+pub fn save_marks(marks: Stack) {
+  shut()
   seen = copy @draft
   is_kept = saves.change(
     it => it.keep_marks(seen.id, seen.marks, marks.written()),
@@ -193,11 +114,7 @@ fn save_marks(marks: Stack) {
   if is_kept { @own_draft = @draft } else { start_afresh() }
 }
 
-fn finish(opened: Draft, its_clues: [Clue]) {
-  saves.change(it => it.finish(opened.id, opened.marks, its_clues))
-}
-
-// Once another tab has changed this puzzle's marks, undoing here could erase its work.
+// However this tab learns that another has changed these marks, it starts again from the new ones.
 task catch_up {
   run while @draft != @own_draft
 
@@ -205,15 +122,48 @@ task catch_up {
 }
 
 fn start_afresh() {
-  set_pose(:shut)
-  @history.clear()
+  shut()
   @revealed.clear()
   @own_draft = @draft
+  @fresh_starts += 1
+}
+
+pub fn shut() { set_pose(:shut) }
+
+pub fn open() {
+  set_pose(:open)
+  @revealed = @current_faults
+  if @is_finished { finish(@draft, @clues) }
+}
+
+fn finish(opened: Draft, its_clues: [Clue]) {
+  saves.change(it => it.finish(opened.id, opened.marks, its_clues))
+}
+
+pub fn toggle_open() {
+  if @is_open { shut() } else { open() }
+}
+
+pub fn start_look() {
+  if saves.shelf.finished_glue(@shown) is some(glue) { set_pose(:look(glue)) }
 }
 
 // A stroke and a remark are about the stack as it was, so they go even if the pose is the same.
 fn set_pose(pose: Pose) {
   @pose = pose
-  @stroke = none
   @remark = none
+  stroking.stop()
 }
+
+pub fn offer_hint() {
+  shut()
+  @remark = :hint(hint_for(@puzzle, @settled))
+}
+
+pub fn withdraw_hint() {
+  if @remark is some(:hint(_)) { @remark = none }
+}
+
+pub fn report_refusal(spot: Spot) { @remark = :refusal(spot) }
+
+pub fn report_bad_link() { @remark = :bad_link }
