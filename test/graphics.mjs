@@ -10,6 +10,9 @@ const acceleratedCanvases = [
   "--enable-gpu-rasterization", "--disable-gpu-process-crash-limit",
 ]
 
+// With multisampling, a busy Chromium now and then smooths the very same drawing's edges differently.
+const repeatableEdges = ["--msaa_is_slow=1", "--msaa_is_slow_2=1"]
+
 // A fingerprint of each canvas, or "blank". It reads a copy, since a canvas whose own pixels are
 // read is moved off the graphics process.
 function pictures(tab) {
@@ -43,7 +46,7 @@ async function expectPicturesBack(tab, send, count) {
 }
 
 // It finds the canvases for itself, on the table and in each dialog that has any.
-await withTab(acceleratedCanvases, async (tab, send) => {
+await withTab([...acceleratedCanvases, ...repeatableEdges], async (tab, send) => {
   await tab.send("Emulation.setEmulatedMedia", {
     features: [{ name: "prefers-reduced-motion", value: "reduce" }],
   })
