@@ -15,7 +15,7 @@ limits site
   only site/src/edits may use site/src/game.save_marks
 
   // Only these show the shelf. Any other file has to use `saves.read`, and so can't miss a save.
-  only site/src/game, site/src/book, site/src/garland may use site/src/saves.shelf
+  only site/src/game, site/src/book, site/src/garland may use site/src/saves.stet except site/src/saves.read, site/src/saves.refresh
 
   // Only the book brings a puzzle up open.
   only site/src/book may use site/src/navigation.look_at

@@ -6,8 +6,8 @@ import ./board_picture { BoardScene }
 import ./edits
 import ./game
 import ./honeycomb { sheets_of, warped }
+import ./painter { painter }
 import ./readout { Readout }
-import ./screen
 import ./stack { Spot }
 import ./strokes { Tool, is_within_slack }
 import ./stroking
@@ -43,19 +43,6 @@ live scene = BoardScene {
   cursor: @lit,
   refused: game.refused,
   hint: game.hint,
-}
-
-// How often the canvas has been resized, or has come back blank after the graphics restarted.
-var wipes = 0
-
-fn keep_drawn(canvas: HTMLCanvasElement) {
-  ResizeObserver(_ => @wipes += 1).observe(canvas)
-  canvas.on_contextrestored(_ => @wipes += 1)
-  loop {
-    drawn = (@scene, @wipes, screen.pixel_ratio)
-    @scene.draw(canvas)
-    await until (@scene, @wipes, screen.pixel_ratio) != drawn
-  }
 }
 
 fn point(event: PointerEvent) -> Spot {
@@ -145,6 +132,8 @@ fn mark_cursor(tool: Tool) {
 }
 
 pub view Board() {
+  live picture = painter(@scene, BoardScene.draw)
+
   <canvas
     id="board"
     tabindex="0"
@@ -153,7 +142,7 @@ pub view Board() {
     style.--shape={board_width(game.marked) / board_height(game.marked)}
     on.mount={
       keep_holds(element)
-      await keep_drawn(element)
+      @picture.attach(element)
     }
     on.pointerdown={press(event)}
     on.pointermove={move(event)}

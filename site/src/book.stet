@@ -5,10 +5,10 @@ import widgets/dialog
 import ./game
 import ./links { Number, PuzzleId, last_number, parse_number }
 import ./navigation
-import ./ornament_picture { draw_miniature }
+import ./ornament_picture { MiniatureScene }
 import ./ornaments { Ornament }
+import ./painter { painter }
 import ./saves
-import ./screen
 import ./shelf { Entry }
 import ./stack { Stack }
 
@@ -122,30 +122,8 @@ view GoTo(on.go: Number) {
 }
 
 // Drawing a screenful of pictures at once would hold the book up, so they take a frame each.
-var last_frame_taken = 0.0
-
-fn take_frame() {
-  loop {
-    frame = await Window.next_frame()
-    if replace(edit @last_frame_taken, frame) != frame { return }
-  }
-}
-
 view Picture(ornament: Ornament, glue: Stack) {
-  var width = 0
-  var restorations = 0
+  live picture = painter(MiniatureScene { ornament, glue }, MiniatureScene.draw, takes_turns: true)
 
-  fn keep_drawn(canvas: HTMLCanvasElement) {
-    @width = canvas.client_width
-    ResizeObserver(_ => @width = canvas.client_width).observe(canvas)
-    canvas.on_contextrestored(_ => @restorations += 1)
-    loop {
-      await take_frame()
-      drawn = (@width, @restorations, screen.pixel_ratio)
-      draw_miniature(canvas, ornament, glue)
-      await until (@width, @restorations, screen.pixel_ratio) != drawn
-    }
-  }
-
-  <canvas aria-hidden="true" on.mount={await keep_drawn(element)}></canvas>
+  <canvas aria-hidden="true" on.mount={@picture.attach(element)}></canvas>
 }

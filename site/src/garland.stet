@@ -3,10 +3,11 @@ import browser
 import widgets/tabs
 import ./game
 import ./navigation
-import ./ornament_picture { draw_miniature, picture_height, picture_width }
+import ./ornament_picture { MiniatureScene, picture_height, picture_width }
 import ./ornaments { Ornament }
+import ./painter { painter }
 import ./saves
-import ./screen
+import ./stack { Stack }
 
 pub view Garland() {
   <tabs.Tabs
@@ -19,12 +20,7 @@ pub view Garland() {
   >
     view label(ornament) {
       hung = saves.shelf.hung(ornament)
-      <canvas
-        key={hung?.written() else ""}
-        class.unfinished={hung is none}
-        style.aspect-ratio="{picture_width} / {picture_height}"
-        on.mount={await keep_drawn(element, ornament)}
-      ></canvas>
+      <Picture ornament={ornament} hung={hung}/>
       <span>
         {ornament.title}
         if hung is not none { <span class="sr-only">", finished"</span> }
@@ -33,15 +29,12 @@ pub view Garland() {
   </tabs.Tabs>
 }
 
-fn keep_drawn(canvas: HTMLCanvasElement, ornament: Ornament) {
-  ResizeObserver(_ => draw(canvas, ornament)).observe(canvas)
-  canvas.on_contextrestored(_ => draw(canvas, ornament))
-  loop {
-    await screen.next_pixel_ratio()
-    draw(canvas, ornament)
-  }
-}
+view Picture(ornament: Ornament, hung: Stack?) {
+  live picture = painter(MiniatureScene { ornament, glue: hung }, MiniatureScene.draw)
 
-fn draw(canvas: HTMLCanvasElement, ornament: Ornament) {
-  draw_miniature(canvas, ornament, saves.shelf.hung(ornament))
+  <canvas
+    class.unfinished={hung is none}
+    style.aspect-ratio="{picture_width} / {picture_height}"
+    on.mount={@picture.attach(element)}
+  ></canvas>
 }

@@ -7,7 +7,7 @@ import ./board_picture { BoardScene }
 import ./clues { Clue }
 import ./controls { commands }
 import ./honeycomb { sheets_of }
-import ./screen
+import ./painter { painter }
 import ./stack { Spot, Stack }
 
 const example = Stack.parse("..o..o o...o. .o.o..") else panic("the example is a stack")
@@ -32,6 +32,8 @@ pub view Key() {
 }
 
 view Help(on.close) {
+  live picture = painter(example_scene(), BoardScene.draw)
+
   <dialog.Dialog class="help" aria-label="The rules" on.close={on.close()}>
     <h2 tabindex="-1" autofocus>"How the paper works"</h2>
     <p>
@@ -42,7 +44,7 @@ view Help(on.close) {
       role="img"
       aria-label="A pocket that's 4 cells long, with 2 pockets above it and 3 below"
       style.aspect-ratio="{board_width(example)} / {board_height(example)}"
-      on.mount={await keep_drawn(element)}
+      on.mount={@picture.attach(element)}
     ></canvas>
     <ul>
       <li>
@@ -88,15 +90,6 @@ view Help(on.close) {
     </details>
     <footer><button class="primary" on.click={on.close()}>"Got it"</button></footer>
   </dialog.Dialog>
-}
-
-fn keep_drawn(canvas: HTMLCanvasElement) {
-  ResizeObserver(_ => example_scene().draw(canvas)).observe(canvas)
-  canvas.on_contextrestored(_ => example_scene().draw(canvas))
-  loop {
-    await screen.next_pixel_ratio()
-    example_scene().draw(canvas)
-  }
 }
 
 fn example_scene() -> BoardScene {

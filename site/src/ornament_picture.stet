@@ -3,6 +3,7 @@ import browser
 import colors { Color }
 import math { pi, tau }
 import ./clues { Fault, flaw_at }
+import ./confetti { draw_confetti }
 import ./drawing { Pen, Point, fill, fresh_pen, path_through, stroke }
 import ./honeycomb { blend, sheets_of }
 import ./inks { flaw_color, hex, mix, multiply, paper }
@@ -27,16 +28,12 @@ pub data OrnamentScene {
   flawed: List<Fault> = [],
   fan: F64 = 1.0,
   turn: F64 = 0.0,
+  cheer: F64 = 0.0,  // How many seconds the confetti has been falling for.
 }
 
-// A still picture, which is open if there's `glue` to make it from, and otherwise folded.
-pub fn draw_miniature(canvas: HTMLCanvasElement, ornament: Ornament, glue: Stack?) {
+pub fn OrnamentScene.draw(self, canvas: HTMLCanvasElement) {
   pen = fresh_pen(canvas, picture_width, picture_height) else return
-  ring = ring_of(sheets_of(glue else Stack(ornament.gaps, ornament.cells), 1.0))
-  OrnamentScene { ornament, ring, fan: if glue is none { 0.0 } else { 1.0 } }.draw(pen)
-}
-
-pub fn OrnamentScene.draw(self, pen: Pen) {
+  draw_confetti(pen, Point { x: picture_width / 2.0, y: 260.0 }, @cheer)
   pen.save()
   pen.translate(picture_width / 2.0, outline_of(@ornament).headroom)
   if @fan < 1.0 { @draw_promise(pen) }
@@ -44,6 +41,15 @@ pub fn OrnamentScene.draw(self, pen: Pen) {
   @draw_body(pen)
   draw_in_front(pen, @ornament)
   pen.restore()
+}
+
+// A still picture, which is open if there's `glue` to make it from, and otherwise folded.
+pub data MiniatureScene { ornament: Ornament, glue: Stack? }
+
+pub fn MiniatureScene.draw(self, canvas: HTMLCanvasElement) {
+  ring = ring_of(sheets_of(@glue else Stack(@ornament.gaps, @ornament.cells), 1.0))
+  fan = if @glue is none { 0.0 } else { 1.0 }
+  OrnamentScene { ornament: @ornament, ring, fan }.draw(canvas)
 }
 
 fn OrnamentScene.draw_body(self, pen: Pen) {

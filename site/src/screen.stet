@@ -9,8 +9,3 @@ task follow {
     @pixel_ratio = window.device_pixel_ratio
   }
 }
-
-pub fn next_pixel_ratio() {
-  before = @pixel_ratio
-  await until @pixel_ratio != before
-}

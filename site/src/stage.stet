@@ -2,13 +2,11 @@
 import browser
 import extra/gestures
 import ./animation
-import ./confetti { draw_confetti }
-import ./drawing { Point, fresh_pen }
 import ./game
 import ./honeycomb { sheets_of, warped }
 import ./ornament_picture { OrnamentScene, picture_height, picture_width }
+import ./painter { painter }
 import ./ring { ring_of }
-import ./screen
 
 live stretched = sheets_of(game.marked, 1.0)
 live shown_ring = ring_of(warped(@stretched, game.flawed, animation.severity))
@@ -19,25 +17,7 @@ live scene = OrnamentScene {
   flawed: game.flawed,
   fan: animation.fan,
   turn: animation.turn,
-}
-
-// How often the canvas has been resized, or has come back blank after the graphics restarted.
-var wipes = 0
-
-fn keep_drawn(canvas: HTMLCanvasElement) {
-  ResizeObserver(_ => @wipes += 1).observe(canvas)
-  canvas.on_contextrestored(_ => @wipes += 1)
-  loop {
-    drawn = (@scene, animation.cheer, @wipes, screen.pixel_ratio)
-    draw(canvas)
-    await until (@scene, animation.cheer, @wipes, screen.pixel_ratio) != drawn
-  }
-}
-
-fn draw(canvas: HTMLCanvasElement) {
-  pen = fresh_pen(canvas, picture_width, picture_height) else return
-  draw_confetti(pen, Point { x: picture_width / 2.0, y: 260.0 }, animation.cheer)
-  @scene.draw(pen)
+  cheer: animation.cheer,
 }
 
 // On a phone the stage is below the board, where its best moment would be missed.
@@ -70,6 +50,7 @@ fn cancel(event: PointerEvent) {
 }
 
 pub view Stage() {
+  live picture = painter(@scene, OrnamentScene.draw)
   live state = if game.is_open { "fanned open" } else { "folded shut" }
 
   <figure class="stage">
@@ -78,7 +59,7 @@ pub view Stage() {
       role="img"
       aria-label="{game.ornament.title}, {@state}"
       style.aspect-ratio="{picture_width} / {picture_height}"
-      on.mount={await keep_drawn(element)}
+      on.mount={@picture.attach(element)}
       on.pointerdown={if event.button == 0 { @pointers.press(event) }}
       on.pointermove={
         if @pointers.move(event) is some(moved) { animation.pull(moved.dx, event.width) }
