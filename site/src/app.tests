@@ -1,7 +1,7 @@
 import json
-import test_tabs { becomes_true, css, open_blank_tab, role }
+import test_tabs { becomes_true, css, role }
 import ./ornaments { Ornament }
-import ./playing { first_answer, new_player }
+import ./playing { Device, blank_player, first_answer, new_player, still }
 import ./shelf { OldSave, Work }
 
 with test_tabs
@@ -19,10 +19,7 @@ test "the largest puzzle fits a phone, a tablet and a laptop" {
 
 test "the longest title leaves room for Book and Copy link" {
   set_time_limit(120s)
-  tab = open_blank_tab()
-  tab.add_touch_screen()
-  tab.set_frame_rate(4)
-  tab.visit("/#queen-4294967295")
+  tab = new_player(address: "/#queen-4294967295", device: Device { has_touch: true }).tab
   for width in [320, 390, 520, 920, 1280] {
     tab.resize(width, 800)
     expect not tab.overflows_horizontally(css("html, .worktop, .title, .title > *"))
@@ -31,10 +28,7 @@ test "the longest title leaves room for Book and Copy link" {
 }
 
 test "New puzzle is on the screen of a phone, where buttons are larger" {
-  tab = open_blank_tab()
-  tab.add_touch_screen()
-  tab.resize(360, 740)
-  tab.visit("/")
+  tab = new_player(device: Device { width: 360, height: 740, has_touch: true }).tab
   button = tab.bounding_box("New puzzle")
   expect button.x + button.width <= 360.0
 }
@@ -48,11 +42,8 @@ test "every control fits on every screen, with a mouse or a finger" {
     saved.works[it.name] = Work { marks: answer, hung: answer }
   }
 
-  tab = open_blank_tab()
-  if each(true, false) { tab.add_touch_screen() }
+  tab = blank_player(device: Device { ..still, has_touch: each(true, false) }).tab
   tab.store(:local, "paper-pineapple", json.encode(saved))
-  tab.set_reduced_motion(true)
-  tab.set_frame_rate(4)
   tab.visit("/")
   for _ in ["shut", "finished"] {
     for width in [320, 344, 360, 375, 393, 412, 520, 768, 900, 1280] {

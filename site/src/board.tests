@@ -3,7 +3,9 @@ import ./clues { Fault, faults, one_per_pocket }
 import ./digits { read_digit }
 import ./honeycomb { sheets_of, steps_per_cell, warped }
 import ./ornaments { Ornament }
-import ./playing { Player, first_answer, new_player, no_marks, one_slip, returning_player }
+import ./playing {
+  Player, first_answer, magnified, new_player, no_marks, one_slip, returning_player,
+}
 import ./samples { clues_written, stack_of }
 import ./shelf { Work }
 
@@ -72,7 +74,7 @@ fn read_clue(player: Player, gap: Int, cell: Int) -> Text {
 
 test "the first puzzle's numbers can be read from the board" {
   set_time_limit(120s)
-  expect read_clues(returning_player(:pineapple, Work {}, pixel_ratio: 3.0), 4)
+  expect read_clues(returning_player(:pineapple, Work {}, device: magnified(3.0)), 4)
     == "..[3]..[1].. [3].<4><2>[4]<5>.. ..[4]...[2]<3> .[4]....[3]."
 }
 
@@ -80,14 +82,14 @@ test "the first puzzle's numbers can be read from the board" {
 test "the numbers of other puzzles can be read from the board" {
   set_time_limit(120s)
   number = u32(each(231, 240))
-  player = returning_player(:lantern, Work { number }, pixel_ratio: 3.0)
+  player = returning_player(:lantern, Work { number }, device: magnified(3.0))
   expect read_clues(player, 5) == clues_written(Ornament.lantern.puzzle(number))
 }
 
 test "an 8, which is rare, can be read from the board" {
   set_time_limit(120s)
   eight = Ornament.bell.puzzle(73).clues.first_where(it => it.number == 8) else panic("it has one")
-  player = returning_player(:bell, Work { number: 73 }, pixel_ratio: 3.0)
+  player = returning_player(:bell, Work { number: 73 }, device: magnified(3.0))
   expect read_clue(player, eight.gap, eight.cell) == "<8>"
 }
 
@@ -259,7 +261,7 @@ fn has_sheets_of(player: Player, marks: Str, stretch: F64, flawed: [Fault]) -> B
 test "the board's sheets follow the marks and not the answer, whether shut or open" {
   set_time_limit(120s)
   marks = each("....... ....... ....... .......", one_slip)
-  player = returning_player(:pineapple, Work { marks }, pixel_ratio: 2.0)
+  player = returning_player(:pineapple, Work { marks }, device: magnified(2.0))
   expect has_sheets_of(player, marks, 0.0, []) and not has_sheets_of(player, first_answer, 0.0, [])
   player.tab.click("Fan it open")
   wait(1s)

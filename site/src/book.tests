@@ -1,7 +1,8 @@
 // The book's list, and the cases of finishing that it shows.
-import test_tabs { css, open_blank_tab }
-import ./ornaments { Ornament }
-import ./playing { Player, first_answer, new_player, no_marks, one_slip, pause, pineapple }
+import test_tabs { css }
+import ./playing {
+  Player, blank_player, first_answer, new_player, no_marks, one_slip, pause, pineapple,
+}
 
 with test_tabs
 
@@ -72,15 +73,14 @@ test "one puzzle's right glue doesn't finish another" {
 }
 
 fn with_old_save(work: Str) -> Player {
-  tab = open_blank_tab()
-  tab.store(
+  player = blank_player()
+  player.tab.store(
     :local,
     "paper-pineapple",
     `{"latest":"","works":{"pineapple":{` + work + `,"hung":"` + first_answer + `"}}}`,
   )
-  tab.set_frame_rate(4)
-  tab.visit("/")
-  Player { tab }
+  player.tab.visit("/")
+  player
 }
 
 test "an ornament that an old save hung from an earlier puzzle hangs, but isn't in the book" {

@@ -1,8 +1,11 @@
 // The pictures in the book, and how it looks on a phone.
-import test_tabs { becomes_true, css, open_blank_tab, wait }
+import test_tabs { becomes_true, css, wait }
 import ./links { Number, PuzzleId, last_number }
 import ./ornaments { Ornament }
-import ./playing { Player, first_answer, pause, pineapple, returning_player, second_answer }
+import ./playing {
+  Device, Player, first_answer, magnified, new_player, pause, phone, pineapple, returning_player,
+  second_answer,
+}
 import ./shelf { Shelf, Work }
 import ./tracing { Picture }
 
@@ -30,7 +33,7 @@ fn expect_both_finished(player: Player) {
 
 test "a puzzle is pictured once it's fanned open, and keeps that picture whatever its marks become" {
   set_time_limit(240s)
-  player = returning_player(:pineapple, Work { marks: first_answer }, pixel_ratio: 5.0)
+  player = returning_player(:pineapple, Work { marks: first_answer }, device: magnified(5.0))
   player.tab.click("Book")
   expect player.tab.texts(css(".entries li")) == ["No. 1, started"]
   expect player.tab.count(css(".book canvas")) == 0
@@ -50,7 +53,8 @@ test "a puzzle is pictured once it's fanned open, and keeps that picture whateve
 
 test "a puzzle that another tab finishes is pictured in a book that's already open" {
   set_time_limit(120s)
-  player = returning_player(:pineapple, Work { number: 2, marks: first_answer }, pixel_ratio: 3.0)
+  player =
+    returning_player(:pineapple, Work { number: 2, marks: first_answer }, device: magnified(3.0))
   player.tab.click("Book")
   for number in [2, 1] {
     player.finish_elsewhere(pineapple(Number(number)))
@@ -59,7 +63,7 @@ test "a puzzle that another tab finishes is pictured in a book that's already op
 }
 
 // Setting 500 puzzles would take too long, so all of these are finished with No. 1's glue.
-fn with_many_queens() -> Player {
+fn many_queens() -> Shelf {
   puzzle = Ornament.queen.puzzle(1)
   var shelf = Shelf()
   for number in 1..=500 {
@@ -67,18 +71,13 @@ fn with_many_queens() -> Player {
     shelf.finish(id, puzzle.answer.written(), puzzle.clues)
   }
 
-  player = Player { tab: open_blank_tab(), cells: 12 }
-  player.save_elsewhere(shelf)
-  player.tab.add_touch_screen()
-  player.tab.resize(390, 800, pixel_ratio: 3.0)
-  player.tab.set_frame_rate(4)
-  player.tab.visit("/#queen-1")
-  player
+  shelf
 }
 
 test "a book of 500 Queen pineapples fits a phone, and draws just the ones in sight" {
   set_time_limit(120s)
-  player = with_many_queens()
+  device = Device { ..phone, pixel_ratio: 3.0, is_still: false }
+  player = new_player(address: "/#queen-1", saved: many_queens(), device: device, cells: 12)
   tab = player.tab
   tab.set_frame_rate(30)
   tab.click("Book")

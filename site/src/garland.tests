@@ -1,9 +1,8 @@
 import test_tabs { TestColor, css, role, wait }
 import ./links { PuzzleId }
-import ./ornaments { Ornament }
 import ./playing {
-  Player, first_answer, new_player, no_marks, one_slip, pause, pineapple, returning_player,
-  second_answer,
+  Player, first_answer, magnified, new_player, no_marks, one_slip, pause, pineapple,
+  returning_player, second_answer,
 }
 import ./shelf { Work }
 import ./tracing { Picture }
@@ -135,7 +134,7 @@ fn on_garland(player: Player, ornament: Ornament) -> Picture {
 
 test "each ornament hangs with the glue that finished it, though its board is blank" {
   set_time_limit(120s)
-  player = returning_player(:pineapple, Work {}, pixel_ratio: 5.0)
+  player = returning_player(:pineapple, Work {}, device: magnified(5.0))
   for ornament in Ornament.all {
     player.finish_elsewhere(PuzzleId { ornament, number: 2 })
     (picture, hung) = (on_garland(player, ornament), ornament.puzzle(2).answer.written())
@@ -151,7 +150,7 @@ fn folded_edges(picture: Picture) -> List<TestColor> {
 // Its sheets are too close together to trace, so this compares two puzzles.
 test "an unfinished ornament on the garland looks the same whatever its answer is" {
   set_time_limit(120s)
-  player = returning_player(:pineapple, Work {}, pixel_ratio: 5.0)
+  player = returning_player(:pineapple, Work {}, device: magnified(5.0))
   first = folded_edges(on_garland(player, :pineapple))
   player.tab.click("New puzzle")
   player.tab.reload()
@@ -162,8 +161,11 @@ test "an unfinished ornament on the garland looks the same whatever its answer i
 test "a hung ornament is replaced by the next sound one, and not by a flawed one" {
   set_time_limit(120s)
   marks = each(second_answer, one_slip)
-  player =
-    returning_player(:pineapple, Work { number: 2, marks, hung: first_answer }, pixel_ratio: 5.0)
+  player = returning_player(
+    :pineapple,
+    Work { number: 2, marks, hung: first_answer },
+    device: magnified(5.0),
+  )
   expect on_garland(player, :pineapple).is_made_from(first_answer)
   player.tab.click("Fan it open")
   picture = on_garland(player, :pineapple)

@@ -1,27 +1,16 @@
 // Holding a finger on the board, to measure a pocket without marking it.
-import json
 import random
-import test_tabs { css, open_blank_tab, wait }
+import test_tabs { css, wait }
 import ./ornaments { Ornament }
-import ./playing { Player, first_answer, no_marks, pineapple }
+import ./playing {
+  Device, Player, first_answer, new_player, no_marks, phone, pineapple, returning_player,
+}
 import ./samples { scattered }
-import ./shelf { OldSave, Work }
+import ./shelf { Work }
 
 with test_tabs
 
-// The page is taller than this phone, so a finger can scroll it.
-fn phone_player(marks: Str, ornament: Ornament = :pineapple, is_still: Bool = true) -> Player {
-  var saved = OldSave { latest: ornament.name }
-  saved.works[ornament.name] = Work { marks }
-  tab = open_blank_tab()
-  tab.store(:local, "paper-pineapple", json.encode(saved))
-  tab.add_touch_screen()
-  tab.resize(390, 800, pixel_ratio: 2.0)
-  tab.set_reduced_motion(is_still)
-  tab.set_frame_rate(4)
-  tab.visit("/")
-  Player { tab, cells: ornament.cells }
-}
+const sharp_phone = Device { ..phone, pixel_ratio: 2.0 }
 
 fn touch(player: Player, gap: Int, across: F64, finger: Int = 1) {
   (x, y) = player.place(gap, across)
@@ -37,7 +26,11 @@ fn readout(player: Player) -> Text { player.tab.texts(css("#readout")).join("") 
 
 test "a finger that rests on a pocket measures it, and leaves the glue beside it" {
   set_time_limit(120s)
-  player = phone_player(first_answer, is_still: each(false, true))
+  player = returning_player(:pineapple, Work { marks: first_answer }, device: Device {
+    ..sharp_phone,
+    is_still: each(false, true),
+  })
+
   player.tab.click(each("Glue", "Cross out"))
   touch(player, 0, 2.25)
   wait(1s)
@@ -52,7 +45,11 @@ test "a finger that rests on a pocket measures it, and leaves the glue beside it
 test "wherever a hold starts, goes and ends, it reads what a mouse would and changes nothing" {
   set_time_limit(120s)
   ornament = each(Ornament.pineapple, Ornament.queen)
-  player = phone_player(scattered(ornament, 1).written(), ornament: ornament)
+  player = returning_player(
+    ornament,
+    Work { marks: scattered(ornament, 1).written() },
+    device: sharp_phone,
+  )
   player.tab.click("Hint")
   player.tab.click("Remove it")
   player.tab.click("Hint")
@@ -88,7 +85,7 @@ test "wherever a hold starts, goes and ends, it reads what a mouse would and cha
 
 test "a hold slides from gap to gap, and leaves the last pocket lit" {
   set_time_limit(120s)
-  player = phone_player(first_answer)
+  player = returning_player(:pineapple, Work { marks: first_answer }, device: sharp_phone)
   touch(player, 0, 2.25)
   wait(1s)
   slide(player, 0, 0.5)
@@ -102,7 +99,7 @@ test "a hold slides from gap to gap, and leaves the last pocket lit" {
 
 test "a hold leaves the hint, Undo and Redo as they were" {
   set_time_limit(120s)
-  player = phone_player(no_marks)
+  player = new_player(device: sharp_phone)
   player.press(0, 2)
   for control in ["Undo", "Hint"] { player.tab.click(control) }
   hint = player.status()
@@ -118,7 +115,7 @@ test "a hold leaves the hint, Undo and Redo as they were" {
 
 test "a finger marks if it's down for under half a second, and a mouse does however long it is" {
   set_time_limit(120s)
-  player = phone_player(no_marks)
+  player = new_player(device: sharp_phone)
   for (joint, time) in [(2, 200ms), (3, 499ms), (4, 500ms)] {
     touch(player, 0, F64(joint))
     wait(time)
@@ -134,7 +131,7 @@ test "a finger marks if it's down for under half a second, and a mouse does howe
 
 test "a drag stays a drag, however long it rests" {
   set_time_limit(120s)
-  player = phone_player(no_marks)
+  player = new_player(device: sharp_phone)
   touch(player, 3, 1.0)
   slide(player, 3, 3.0)
   wait(2s)
@@ -144,7 +141,11 @@ test "a drag stays a drag, however long it rests" {
 
 test "a long touch on the open stack still shuts it" {
   set_time_limit(120s)
-  player = phone_player(".o..... ....... ....... .......")
+  player = returning_player(
+    :pineapple,
+    Work { marks: ".o..... ....... ....... ......." },
+    device: sharp_phone,
+  )
   player.tab.click("Fan it open")
   touch(player, 0, 2.25)
   wait(1s)
@@ -158,7 +159,7 @@ fn board_top(player: Player) -> F64 { player.tab.bounding_box(css("#board")).y }
 
 test "a hold that slides straight up doesn't scroll the page, but a swipe after it does" {
   set_time_limit(120s)
-  player = phone_player(first_answer)
+  player = returning_player(:pineapple, Work { marks: first_answer }, device: sharp_phone)
   top = board_top(player)
   touch(player, 3, 2.25)
   wait(500ms)
@@ -175,7 +176,7 @@ test "a hold that slides straight up doesn't scroll the page, but a swipe after 
 
 test "a hold that's interrupted, or lifted behind a question, doesn't stop later swipes" {
   set_time_limit(120s)
-  player = phone_player(first_answer)
+  player = returning_player(:pineapple, Work { marks: first_answer }, device: sharp_phone)
   touch(player, 3, 2.25)
   wait(1s)
   if each(true, false) {
@@ -194,7 +195,11 @@ test "a hold that's interrupted, or lifted behind a question, doesn't stop later
 
 test "a hold goes on through a second finger's tap, another tab's save or a question" {
   set_time_limit(120s)
-  player = phone_player(".o..... ....... ....... .......")
+  player = returning_player(
+    :pineapple,
+    Work { marks: ".o..... ....... ....... ......." },
+    device: sharp_phone,
+  )
   touch(player, 3, 2.25)
   wait(1s)
   newer = ".o..o.. ....... ....... ......."
@@ -219,7 +224,7 @@ test "a hold goes on through a second finger's tap, another tab's save or a ques
 
 test "a second finger's half second starts when it lands" {
   set_time_limit(120s)
-  player = phone_player(no_marks)
+  player = new_player(device: sharp_phone)
   touch(player, 3, 2.0)
   wait(300ms)
   touch(player, 0, 5.0, finger: 2)
@@ -238,7 +243,7 @@ fn wobble(player: Player, pixels: F64, finger: Int = 1) {
 
 test "a finger that wobbles across the middle of a diamond still becomes a hold" {
   set_time_limit(120s)
-  player = phone_player(first_answer)
+  player = returning_player(:pineapple, Work { marks: first_answer }, device: sharp_phone)
   wobble(player, 4.0)
   wait(1s)
   player.tab.finger_up()
@@ -248,7 +253,7 @@ test "a finger that wobbles across the middle of a diamond still becomes a hold"
 
 test "a finger taps where it landed, unless it's 10 pixels away and nearer to another spot" {
   set_time_limit(120s)
-  player = phone_player(no_marks)
+  player = new_player(device: sharp_phone)
   (pixels, marks, cursor) = each(
     (4.0, "....o..", "5: glue"),
     (9.5, "....o..", "5: glue"),
@@ -266,7 +271,7 @@ test "a finger taps where it landed, unless it's 10 pixels away and nearer to an
 
 test "a second finger's slack is measured from where it landed itself" {
   set_time_limit(120s)
-  player = phone_player(no_marks)
+  player = new_player(device: sharp_phone)
   touch(player, 3, 2.0)
   wait(1s)
   (pixels, marks) = each((4.0, "....o.."), (12.0, "....xx."))
@@ -276,7 +281,7 @@ test "a second finger's slack is measured from where it landed itself" {
 }
 
 test "a mouse has no slack" {
-  player = phone_player(no_marks)
+  player = new_player(device: sharp_phone)
   (x, y) = player.place(1, 5.5)
   player.tab.point_at(css("#board"), x - 1.0, y)
   player.tab.pointer_down()

@@ -1,8 +1,8 @@
 // Looks, which open a finished ornament straight from the book.
 import test_tabs { TestColor, becomes_true, css, role, wait }
 import ./playing {
-  Player, first_answer, no_marks, one_slip, pause, pineapple, second_answer, third_answer,
-  with_two_finished,
+  Device, Player, first_answer, magnified, no_marks, one_slip, pause, phone, pineapple,
+  second_answer, third_answer, with_two_finished,
 }
 import ./tracing { Picture }
 
@@ -48,7 +48,7 @@ fn expect_shut(player: Player, number: Int, marks: Str) {
 
 test "a finished entry brings its ornament up open, and a drag or S spins it" {
   set_time_limit(120s)
-  player = with_two_finished(pixel_ratio: 3.0)
+  player = with_two_finished(device: magnified(3.0))
   player.pick("No. 1, finished")
   expect_open(player, 1)
   expect sources(player, "#stage") == [1]
@@ -71,7 +71,7 @@ test "a finished entry brings its ornament up open, and a drag or S spins it" {
 
 test "a look leaves the garland and the book alone, and a reload shuts it" {
   set_time_limit(120s)
-  player = with_two_finished(pixel_ratio: 5.0)
+  player = with_two_finished(device: magnified(5.0))
   player.pick("No. 1, finished")
   expect sources(player, "[role=tab]:first-child canvas") == [2]
   expect player.book()[0] == "2 finished, 0 started"
@@ -82,7 +82,7 @@ test "a look leaves the garland and the book alone, and a reload shuts it" {
 
 test "a look is open at once with no confetti, and fanning it again by hand cheers and hangs it" {
   set_time_limit(120s)
-  player = with_two_finished(is_still: false)
+  player = with_two_finished(device: Device {})
   player.pick("No. 1, finished")
   expect_open(player, 1)
   for _ in 0..3 {
@@ -106,7 +106,7 @@ test "a look is open at once with no confetti, and fanning it again by hand chee
 
 test "a look is a visit like any other, and no other route opens a finished puzzle" {
   set_time_limit(120s)
-  player = with_two_finished(pixel_ratio: 3.0)
+  player = with_two_finished(device: magnified(3.0))
   tab = player.tab
   player.pick("No. 1, finished")
   tab.press("enter")
@@ -159,7 +159,7 @@ test "a started entry comes up shut and unfinished, even with the right glue" {
 
 test "a look shows the glue that finished a puzzle, and every way of folding it gives the marks back" {
   set_time_limit(240s)
-  player = with_two_finished(pixel_ratio: 3.0)
+  player = with_two_finished(device: magnified(3.0))
   tab = player.tab
   marks = each(no_marks, one_slip)
   player.mark_elsewhere(pineapple(1), marks)
@@ -250,7 +250,7 @@ fn drag_ornament(player: Player, from: F64, to: F64) {
 
 test "pushing a look shut as it folds doesn't hang it, and pulling it open again does" {
   set_time_limit(240s)
-  player = with_two_finished(is_still: false)
+  player = with_two_finished(device: Device {})
   player.tab.set_frame_rate(10)
   for way in ["Fold it shut", "o", css("#stage")] {
     for delay in [100ms, 250ms] {
@@ -275,9 +275,8 @@ fn is_stage_in_sight(player: Player) -> Bool {
 
 test "on a phone, each look brings the ornament into sight" {
   set_time_limit(240s)
-  player = with_two_finished(is_still: each(true, false), has_touch: true)
+  player = with_two_finished(device: Device { ..phone, is_still: each(true, false) })
   tab = player.tab
-  tab.resize(390, 800)
   for entry in ["No. 1, finished", "No. 2, finished", "No. 2, finished"] {
     tab.scroll_by(css("#stage"), 0.0, -2000.0)
     expect becomes_true(10s, () => not is_stage_in_sight(player))

@@ -1,6 +1,6 @@
 // Steps for page tests to share. They work out places on the board for themselves.
 import json
-import test_tabs { BrowserTab, css, open_blank_tab, open_tab, wait }
+import test_tabs { BrowserTab, css, open_blank_tab, wait }
 import ./links { Number, PuzzleId }
 import ./ornaments { Ornament }
 import ./shelf { OldSave, Shelf, Work }
@@ -24,46 +24,72 @@ pub fn pause() { wait(750ms) }
 // A page with the size of the stack that it's showing.
 pub data Player { tab: BrowserTab, cells: Int = 8 }
 
-// Few frames are enough, and each one takes real time to draw.
-pub fn new_player(address: Str = "/", browser: Str = "tab", cells: Int = 8) -> Player {
-  tab = open_tab(address, browser: browser)
-  tab.set_frame_rate(4)
-  Player { tab, cells }
-}
-
-// A player who comes back to work that was saved before the book, and has the reduced motion that
-// keeps pictures still.
-pub fn returning_player(ornament: Ornament, work: Work, pixel_ratio: F64 = 1.0) -> Player {
-  var saved = OldSave { latest: ornament.name }
-  saved.works[ornament.name] = work
-  tab = open_blank_tab()
-  tab.store(:local, "paper-pineapple", json.encode(saved))
-  tab.resize(1280, 800, pixel_ratio: pixel_ratio)
-  tab.set_reduced_motion(true)
-  tab.set_frame_rate(4)
-  tab.visit("/")
-  Player { tab, cells: ornament.cells }
-}
-
-// Nos. 1 and 2 are finished, so No. 2's glue hangs, and a blank No. 3 is on show.
-pub fn with_two_finished(
-  is_still: Bool = true,
+// A device that `is_still` asks for reduced motion, which keeps the pictures still.
+pub data Device {
+  width: Int = 1280,
+  height: Int = 800,
   pixel_ratio: F64 = 1.0,
   has_touch: Bool = false,
-) -> Player {
-  player = Player { tab: open_blank_tab() }
-  if has_touch { player.tab.add_touch_screen() }
-  player.tab.set_reduced_motion(true)
+  is_still: Bool = false,
+}
+
+pub const still = Device { is_still: true }
+
+// The page is taller than this phone, so a finger can scroll it.
+pub const phone = Device { width: 390, has_touch: true, is_still: true }
+
+// Fine lines can only be read back from a picture that's still, and has more pixels.
+pub fn magnified(pixel_ratio: F64) -> Device { Device { pixel_ratio, is_still: true } }
+
+pub const shelf_key = "paper-pineapple-books"
+
+// A tab that hasn't loaded the page yet. Few frames are enough, and each takes real time to draw.
+pub fn blank_player(device: Device = Device {}, browser: Str = "tab", cells: Int = 8) -> Player {
+  player = Player { tab: open_blank_tab(browser: browser), cells }
+  if device.has_touch { player.tab.add_touch_screen() }
+  player.switch_to(device)
   player.tab.set_frame_rate(4)
+  player
+}
+
+fn Player.switch_to(self, device: Device) {
+  @tab.resize(device.width, device.height, pixel_ratio: device.pixel_ratio)
+  @tab.set_reduced_motion(device.is_still)
+}
+
+pub fn new_player(
+  address: Str = "/",
+  saved: Shelf? = none,
+  device: Device = Device {},
+  browser: Str = "tab",
+  cells: Int = 8,
+) -> Player {
+  player = blank_player(device: device, browser: browser, cells: cells)
+  if saved is some(shelf) { player.save_elsewhere(shelf) }
+  player.tab.visit(address)
+  player
+}
+
+// A player who comes back to work that was saved before the book.
+pub fn returning_player(ornament: Ornament, work: Work, device: Device = still) -> Player {
+  var saved = OldSave { latest: ornament.name }
+  saved.works[ornament.name] = work
+  player = blank_player(device: device, cells: ornament.cells)
+  player.tab.store(:local, "paper-pineapple", json.encode(saved))
   player.tab.visit("/")
+  player
+}
+
+// Nos. 1 and 2 have been played and finished, so No. 2's glue hangs, and a blank No. 3 is on show.
+pub fn with_two_finished(device: Device = still) -> Player {
+  player = new_player(device: Device { ..still, has_touch: device.has_touch })
   for answer in [first_answer, second_answer] {
     player.glue(answer)
     for control in ["Fan it open", "New puzzle"] { player.tab.click(control) }
     pause()
   }
 
-  player.tab.set_reduced_motion(is_still)
-  player.tab.resize(1280, 800, pixel_ratio: pixel_ratio)
+  player.switch_to(device)
   player
 }
 
@@ -143,7 +169,7 @@ pub fn Player.status(self) -> Text { @tab.texts(css("#status")).join("") }
 pub fn Player.heading(self) -> Text { @tab.texts(css(".title > h2")).join("") }
 
 pub fn Player.saved(self) -> Shelf {
-  json.decode<Shelf>(@tab.stored(:local, "paper-pineapple-books") else "\{}")
+  json.decode<Shelf>(@tab.stored(:local, shelf_key) else "\{}")
 }
 
 pub fn Player.saved_marks(self, id: PuzzleId) -> Text { @saved().attempt(id).marks }
@@ -152,7 +178,7 @@ pub fn Player.hung(self) -> Text? { @saved().hung(:pineapple)?.written() }
 
 // These three save as another tab would, and this one may miss it.
 pub fn Player.save_elsewhere(self, shelf: Shelf, is_heard: Bool = true) {
-  @tab.store(:local, "paper-pineapple-books", json.encode(shelf), is_heard: is_heard)
+  @tab.store(:local, shelf_key, json.encode(shelf), is_heard: is_heard)
 }
 
 pub fn Player.mark_elsewhere(self, id: PuzzleId, marks: Str, is_heard: Bool = true) {

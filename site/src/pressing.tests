@@ -1,12 +1,12 @@
 // The second half of a double click or tap.
 import math { tau }
 import random { Rng }
-import test_tabs { BoundingBox, css, open_blank_tab, role, wait }
+import test_tabs { BoundingBox, css, role, wait }
 import ./drawing { Point }
 import ./links { Number }
 import ./playing {
-  Player, first_answer, new_player, no_marks, pause, pineapple, second_answer, third_answer,
-  with_two_finished,
+  Device, Player, first_answer, new_player, no_marks, pause, phone, pineapple, second_answer, still,
+  third_answer, with_two_finished,
 }
 import ./shelf { Shelf }
 
@@ -67,16 +67,6 @@ fn Pointer.double_press(self, player: Player, at: Point, apart: Duration = 150ms
   wait(1s)
 }
 
-fn touch_player(link: Str, width: Int = 390, height: Int = 800, is_still: Bool = true) -> Player {
-  tab = open_blank_tab()
-  tab.add_touch_screen()
-  tab.resize(width, height)
-  tab.set_reduced_motion(is_still)
-  tab.set_frame_rate(4)
-  tab.visit("/#{link}")
-  Player { tab }
-}
-
 test "a double click in the book doesn't press what was behind it" {
   set_time_limit(120s)
   player = with_two_finished()
@@ -106,7 +96,7 @@ test "a double click in the book doesn't press what was behind it" {
 
 test "a double tap on Keep working keeps all the glue" {
   set_time_limit(120s)
-  player = touch_player("pineapple-3")
+  player = new_player(address: "/#pineapple-3", device: phone)
   player.glue(third_answer)
   player.tab.tap("Clear the marks")
   Pointer.finger.double_press(player, middle(player, "Keep working"))
@@ -115,7 +105,7 @@ test "a double tap on Keep working keeps all the glue" {
 
 test "a double tap on Clear them leaves a blank board, and one step to undo" {
   set_time_limit(120s)
-  player = touch_player("pineapple-1")
+  player = new_player(device: phone)
   player.glue(first_answer)
   player.tab.tap("Clear the marks")
   Pointer.finger.double_press(player, middle(player, "Clear them"))
@@ -126,8 +116,7 @@ test "a double tap on Clear them leaves a blank board, and one step to undo" {
 
 test "a double tap on Got it leaves the garland alone" {
   set_time_limit(120s)
-  player = with_two_finished(has_touch: true)
-  player.tab.resize(390, 800)
+  player = with_two_finished(device: phone)
   player.tab.visit("/#pineapple-1")
   player.tab.tap("How to play")
   player.tab.focus("Got it")
@@ -137,7 +126,7 @@ test "a double tap on Got it leaves the garland alone" {
 
 test "a double tap on Fan it open leaves the finished ornament open" {
   set_time_limit(120s)
-  player = touch_player("pineapple-1", is_still: each(true, false))
+  player = new_player(device: Device { ..phone, is_still: each(true, false) })
   player.glue(first_answer)
   button = middle(player, "Fan it open")
   Pointer.finger.double_press(player, button, apart: each(80ms, 150ms, 250ms))
@@ -146,7 +135,7 @@ test "a double tap on Fan it open leaves the finished ornament open" {
 
 test "a double tap on Next leaves the next puzzle blank" {
   set_time_limit(120s)
-  player = touch_player("pineapple-1", width: 820, height: 1180)
+  player = new_player(device: Device { ..phone, width: 820, height: 1180 })
   player.glue(first_answer)
   player.tab.tap("Fan it open")
   wait(1s)
@@ -195,8 +184,12 @@ test "other quick presses all count" {
 
 // No. 1 is finished and No. 2's glue hangs. No. 3 is on show, with its right glue still unopened.
 fn about_to_finish(pointer: Pointer) -> Player {
-  player = if pointer == :finger { touch_player("pineapple-3") } else { new_player() }
-  player.tab.set_reduced_motion(true)
+  player = if pointer == :finger {
+    new_player(address: "/#pineapple-3", device: phone)
+  } else {
+    new_player(device: still)
+  }
+
   for number in [1, 2] { player.finish_elsewhere(pineapple(Number(number))) }
   player.mark_elsewhere(pineapple(3), third_answer)
   player.tab.visit("/#pineapple-3")
@@ -349,7 +342,7 @@ test "while the page is moving, no tap, drag or hold on anything acts" {
 
 test "a touch on a moving page can scroll it, and a mouse or a later touch presses as usual" {
   set_time_limit(120s)
-  player = touch_player("pineapple-1")
+  player = new_player(device: phone)
   tab = player.tab
   tab.set_frame_rate(60)
   tab.scroll_by(css(".key"), 0.0, 5.0)

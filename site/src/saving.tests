@@ -1,10 +1,11 @@
 // What happens to a player's work while the browser has no room for it, and afterward.
 import json
 import random
-import test_tabs { open_blank_tab, wait }
+import test_tabs { wait }
 import ./links { Number }
 import ./playing {
-  Player, first_answer, new_player, pineapple, second_answer, third_answer, with_two_finished,
+  Player, blank_player, first_answer, new_player, pineapple, second_answer, shelf_key, third_answer,
+  with_two_finished,
 }
 import ./shelf { OldSave, Shelf, Work }
 
@@ -15,16 +16,14 @@ const stored_text = `{"latest":"pineapple","books":{"pineapple":{"visited":3,"hu
 
 test "a save is read, and written again, in the form that it has always had" {
   set_time_limit(120s)
-  player = Player { tab: open_blank_tab() }
-  player.tab.store(:local, "paper-pineapple-books", stored_text)
-  player.tab.set_frame_rate(4)
+  player = blank_player()
+  player.tab.store(:local, shelf_key, stored_text)
   player.tab.visit("/")
   expect player.heading() == "Pineapple No. 3" and player.tab.is_visible("Fan it open")
   expect player.board() == "ox..... ....... ....... ......." and player.hung() == second_answer
   expect player.book() == ["1 finished, 1 started", "No. 2, finished", "No. 3, started"]
   player.press(0, 3)
-  expect player.tab.stored(:local, "paper-pineapple-books")
-    == stored_text.replace("ox.....", "oxo....")
+  expect player.tab.stored(:local, shelf_key) == stored_text.replace("ox.....", "oxo....")
 }
 
 fn is_warned(player: Player) -> Bool {
@@ -207,7 +206,7 @@ test "work on an old save waits for room, and isn't undone when another tab take
   set_time_limit(120s)
   var earlier = OldSave {}
   earlier.works["pineapple"] = Work { marks: ".o..... ....... ....... ......." }
-  player = Player { tab: open_blank_tab() }
+  player = blank_player()
   player.tab.store(:local, "paper-pineapple", json.encode(earlier))
   player.tab.set_storage_full(true)
   player.tab.visit("/")
@@ -225,7 +224,7 @@ test "a tab saves all of its books again, if it was the save itself that was cle
   player.tab.set_storage_full(true)
   player.press(0, 2)
   player.tab.set_storage_full(false)
-  player.tab.store(:local, "paper-pineapple-books", none)
+  player.tab.store(:local, shelf_key, none)
   player.press(0, 5)
   player.tab.reload()
   expect player.drawn(0) == ".o..o.." and player.book()[0] == "1 finished, 1 started"

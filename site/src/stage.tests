@@ -1,7 +1,9 @@
 import test_tabs { TestColor, css, wait }
 import ./clues { faults, one_per_pocket }
 import ./ornaments { Ornament }
-import ./playing { Player, first_answer, new_player, one_slip, pineapple, returning_player }
+import ./playing {
+  Player, first_answer, magnified, new_player, one_slip, pineapple, returning_player,
+}
 import ./samples { stack_of }
 import ./shelf { Work }
 import ./tracing { Picture, Spread }
@@ -169,7 +171,7 @@ fn stage_of(player: Player, ornament: Ornament, spread: Spread) -> Picture {
 test "the ornament is made from the marks and not the answer, whether folded, held or open" {
   set_time_limit(120s)
   marks = each(no_glue, wild_guess, one_slip)
-  player = returning_player(:pineapple, Work { marks, hung: first_answer }, pixel_ratio: 3.0)
+  player = returning_player(:pineapple, Work { marks, hung: first_answer }, device: magnified(3.0))
   folded = stage_of(player, :pineapple, :folded)
   expect folded.is_made_from(marks) and not folded.is_made_from(first_answer)
 
@@ -191,7 +193,7 @@ test "every ornament opens with the glue that's marked" {
   set_time_limit(120s)
   ornament = each(Ornament.all)
   marks = ornament.puzzle(1).answer.written()
-  player = returning_player(ornament, Work { marks }, pixel_ratio: 2.0)
+  player = returning_player(ornament, Work { marks }, device: magnified(2.0))
   player.tab.click("Fan it open")
   stage = stage_of(player, ornament, :fanned)
   expect stage.is_made_from(marks) and not stage.is_made_from(marks.replace("o", "."))
@@ -199,7 +201,7 @@ test "every ornament opens with the glue that's marked" {
 
 test "just the faulty pockets are tinted on the ornament, each by its flaw" {
   set_time_limit(120s)
-  player = returning_player(:pineapple, Work { marks: one_slip }, pixel_ratio: 3.0)
+  player = returning_player(:pineapple, Work { marks: one_slip }, device: magnified(3.0))
   player.tab.click("Fan it open")
   flawed = one_per_pocket(faults(stack_of(one_slip), Ornament.pineapple.puzzle(1).clues))
   expect stage_of(player, :pineapple, :fanned).tints(one_slip, flawed)
