@@ -1,8 +1,7 @@
-import json
 import test_tabs { becomes_true, css, role }
+import ./links { PuzzleId }
 import ./ornaments { Ornament }
-import ./playing { Device, blank_player, first_answer, new_player, still }
-import ./shelf { OldSave, Work }
+import ./playing { Device, first_answer, new_player, save_with, still }
 
 with test_tabs
 
@@ -36,15 +35,10 @@ test "New puzzle is on the screen of a phone, where buttons are larger" {
 // With only the Queen pineapple left to make, the buttons under the board are at their longest.
 test "every control fits on every screen, with a mouse or a finger" {
   set_time_limit(120s)
-  var saved = OldSave { latest: "balloon" }
-  for it in Ornament.all.filter(it => it != :queen) {
-    answer = it.puzzle(1).answer.written()
-    saved.works[it.name] = Work { marks: answer, hung: answer }
-  }
-
-  tab = blank_player(device: Device { ..still, has_touch: each(true, false) }).tab
-  tab.store(:local, "paper-pineapple", json.encode(saved))
-  tab.visit("/")
+  firsts = Ornament.all.filter(it => it != :queen).map(ornament => PuzzleId { ornament, number: 1 })
+  balloon = PuzzleId { ornament: :balloon, number: 1 }
+  saved = save_with(Ornament.balloon.puzzle(1).answer.written(), on: balloon, finished: firsts)
+  tab = new_player(saved: saved, device: Device { ..still, has_touch: each(true, false) }).tab
   for _ in ["shut", "finished"] {
     for width in [320, 344, 360, 375, 393, 412, 520, 768, 900, 1280] {
       tab.resize(width, 800)

@@ -4,10 +4,9 @@ import ./digits { read_digit }
 import ./honeycomb { sheets_of, steps_per_cell, warped }
 import ./ornaments { Ornament }
 import ./playing {
-  Player, first_answer, magnified, new_player, no_marks, one_slip, returning_player,
+  Player, first_answer, magnified, new_player, no_marks, one_slip, save_with, still,
 }
 import ./samples { clues_written, stack_of }
-import ./shelf { Work }
 
 with test_tabs
 
@@ -74,7 +73,7 @@ fn read_clue(player: Player, gap: Int, cell: Int) -> Text {
 
 test "the first puzzle's numbers can be read from the board" {
   set_time_limit(120s)
-  expect read_clues(returning_player(:pineapple, Work {}, device: magnified(3.0)), 4)
+  expect read_clues(new_player(device: magnified(3.0)), 4)
     == "..[3]..[1].. [3].<4><2>[4]<5>.. ..[4]...[2]<3> .[4]....[3]."
 }
 
@@ -82,14 +81,14 @@ test "the first puzzle's numbers can be read from the board" {
 test "the numbers of other puzzles can be read from the board" {
   set_time_limit(120s)
   number = u32(each(231, 240))
-  player = returning_player(:lantern, Work { number }, device: magnified(3.0))
+  player = new_player(address: "/#lantern-{number}", device: magnified(3.0), cells: 10)
   expect read_clues(player, 5) == clues_written(Ornament.lantern.puzzle(number))
 }
 
 test "an 8, which is rare, can be read from the board" {
   set_time_limit(120s)
   eight = Ornament.bell.puzzle(73).clues.first_where(it => it.number == 8) else panic("it has one")
-  player = returning_player(:bell, Work { number: 73 }, device: magnified(3.0))
+  player = new_player(address: "/#bell-73", device: magnified(3.0), cells: 10)
   expect read_clue(player, eight.gap, eight.cell) == "<8>"
 }
 
@@ -204,7 +203,7 @@ test "the measure goes when the mouse leaves the board" {
 }
 
 test "pointing at a gaping pocket doesn't give the measures of the one that it has pushed aside" {
-  player = returning_player(:pineapple, Work { marks: one_slip })
+  player = new_player(saved: save_with(one_slip), device: still)
   player.tab.click("Fan it open")
   wait(1s)
   expect player.color(2, 1.2) == (225, 164, 208)
@@ -222,7 +221,7 @@ test "pointing at a pocket tints just the pockets that border it" {
 
 test "a pocket is measured just when it's lit, by the pointer or the keys, shut or open" {
   set_time_limit(120s)
-  player = returning_player(:pineapple, Work { marks: each(first_answer, one_slip) })
+  player = new_player(saved: save_with(each(first_answer, one_slip)), device: still)
   for is_open in [false, true, false] {
     for is_by_keys in [false, true] {
       if is_by_keys { player.tab.press_in(css("#board"), "right") } else { player.point(1, 4.5) }
@@ -261,7 +260,7 @@ fn has_sheets_of(player: Player, marks: Str, stretch: F64, flawed: [Fault]) -> B
 test "the board's sheets follow the marks and not the answer, whether shut or open" {
   set_time_limit(120s)
   marks = each("....... ....... ....... .......", one_slip)
-  player = returning_player(:pineapple, Work { marks }, device: magnified(2.0))
+  player = new_player(saved: save_with(marks), device: magnified(2.0))
   expect has_sheets_of(player, marks, 0.0, []) and not has_sheets_of(player, first_answer, 0.0, [])
   player.tab.click("Fan it open")
   wait(1s)

@@ -1,7 +1,7 @@
 // The book's list, and the cases of finishing that it shows.
 import test_tabs { css }
 import ./playing {
-  Player, blank_player, first_answer, new_player, no_marks, one_slip, pause, pineapple,
+  Player, first_answer, new_player, no_marks, one_slip, one_spot, pause, pineapple,
 }
 
 with test_tabs
@@ -72,37 +72,6 @@ test "one puzzle's right glue doesn't finish another" {
   expect player.book() == ["1 finished, 0 started", "No. 1, finished"]
 }
 
-fn with_old_save(work: Str) -> Player {
-  player = blank_player()
-  player.tab.store(
-    :local,
-    "paper-pineapple",
-    `{"latest":"","works":{"pineapple":{` + work + `,"hung":"` + first_answer + `"}}}`,
-  )
-  player.tab.visit("/")
-  player
-}
-
-test "an ornament that an old save hung from an earlier puzzle hangs, but isn't in the book" {
-  set_time_limit(120s)
-  marks = "..o.... ....... ....... ......."
-  player = with_old_save(`"number":2,"marks":"` + marks + `"`)
-  for _ in ["at first", "afterward"] {
-    expect player.heading() == "Pineapple No. 2" and player.board() == marks
-    expect player.tab.has_text(css("[role=tab]:first-child"), ", finished")
-    expect player.book() == ["0 finished, 1 started", "No. 2, started"]
-    player.tab.click("New puzzle")
-    player.tab.back()
-    player.tab.reload()
-  }
-}
-
-test "an ornament that an old save hung from its own puzzle is in the book" {
-  player = with_old_save(`"number":1,"marks":""`)
-  expect player.heading() == "Pineapple No. 1" and player.board() == no_marks
-  expect player.book() == ["1 finished, 0 started", "No. 1, finished"]
-}
-
 test "the entry of the puzzle on show brings it up afresh, and adds no step for Back" {
   set_time_limit(120s)
   player = new_player()
@@ -135,7 +104,7 @@ test "the board's shortcuts do nothing while the book is open, wherever the focu
 
   for key in ["ctrl+z", "h", "h", "x", "o"] { player.tab.press(key) }
   player.tab.click("Close the book")
-  expect player.unsaved_state() == before and player.board() == ".o..... ....... ....... ......."
+  expect player.unsaved_state() == before and player.board() == one_spot
 }
 
 fn go_to(player: Player, typed: Str) {

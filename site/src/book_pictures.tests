@@ -3,10 +3,10 @@ import test_tabs { becomes_true, css, wait }
 import ./links { Number, PuzzleId, last_number }
 import ./ornaments { Ornament }
 import ./playing {
-  Device, Player, first_answer, magnified, new_player, pause, phone, pineapple, returning_player,
-  second_answer,
+  Device, Player, first_answer, magnified, new_player, pause, phone, pineapple, save_with,
+  second_answer, still,
 }
-import ./shelf { Shelf, Work }
+import ./shelf { Shelf }
 import ./tracing { Picture }
 
 with test_tabs
@@ -33,7 +33,7 @@ fn expect_both_finished(player: Player) {
 
 test "a puzzle is pictured once it's fanned open, and keeps that picture whatever its marks become" {
   set_time_limit(240s)
-  player = returning_player(:pineapple, Work { marks: first_answer }, device: magnified(5.0))
+  player = new_player(saved: save_with(first_answer), device: magnified(5.0))
   player.tab.click("Book")
   expect player.tab.texts(css(".entries li")) == ["No. 1, started"]
   expect player.tab.count(css(".book canvas")) == 0
@@ -53,8 +53,7 @@ test "a puzzle is pictured once it's fanned open, and keeps that picture whateve
 
 test "a puzzle that another tab finishes is pictured in a book that's already open" {
   set_time_limit(120s)
-  player =
-    returning_player(:pineapple, Work { number: 2, marks: first_answer }, device: magnified(3.0))
+  player = new_player(saved: save_with(first_answer, on: pineapple(2)), device: magnified(3.0))
   player.tab.click("Book")
   for number in [2, 1] {
     player.finish_elsewhere(pineapple(Number(number)))
@@ -100,7 +99,7 @@ test "a book of 500 Queen pineapples fits a phone, and draws just the ones in si
 
 test "a picture in the book stays sharp as the window and its screen change" {
   set_time_limit(120s)
-  tab = returning_player(:pineapple, Work { hung: first_answer }).tab
+  tab = new_player(saved: save_with("", finished: [pineapple(1)]), device: still).tab
   tab.click("Book")
   canvas = css(".entries canvas")
   for (width, pixel_ratio) in [(1280, 1.0), (1280, 2.0), (340, 2.0)] {

@@ -1,8 +1,8 @@
 // When Clear the marks asks first, and what each answer does.
 import test_tabs { css, role }
-import ./links { Number }
-import ./playing { first_answer, new_player, no_marks, one_slip, pineapple, returning_player }
-import ./shelf { Attempt, Work }
+import ./links { Number, PuzzleId }
+import ./playing { first_answer, new_player, no_marks, one_slip, pineapple, save_with, still }
+import ./shelf { Attempt }
 
 with test_tabs
 
@@ -24,7 +24,7 @@ test "one slip on Clear doesn't lose the marks, even after a look elsewhere or a
 // This finds the buttons for itself, so it covers any that's added.
 test "no one press of any button on the worktop changes the saved marks" {
   set_time_limit(120s)
-  player = returning_player(:pineapple, Work { marks: one_slip })
+  player = new_player(saved: save_with(one_slip), device: still)
   buttons = player.tab.bounding_boxes(css(".worktop button"))
   expect buttons.size >= 9
   for button in buttons {
@@ -40,21 +40,22 @@ test "no one press of any button on the worktop changes the saved marks" {
 
 test "Clear asks unless the puzzle is finished and the glue on show is right" {
   set_time_limit(120s)
-  (work, asks) = each(
-    (Work { marks: one_slip }, true),
-    (Work { marks: "x...... ....... ....... ......." }, true),
-    (Work { marks: first_answer }, true),
-    (Work { marks: one_slip, hung: first_answer }, true),
-    (Work { number: 2, marks: first_answer, hung: first_answer }, true),
-    (Work { marks: first_answer, hung: first_answer }, false),
-    (Work { marks: first_answer.replace(".", "x"), hung: first_answer }, false),
+  (number, marks, is_first_finished, asks) = each(
+    (1, one_slip, false, true),
+    (1, "x...... ....... ....... .......", false, true),
+    (1, first_answer, false, true),
+    (1, one_slip, true, true),
+    (2, first_answer, true, true),
+    (1, first_answer, true, false),
+    (1, first_answer.replace(".", "x"), true, false),
   )
 
-  player = returning_player(:pineapple, work)
+  id = pineapple(Number(number))
+  finished: List<PuzzleId> = if is_first_finished { [pineapple(1)] } else { [] }
+  player = new_player(saved: save_with(marks, on: id, finished: finished), device: still)
   player.tab.click("Clear the marks")
   expect player.tab.is_visible("Keep working") == asks
-  expect player.saved_marks(pineapple(Number(work.number)))
-    == if asks { work.marks } else { no_marks }
+  expect player.saved_marks(id) == if asks { marks } else { no_marks }
 }
 
 test "Clear waits for a yes, and then one Undo brings the marks back" {

@@ -1,8 +1,7 @@
 import test_tabs { TestColor, css, role, wait }
 import ./playing {
-  Player, first_answer, new_player, no_marks, one_slip, pineapple, returning_player,
+  Player, first_answer, new_player, no_marks, one_slip, pineapple, save_with, still,
 }
-import ./shelf { Work }
 
 with test_tabs
 
@@ -104,7 +103,7 @@ test "a hint doesn't outlast its marks or its puzzle" {
 }
 
 test "a hint points out a wrong cross, and says when all the glue is there" {
-  player = returning_player(:pineapple, Work { marks: ".o..oo. ..oo... .o...o. ...x..o" })
+  player = new_player(saved: save_with(".o..oo. ..oo... .o...o. ...x..o"), device: still)
   player.tab.click("Hint")
   expect player.status() == "The ringed spot shouldn't be crossed out."
   expect player.color(3, 4.0 - 13.0 / 60.0) == (209, 20, 60)
@@ -157,7 +156,7 @@ fn above_clues(player: Player) -> List<TestColor> {
 
 test "a step lights just its own clue, and points at just the marks that it adds" {
   set_time_limit(120s)
-  player = returning_player(:pineapple, Work { marks: "....oo. ....... ....... ......." })
+  player = new_player(saved: save_with("....oo. ....... ....... ......."), device: still)
   unlit = above_clues(player)
   player.tab.click("Hint")
   expect player.status().starts_with("The glowing clue's pocket has to be 3 cells long,")

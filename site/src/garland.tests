@@ -1,10 +1,9 @@
 import test_tabs { TestColor, css, role, wait }
 import ./links { PuzzleId }
 import ./playing {
-  Player, first_answer, magnified, new_player, no_marks, one_slip, pause, pineapple,
-  returning_player, second_answer,
+  Player, first_answer, magnified, new_player, no_marks, one_slip, pause, pineapple, save_with,
+  second_answer, still,
 }
-import ./shelf { Work }
 import ./tracing { Picture }
 
 with test_tabs
@@ -102,7 +101,7 @@ test "two tabs share their marks, and neither can undo the other's" {
 
 test "saved marks that don't fit are ignored" {
   marks = each("o. .o", "o...... o...... ....... .......", "nonsense")
-  player = returning_player(:pineapple, Work { number: 7, marks })
+  player = new_player(saved: save_with(marks, on: pineapple(7)), device: still)
   expect player.heading() == "Pineapple No. 7" and player.drawn(0) == "......."
 }
 
@@ -123,7 +122,8 @@ test "the page gives a saved number the clues that are pinned for it" {
     expected[clue.gap].add(" Cell {clue.cell + 1}: {clue.what.name} {clue.number}.")
   }
 
-  expect returning_player(ornament, Work { number }).tab.texts(css("#gaps li")) == expected
+  saved = save_with("", on: PuzzleId { ornament, number })
+  expect new_player(saved: saved, device: still).tab.texts(css("#gaps li")) == expected
 }
 
 fn on_garland(player: Player, ornament: Ornament) -> Picture {
@@ -134,7 +134,7 @@ fn on_garland(player: Player, ornament: Ornament) -> Picture {
 
 test "each ornament hangs with the glue that finished it, though its board is blank" {
   set_time_limit(120s)
-  player = returning_player(:pineapple, Work {}, device: magnified(5.0))
+  player = new_player(device: magnified(5.0))
   for ornament in Ornament.all {
     player.finish_elsewhere(PuzzleId { ornament, number: 2 })
     (picture, hung) = (on_garland(player, ornament), ornament.puzzle(2).answer.written())
@@ -150,7 +150,7 @@ fn folded_edges(picture: Picture) -> List<TestColor> {
 // Its sheets are too close together to trace, so this compares two puzzles.
 test "an unfinished ornament on the garland looks the same whatever its answer is" {
   set_time_limit(120s)
-  player = returning_player(:pineapple, Work {}, device: magnified(5.0))
+  player = new_player(device: magnified(5.0))
   first = folded_edges(on_garland(player, :pineapple))
   player.tab.click("New puzzle")
   player.tab.reload()
@@ -161,11 +161,8 @@ test "an unfinished ornament on the garland looks the same whatever its answer i
 test "a hung ornament is replaced by the next sound one, and not by a flawed one" {
   set_time_limit(120s)
   marks = each(second_answer, one_slip)
-  player = returning_player(
-    :pineapple,
-    Work { number: 2, marks, hung: first_answer },
-    device: magnified(5.0),
-  )
+  saved = save_with(marks, on: pineapple(2), finished: [pineapple(1)])
+  player = new_player(saved: saved, device: magnified(5.0))
   expect on_garland(player, :pineapple).is_made_from(first_answer)
   player.tab.click("Fan it open")
   picture = on_garland(player, :pineapple)

@@ -1,12 +1,12 @@
 // Holding a finger on the board, to measure a pocket without marking it.
 import random
 import test_tabs { css, wait }
+import ./links { PuzzleId }
 import ./ornaments { Ornament }
 import ./playing {
-  Device, Player, first_answer, new_player, no_marks, phone, pineapple, returning_player,
+  Device, Player, first_answer, new_player, no_marks, one_spot, phone, pineapple, save_with,
 }
 import ./samples { scattered }
-import ./shelf { Work }
 
 with test_tabs
 
@@ -26,10 +26,8 @@ fn readout(player: Player) -> Text { player.tab.texts(css("#readout")).join("") 
 
 test "a finger that rests on a pocket measures it, and leaves the glue beside it" {
   set_time_limit(120s)
-  player = returning_player(:pineapple, Work { marks: first_answer }, device: Device {
-    ..sharp_phone,
-    is_still: each(false, true),
-  })
+  device = Device { ..sharp_phone, is_still: each(false, true) }
+  player = new_player(saved: save_with(first_answer), device: device)
 
   player.tab.click(each("Glue", "Cross out"))
   touch(player, 0, 2.25)
@@ -45,11 +43,8 @@ test "a finger that rests on a pocket measures it, and leaves the glue beside it
 test "wherever a hold starts, goes and ends, it reads what a mouse would and changes nothing" {
   set_time_limit(120s)
   ornament = each(Ornament.pineapple, Ornament.queen)
-  player = returning_player(
-    ornament,
-    Work { marks: scattered(ornament, 1).written() },
-    device: sharp_phone,
-  )
+  saved = save_with(scattered(ornament, 1).written(), on: PuzzleId { ornament, number: 1 })
+  player = new_player(saved: saved, device: sharp_phone, cells: ornament.cells)
   player.tab.click("Hint")
   player.tab.click("Remove it")
   player.tab.click("Hint")
@@ -85,7 +80,7 @@ test "wherever a hold starts, goes and ends, it reads what a mouse would and cha
 
 test "a hold slides from gap to gap, and leaves the last pocket lit" {
   set_time_limit(120s)
-  player = returning_player(:pineapple, Work { marks: first_answer }, device: sharp_phone)
+  player = new_player(saved: save_with(first_answer), device: sharp_phone)
   touch(player, 0, 2.25)
   wait(1s)
   slide(player, 0, 0.5)
@@ -141,11 +136,7 @@ test "a drag stays a drag, however long it rests" {
 
 test "a long touch on the open stack still shuts it" {
   set_time_limit(120s)
-  player = returning_player(
-    :pineapple,
-    Work { marks: ".o..... ....... ....... ......." },
-    device: sharp_phone,
-  )
+  player = new_player(saved: save_with(one_spot), device: sharp_phone)
   player.tab.click("Fan it open")
   touch(player, 0, 2.25)
   wait(1s)
@@ -159,7 +150,7 @@ fn board_top(player: Player) -> F64 { player.tab.bounding_box(css("#board")).y }
 
 test "a hold that slides straight up doesn't scroll the page, but a swipe after it does" {
   set_time_limit(120s)
-  player = returning_player(:pineapple, Work { marks: first_answer }, device: sharp_phone)
+  player = new_player(saved: save_with(first_answer), device: sharp_phone)
   top = board_top(player)
   touch(player, 3, 2.25)
   wait(500ms)
@@ -176,7 +167,7 @@ test "a hold that slides straight up doesn't scroll the page, but a swipe after 
 
 test "a hold that's interrupted, or lifted behind a question, doesn't stop later swipes" {
   set_time_limit(120s)
-  player = returning_player(:pineapple, Work { marks: first_answer }, device: sharp_phone)
+  player = new_player(saved: save_with(first_answer), device: sharp_phone)
   touch(player, 3, 2.25)
   wait(1s)
   if each(true, false) {
@@ -195,11 +186,7 @@ test "a hold that's interrupted, or lifted behind a question, doesn't stop later
 
 test "a hold goes on through a second finger's tap, another tab's save or a question" {
   set_time_limit(120s)
-  player = returning_player(
-    :pineapple,
-    Work { marks: ".o..... ....... ....... ......." },
-    device: sharp_phone,
-  )
+  player = new_player(saved: save_with(one_spot), device: sharp_phone)
   touch(player, 3, 2.25)
   wait(1s)
   newer = ".o..o.. ....... ....... ......."
@@ -243,7 +230,7 @@ fn wobble(player: Player, pixels: F64, finger: Int = 1) {
 
 test "a finger that wobbles across the middle of a diamond still becomes a hold" {
   set_time_limit(120s)
-  player = returning_player(:pineapple, Work { marks: first_answer }, device: sharp_phone)
+  player = new_player(saved: save_with(first_answer), device: sharp_phone)
   wobble(player, 4.0)
   wait(1s)
   player.tab.finger_up()

@@ -1,11 +1,10 @@
 // Links, Back and Forward, and tabs that are on different puzzles.
 import test_tabs { css, role }
-import ./links { Number, PuzzleId }
-import ./playing { Player, new_player, no_marks, one_slip, pineapple, second_answer }
+import ./links { Number }
+import ./playing { Player, new_player, no_marks, one_slip, one_spot, pineapple, second_answer }
 
 with test_tabs
 
-const one_spot = ".o..... ....... ....... ......."
 const two_spots = ".o..o.. ....... ....... ......."
 const bad_link = "That link doesn't name a puzzle."
 
@@ -158,19 +157,6 @@ test "puzzles keep their marks for the visit when nothing can be saved" {
   player.tab.click("New puzzle")
   player.tab.back()
   expect player.board() == one_spot
-}
-
-test "a tab that still has the old page open can't erase the books, and its work is taken in" {
-  set_time_limit(120s)
-  player = new_player()
-  player.press(0, 2)
-  player.tab.store(
-    :local,
-    "paper-pineapple",
-    `{"works":{"pineapple":{"number":2,"marks":"` + one_slip + `"}}}`,
-  )
-  player.tab.reload()
-  expect player.board() == one_spot and player.saved_marks(pineapple(2)) == one_slip
 }
 
 test "Copy link copies the whole address, which has no marks in it" {

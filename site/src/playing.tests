@@ -2,10 +2,10 @@
 import json
 import test_tabs { BrowserTab, css, open_blank_tab, wait }
 import ./links { Number, PuzzleId }
-import ./ornaments { Ornament }
-import ./shelf { OldSave, Shelf, Work }
+import ./shelf { Shelf }
 
 pub const no_marks = "....... ....... ....... ......."
+pub const one_spot = ".o..... ....... ....... ......."
 
 // The glue of the puzzle that the page starts with.
 pub const first_answer = ".o..oo. ..oo... .o...o. ...o..o"
@@ -17,6 +17,20 @@ pub const third_answer = "o.o.o.. .o....o ..oo... .o...o."
 pub const one_slip = ".o..oo. ..oo... .o...o. ....o.o"
 
 pub fn pineapple(number: Number) -> PuzzleId { PuzzleId { ornament: :pineapple, number } }
+
+// A save that's on one puzzle, with these marks. Any `finished` puzzles were finished in that
+// order.
+pub fn save_with(marks: Str, on: PuzzleId = pineapple(1), finished: [PuzzleId] = []) -> Shelf {
+  var shelf = Shelf()
+  for id in finished {
+    puzzle = id.ornament.puzzle(id.number)
+    shelf.finish(id, puzzle.answer.written().replace("x", "."), puzzle.clues)
+  }
+
+  shelf.visit(on)
+  shelf.keep_marks(on, "", marks)
+  shelf
+}
 
 // Waits until a press in the same place would no longer be the second half of a double one.
 pub fn pause() { wait(750ms) }
@@ -67,16 +81,6 @@ pub fn new_player(
   player = blank_player(device: device, browser: browser, cells: cells)
   if saved is some(shelf) { player.save_elsewhere(shelf) }
   player.tab.visit(address)
-  player
-}
-
-// A player who comes back to work that was saved before the book.
-pub fn returning_player(ornament: Ornament, work: Work, device: Device = still) -> Player {
-  var saved = OldSave { latest: ornament.name }
-  saved.works[ornament.name] = work
-  player = blank_player(device: device, cells: ornament.cells)
-  player.tab.store(:local, "paper-pineapple", json.encode(saved))
-  player.tab.visit("/")
   player
 }
 

@@ -1,13 +1,12 @@
 // What happens to a player's work while the browser has no room for it, and afterward.
-import json
 import random
 import test_tabs { wait }
 import ./links { Number }
 import ./playing {
-  Player, blank_player, first_answer, new_player, pineapple, second_answer, shelf_key, third_answer,
-  with_two_finished,
+  Player, blank_player, first_answer, new_player, one_spot, pineapple, second_answer, shelf_key,
+  third_answer, with_two_finished,
 }
-import ./shelf { OldSave, Shelf, Work }
+import ./shelf { Shelf }
 
 with test_tabs
 
@@ -164,7 +163,7 @@ test "another tab's marks beat those that were waiting on the same puzzle, but n
   player.tab.set_storage_full(false)
 
   // These are the marks that this tab had after its first press.
-  newer = ".o..... ....... ....... ......."
+  newer = one_spot
   is_heard = each(true, false)
   player.mark_elsewhere(pineapple(1), newer, is_heard: is_heard)
   if not is_heard { player.tab.click("Undo") }
@@ -202,21 +201,6 @@ test "the warning goes once a save works, even if that's of the very change that
   }
 }
 
-test "work on an old save waits for room, and isn't undone when another tab takes that save in" {
-  set_time_limit(120s)
-  var earlier = OldSave {}
-  earlier.works["pineapple"] = Work { marks: ".o..... ....... ....... ......." }
-  player = blank_player()
-  player.tab.store(:local, "paper-pineapple", json.encode(earlier))
-  player.tab.set_storage_full(true)
-  player.tab.visit("/")
-  player.press(0, 5)
-  player.tab.set_storage_full(false)
-  _ = new_player(address: "/#bell-1")
-  player.press(0, 6)
-  expect player.saved_marks(pineapple(1)) == ".o..oo. ....... ....... ......."
-}
-
 test "a tab saves all of its books again, if it was the save itself that was cleared to make room" {
   set_time_limit(120s)
   player = new_player()
@@ -248,5 +232,5 @@ test "a change is saved over another tab's, even if it puts back what this tab l
   player.tab.set_storage_full(false)
   player.mark_elsewhere(pineapple(1), ".o....o ....... ....... .......")
   player.press(0, 7)
-  expect player.saved_marks(pineapple(1)) == ".o..... ....... ....... ......."
+  expect player.saved_marks(pineapple(1)) == one_spot
 }

@@ -2,7 +2,7 @@
 import test_tabs { role }
 import ./links { PuzzleId }
 import ./ornaments { Ornament }
-import ./playing { first_answer, new_player, no_marks, one_slip, pineapple }
+import ./playing { first_answer, new_player, no_marks, one_slip, one_spot, pineapple }
 
 with test_tabs
 
@@ -131,7 +131,7 @@ test "Undo is wiped even if another tab changes the marks and puts them back, be
 
 test "a press can't be undone if a save that this tab missed had made the very same mark" {
   player = new_player()
-  player.mark_elsewhere(pineapple(1), ".o..... ....... ....... .......", is_heard: false)
+  player.mark_elsewhere(pineapple(1), one_spot, is_heard: false)
   player.press(0, 2)
   expect player.drawn(0) == ".o....." and player.tab.is_disabled("Undo")
 }

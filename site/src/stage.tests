@@ -1,11 +1,11 @@
 import test_tabs { TestColor, css, wait }
 import ./clues { faults, one_per_pocket }
+import ./links { PuzzleId }
 import ./ornaments { Ornament }
 import ./playing {
-  Player, first_answer, magnified, new_player, one_slip, pineapple, returning_player,
+  Player, first_answer, magnified, new_player, one_slip, pineapple, save_with, still,
 }
 import ./samples { stack_of }
-import ./shelf { Work }
 import ./tracing { Picture, Spread }
 
 with test_tabs
@@ -77,7 +77,7 @@ test "a short pull springs back, a long one opens it, a spin leaves it open and 
 }
 
 test "an open ornament can be spun from the keyboard" {
-  player = returning_player(:pineapple, Work { marks: one_slip })
+  player = new_player(saved: save_with(one_slip), device: still)
   player.tab.press("o")
   wait(1s)
   front = left_half(player, 0.5)
@@ -88,7 +88,7 @@ test "an open ornament can be spun from the keyboard" {
 
 test "whatever a pointer can do to the ornament, a key can do too" {
   set_time_limit(120s)
-  player = returning_player(:pineapple, Work { marks: one_slip })
+  player = new_player(saved: save_with(one_slip), device: still)
   is_by_keys = each(false, true)
   steps = [("o", 300.0, 120.0, true), ("s", 200.0, 170.0, true), ("o", 200.0, 200.0, false)]
   for (key, from, to, is_open) in steps {
@@ -122,7 +122,7 @@ test "a new puzzle comes up shut, and doesn't fold from the last one's fan" {
 
 test "Back drops a pull that's under way, so it doesn't finish the puzzle that comes up" {
   set_time_limit(120s)
-  player = returning_player(:pineapple, Work { marks: first_answer })
+  player = new_player(saved: save_with(first_answer), device: still)
   player.tab.click("New puzzle")
   player.tab.point_at(css("#stage"), 330.0, 380.0)
   player.tab.pointer_down()
@@ -171,7 +171,7 @@ fn stage_of(player: Player, ornament: Ornament, spread: Spread) -> Picture {
 test "the ornament is made from the marks and not the answer, whether folded, held or open" {
   set_time_limit(120s)
   marks = each(no_glue, wild_guess, one_slip)
-  player = returning_player(:pineapple, Work { marks, hung: first_answer }, device: magnified(3.0))
+  player = new_player(saved: save_with(marks, finished: [pineapple(1)]), device: magnified(3.0))
   folded = stage_of(player, :pineapple, :folded)
   expect folded.is_made_from(marks) and not folded.is_made_from(first_answer)
 
@@ -193,7 +193,8 @@ test "every ornament opens with the glue that's marked" {
   set_time_limit(120s)
   ornament = each(Ornament.all)
   marks = ornament.puzzle(1).answer.written()
-  player = returning_player(ornament, Work { marks }, device: magnified(2.0))
+  saved = save_with(marks, on: PuzzleId { ornament, number: 1 })
+  player = new_player(saved: saved, device: magnified(2.0), cells: ornament.cells)
   player.tab.click("Fan it open")
   stage = stage_of(player, ornament, :fanned)
   expect stage.is_made_from(marks) and not stage.is_made_from(marks.replace("o", "."))
@@ -201,7 +202,7 @@ test "every ornament opens with the glue that's marked" {
 
 test "just the faulty pockets are tinted on the ornament, each by its flaw" {
   set_time_limit(120s)
-  player = returning_player(:pineapple, Work { marks: one_slip }, device: magnified(3.0))
+  player = new_player(saved: save_with(one_slip), device: magnified(3.0))
   player.tab.click("Fan it open")
   flawed = one_per_pocket(faults(stack_of(one_slip), Ornament.pineapple.puzzle(1).clues))
   expect stage_of(player, :pineapple, :fanned).tints(one_slip, flawed)
