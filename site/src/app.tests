@@ -1,7 +1,7 @@
 import test_tabs { becomes_true, css, role }
 import ./links { PuzzleId }
 import ./ornaments { Ornament }
-import ./playing { Device, first_answer, new_player, save_with, still }
+import ./playing { Device, finished_sentence, first_answer, new_player, save_with, still }
 
 with test_tabs
 
@@ -71,5 +71,5 @@ test "a double click on Fan it open doesn't skip past the finished ornament" {
   player = new_player()
   player.glue(first_answer)
   player.tab.double_click("Fan it open")
-  expect player.status() == "Every pocket holds. Your pineapple is finished."
+  expect player.status() == finished_sentence
 }

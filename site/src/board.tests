@@ -199,7 +199,7 @@ test "the measure goes when the mouse leaves the board" {
   player.point(0, 3.5)
   expect player.tab.texts(css("#readout")) == ["This pocket is 6 cells long and borders 1 pocket."]
   player.tab.hover(css("h1"))
-  expect player.tab.texts(css("#readout")).join("") == ""
+  expect player.readout() == ""
 }
 
 test "pointing at a gaping pocket doesn't give the measures of the one that it has pushed aside" {
@@ -208,7 +208,7 @@ test "pointing at a gaping pocket doesn't give the measures of the one that it h
   wait(1s)
   expect player.color(2, 1.2) == (225, 164, 208)
   player.point(2, 1.2)
-  expect player.tab.texts(css("#readout")).join("") == ""
+  expect player.readout() == ""
 }
 
 test "pointing at a pocket tints just the pockets that border it" {
@@ -227,7 +227,7 @@ test "a pocket is measured just when it's lit, by the pointer or the keys, shut 
       if is_by_keys { player.tab.press_in(css("#board"), "right") } else { player.point(1, 4.5) }
       wait(1s)
       is_lit = player.greenness(2).has('g')
-      is_measured = player.tab.texts(css("#readout")).join("") != ""
+      is_measured = player.readout() != ""
       expect (is_lit, is_measured) == (not is_open, not is_open)
     }
 
@@ -259,7 +259,7 @@ fn has_sheets_of(player: Player, marks: Str, stretch: F64, flawed: [Fault]) -> B
 
 test "the board's sheets follow the marks and not the answer, whether shut or open" {
   set_time_limit(120s)
-  marks = each("....... ....... ....... .......", one_slip)
+  marks = each(no_marks, one_slip)
   player = new_player(saved: save_with(marks), device: magnified(2.0))
   expect has_sheets_of(player, marks, 0.0, []) and not has_sheets_of(player, first_answer, 0.0, [])
   player.tab.click("Fan it open")

@@ -107,7 +107,7 @@ test "the board's shortcuts do nothing while the book is open, wherever the focu
   expect player.unsaved_state() == before and player.board() == one_spot
 }
 
-fn go_to(player: Player, typed: Str) {
+fn enter_number(player: Player, typed: Str) {
   player.tab.type("Go to No.", typed)
   player.tab.press_in("Go to No.", "enter")
 }
@@ -120,14 +120,14 @@ test "Go to No. refuses anything but a puzzle's number, and takes spaces and lea
   player.tab.click("Book")
   expect not player.tab.has_text(css(".book"), "Give a number")
   for typed in ["", "0", "-3", "+3", "2.5", "1e3", "12a", "4294967296"] {
-    go_to(player, typed)
+    enter_number(player, typed)
     expect player.tab.texts(css("#go-to-refusal")) == ["Give a number from 1 to 4294967295."]
   }
 
   player.tab.press("escape")
   expect (player.saved(), player.unsaved_state(), player.tab.address()) == before
   player.tab.click("Book")
-  go_to(player, " 007 ")
+  enter_number(player, " 007 ")
   expect player.heading() == "Pineapple No. 7" and player.tab.address() == "/#pineapple-7"
   expect player.tab.count(css(".book")) == 0 and player.board() == no_marks
 }
@@ -137,9 +137,7 @@ test "New puzzle wraps round from the last number to the first that's fresh" {
   player = new_player()
   is_first_marked = each(false, true)
   if is_first_marked { player.press(0, 2) }
-  player.tab.click("Book")
-  player.tab.type("Go to No.", "4294967295")
-  player.tab.click("Go")
+  player.go_to("4294967295")
   expect player.heading() == "Pineapple No. 4294967295"
   player.tab.click("New puzzle")
   expect player.heading() == "Pineapple No. {if is_first_marked { 2 } else { 1 }}"

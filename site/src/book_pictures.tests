@@ -7,27 +7,16 @@ import ./playing {
   second_answer, still,
 }
 import ./shelf { Shelf }
-import ./tracing { Picture }
+import ./tracing { in_book, on_garland }
 
 with test_tabs
 
-fn picture_at(player: Player, selector: Str, ornament: Ornament = :pineapple) -> Picture {
-  wait(4s)
-  Picture { tab: player.tab, canvas: css(selector), ornament }
-}
-
-// Which of the first two puzzles' glue a picture is made from.
-fn sources(player: Player, selector: Str) -> List<Int> {
-  picture = picture_at(player, selector)
-  [1, 2].filter(number => picture.is_made_from([first_answer, second_answer][number - 1]))
-}
-
 fn expect_both_finished(player: Player) {
   expect player.book() == ["2 finished, 0 started", "No. 1, finished", "No. 2, finished"]
-  expect sources(player, "[role=tab]:first-child canvas") == [2]
+  expect on_garland(player).sources() == [2]
   player.tab.click("Book")
-  expect sources(player, ".entries li:nth-child(1) canvas") == [1]
-  expect sources(player, ".entries li:nth-child(2) canvas") == [2]
+  expect in_book(player, 1).sources() == [1]
+  expect in_book(player, 2).sources() == [2]
   player.tab.click("No. 1, finished")
 }
 
@@ -57,7 +46,7 @@ test "a puzzle that another tab finishes is pictured in a book that's already op
   player.tab.click("Book")
   for number in [2, 1] {
     player.finish_elsewhere(pineapple(Number(number)))
-    expect sources(player, ".entries li:first-child canvas") == [number]
+    expect in_book(player, 1).sources() == [number]
   }
 }
 
@@ -89,7 +78,7 @@ test "a book of 500 Queen pineapples fits a phone, and draws just the ones in si
 
   tab.focus("No. 4294967295, finished")
   answer = Ornament.queen.puzzle(1).answer.written()
-  expect picture_at(player, ".entries li:last-child canvas", ornament: :queen).is_made_from(answer)
+  expect in_book(player, 500, ornament: :queen).is_made_from(answer)
   expect tab.count(drawn) <= 18
   box = tab.bounding_box(css(".book"))
   expect 0.0 <= box.x and box.x + box.width <= 390.0 and box.y + box.height <= 800.0

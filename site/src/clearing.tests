@@ -6,7 +6,7 @@ import ./shelf { Attempt }
 
 with test_tabs
 
-test "one slip on Clear doesn't lose the marks, even after a look elsewhere or a reload" {
+test "one slip on Clear doesn't lose the marks, even after a visit elsewhere or a reload" {
   set_time_limit(120s)
   player = new_player()
   player.glue(".o..oo. ..oo...")

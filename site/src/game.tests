@@ -1,6 +1,7 @@
 import test_tabs { TestColor, css, role, wait }
 import ./playing {
-  Player, first_answer, new_player, no_marks, one_slip, pineapple, save_with, still,
+  Player, finished_sentence, first_answer, new_player, no_marks, one_slip, pineapple, save_with,
+  still,
 }
 
 with test_tabs
@@ -13,7 +14,7 @@ test "the right glue is only declared right when it's opened" {
   player.glue(first_answer)
   expect player.status().starts_with("Press a dot")
   player.tab.click("Fan it open")
-  expect player.status() == "Every pocket holds. Your pineapple is finished."
+  expect player.status() == finished_sentence
 }
 
 test "one slip shows as a gaping pocket and a pinched one, until it's mended" {

@@ -1,10 +1,10 @@
-import test_tabs { TestColor, css, role, wait }
+import test_tabs { TestColor, css, role }
 import ./links { PuzzleId }
 import ./playing {
   Player, first_answer, magnified, new_player, no_marks, one_slip, pause, pineapple, save_with,
   second_answer, still,
 }
-import ./tracing { Picture }
+import ./tracing { Picture, on_garland }
 
 with test_tabs
 
@@ -126,18 +126,12 @@ test "the page gives a saved number the clues that are pinned for it" {
   expect new_player(saved: saved, device: still).tab.texts(css("#gaps li")) == expected
 }
 
-fn on_garland(player: Player, ornament: Ornament) -> Picture {
-  wait(1s)
-  canvas = css("[role=tab]:nth-of-type({Int(ornament) + 1}) canvas")
-  Picture { tab: player.tab, canvas, ornament }
-}
-
 test "each ornament hangs with the glue that finished it, though its board is blank" {
   set_time_limit(120s)
   player = new_player(device: magnified(5.0))
   for ornament in Ornament.all {
     player.finish_elsewhere(PuzzleId { ornament, number: 2 })
-    (picture, hung) = (on_garland(player, ornament), ornament.puzzle(2).answer.written())
+    (picture, hung) = (on_garland(player, ornament: ornament), ornament.puzzle(2).answer.written())
     expect picture.is_made_from(hung) and not picture.is_made_from(hung.replace("o", "."))
   }
 }
@@ -151,11 +145,11 @@ fn folded_edges(picture: Picture) -> List<TestColor> {
 test "an unfinished ornament on the garland looks the same whatever its answer is" {
   set_time_limit(120s)
   player = new_player(device: magnified(5.0))
-  first = folded_edges(on_garland(player, :pineapple))
+  first = folded_edges(on_garland(player))
   player.tab.click("New puzzle")
   player.tab.reload()
   expect player.heading() == "Pineapple No. 2" and first.all(pixel => pixel.a == 255)
-  expect folded_edges(on_garland(player, :pineapple)) == first
+  expect folded_edges(on_garland(player)) == first
 }
 
 test "a hung ornament is replaced by the next sound one, and not by a flawed one" {
@@ -163,9 +157,9 @@ test "a hung ornament is replaced by the next sound one, and not by a flawed one
   marks = each(second_answer, one_slip)
   saved = save_with(marks, on: pineapple(2), finished: [pineapple(1)])
   player = new_player(saved: saved, device: magnified(5.0))
-  expect on_garland(player, :pineapple).is_made_from(first_answer)
+  expect on_garland(player).is_made_from(first_answer)
   player.tab.click("Fan it open")
-  picture = on_garland(player, :pineapple)
+  picture = on_garland(player)
   expect picture.is_made_from(marks) == (marks == second_answer)
   expect picture.is_made_from(first_answer) == (marks == one_slip)
 }

@@ -22,8 +22,6 @@ fn slide(player: Player, gap: Int, across: F64) {
   player.tab.finger_move(css("#board"), x, y)
 }
 
-fn readout(player: Player) -> Text { player.tab.texts(css("#readout")).join("") }
-
 test "a finger that rests on a pocket measures it, and leaves the glue beside it" {
   set_time_limit(120s)
   device = Device { ..sharp_phone, is_still: each(false, true) }
@@ -32,9 +30,9 @@ test "a finger that rests on a pocket measures it, and leaves the glue beside it
   player.tab.click(each("Glue", "Cross out"))
   touch(player, 0, 2.25)
   wait(1s)
-  expect readout(player) == "This pocket is 3 cells long and borders 3 pockets."
+  expect player.readout() == "This pocket is 3 cells long and borders 3 pockets."
   player.tab.finger_up()
-  expect readout(player) == "This pocket is 3 cells long and borders 3 pockets."
+  expect player.readout() == "This pocket is 3 cells long and borders 3 pockets."
   expect player.board() == first_answer
   player.tab.reload()
   expect player.board() == first_answer
@@ -57,7 +55,7 @@ test "wherever a hold starts, goes and ends, it reads what a mouse would and cha
 
     by_mouse = path.map(((gap, across)) => {
       player.point(gap, across)
-      readout(player)
+      player.readout()
     })
 
     player.tab.click(if rng.chance(0.5) { "Glue" } else { "Cross out" })
@@ -69,11 +67,11 @@ test "wherever a hold starts, goes and ends, it reads what a mouse would and cha
         slide(player, gap, across)
       }
 
-      expect readout(player) == by_mouse[i] and by_mouse[i] != ""
+      expect player.readout() == by_mouse[i] and by_mouse[i] != ""
     }
 
     if rng.chance(0.7) { player.tab.finger_up() } else { player.tab.cancel_touch() }
-    expect readout(player) == by_mouse.last()
+    expect player.readout() == by_mouse.last()
     expect (player.saved(), player.unsaved_state(), player.tab.texts(css("#gaps li"))) == before
   }
 }
@@ -84,10 +82,10 @@ test "a hold slides from gap to gap, and leaves the last pocket lit" {
   touch(player, 0, 2.25)
   wait(1s)
   slide(player, 0, 0.5)
-  expect readout(player) == "This pocket is 2 cells long and borders 1 pocket."
+  expect player.readout() == "This pocket is 2 cells long and borders 1 pocket."
   slide(player, 1, 6.5)
   player.tab.finger_up()
-  expect readout(player) == "This pocket is 4 cells long and borders 5 pockets."
+  expect player.readout() == "This pocket is 4 cells long and borders 5 pockets."
   expect (player.greenness(0), player.greenness(2)) == ("..gggggg", "..gggggg")
   expect player.board() == first_answer and player.tab.is_disabled("Undo")
 }
@@ -102,7 +100,7 @@ test "a hold leaves the hint, Undo and Redo as they were" {
   wait(1s)
   expect player.status() == hint and hint.starts_with("The glowing clue's pocket")
   player.tab.finger_up()
-  expect readout(player) == "This pocket is 8 cells long and borders 2 pockets."
+  expect player.readout() == "This pocket is 8 cells long and borders 2 pockets."
   expect player.board() == no_marks and player.status() == hint and player.tab.is_disabled("Undo")
   player.tab.click("Redo")
   expect player.drawn(0) == ".o....."
@@ -140,7 +138,7 @@ test "a long touch on the open stack still shuts it" {
   player.tab.click("Fan it open")
   touch(player, 0, 2.25)
   wait(1s)
-  expect readout(player) == "" and player.tab.is_visible("Fold it shut")
+  expect player.readout() == "" and player.tab.is_visible("Fold it shut")
   player.tab.finger_up()
   wait(1s)
   expect player.tab.is_visible("Fan it open") and player.drawn(0) == ".o....."
@@ -155,7 +153,7 @@ test "a hold that slides straight up doesn't scroll the page, but a swipe after 
   touch(player, 3, 2.25)
   wait(500ms)
   slide(player, 0, 2.25)
-  expect readout(player) == "This pocket is 3 cells long and borders 3 pockets."
+  expect player.readout() == "This pocket is 3 cells long and borders 3 pockets."
   expect board_top(player) == top
   player.tab.finger_up()
   touch(player, 3, 2.25)
@@ -205,7 +203,7 @@ test "a hold goes on through a second finger's tap, another tab's save or a ques
 
   slide(player, 0, 2.25)
   player.tab.finger_up()
-  expect readout(player) == "This pocket is 3 cells long and borders 1 pocket."
+  expect player.readout() == "This pocket is 3 cells long and borders 1 pocket."
   expect player.board() == newer
 }
 
@@ -234,7 +232,7 @@ test "a finger that wobbles across the middle of a diamond still becomes a hold"
   wobble(player, 4.0)
   wait(1s)
   player.tab.finger_up()
-  expect readout(player) == "This pocket is 4 cells long and borders 5 pockets."
+  expect player.readout() == "This pocket is 4 cells long and borders 5 pockets."
   expect player.board() == first_answer and player.tab.is_disabled("Undo")
 }
 

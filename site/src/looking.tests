@@ -1,49 +1,26 @@
 // Looks, which open a finished ornament straight from the book.
-import test_tabs { TestColor, becomes_true, css, role, wait }
+import test_tabs { becomes_true, css, role, wait }
 import ./playing {
-  Device, Player, first_answer, magnified, no_marks, one_slip, pause, phone, pineapple,
-  second_answer, third_answer, with_two_finished,
+  Device, Player, finished_sentence, first_answer, magnified, no_marks, one_slip, pause, phone,
+  pineapple, second_answer, third_answer, with_two_finished,
 }
-import ./tracing { Picture }
+import ./tracing { on_garland, on_stage }
 
 with test_tabs
 
-const finished = "Every pocket holds. Your pineapple is finished."
-
-// Which of the first two puzzles' glue an open ornament is made from.
-fn sources(player: Player, selector: Str) -> List<Int> {
-  wait(1s)
-  picture = Picture { tab: player.tab, canvas: css(selector), ornament: :pineapple }
-  [1, 2].filter(number => picture.is_made_from([first_answer, second_answer][number - 1]))
-}
-
-// Pixels across the left half of the ornament, which are clear when it's shut.
-fn left_half(player: Player) -> List<TestColor> {
-  scale = player.tab.bounding_box(css("#stage")).width / 460.0
-  List.filled_by(12, i => {
-    player.tab.color_at(css("#stage"), (125.0 + 8.0 * F64(i)) * scale, 375.0 * scale)
-  })
-}
-
-fn has_confetti(player: Player) -> Bool {
-  List
-    .filled_by(40, i => player.tab.color_at(css("#stage"), 72.0, 140.0 + 6.0 * F64(i)))
-    .any(pixel => pixel.a > 0)
-}
-
 fn expect_open(player: Player, number: Int) {
   expect player.tab.address() == "/#pineapple-{number}" and player.tab.count(css(".book")) == 0
-  expect player.heading() == "Pineapple No. {number}" and player.status() == finished
+  expect player.heading() == "Pineapple No. {number}" and player.status() == finished_sentence
   expect player.tab.texts(css(".actions button")) == ["Fold it shut", "Next: Strawberry"]
   expect player.tab.is_disabled("Undo") and player.tab.is_disabled("Redo")
-  expect left_half(player).all(pixel => pixel.a == 255)
+  expect player.left_half().all(pixel => pixel.a == 255)
 }
 
 fn expect_shut(player: Player, number: Int, marks: Str) {
   expect player.heading() == "Pineapple No. {number}" and player.status().starts_with("Press a dot")
   expect player.tab.texts(css(".actions button")) == ["Hint", "Fan it open"]
   wait(500ms)
-  expect player.board() == marks and left_half(player).all(pixel => pixel.a == 0)
+  expect player.board() == marks and player.left_half().all(pixel => pixel.a == 0)
 }
 
 test "a finished entry brings its ornament up open, and a drag or S spins it" {
@@ -51,20 +28,12 @@ test "a finished entry brings its ornament up open, and a drag or S spins it" {
   player = with_two_finished(device: magnified(3.0))
   player.pick("No. 1, finished")
   expect_open(player, 1)
-  expect sources(player, "#stage") == [1]
+  expect on_stage(player).sources() == [1]
   for is_by_key in [true, false] {
-    before = left_half(player)
-    if is_by_key {
-      player.tab.press("s")
-    } else {
-      player.tab.point_at(css("#stage"), 200.0, 380.0)
-      player.tab.pointer_down()
-      player.tab.point_at(css("#stage"), 170.0, 380.0)
-      player.tab.pointer_up()
-    }
-
+    before = player.left_half()
+    if is_by_key { player.tab.press("s") } else { player.drag_ornament(200.0, 170.0) }
     wait(1s)
-    expect left_half(player) != before and player.hung() == second_answer
+    expect player.left_half() != before and player.hung() == second_answer
     expect_open(player, 1)
   }
 }
@@ -73,11 +42,11 @@ test "a look leaves the garland and the book alone, and a reload shuts it" {
   set_time_limit(120s)
   player = with_two_finished(device: magnified(5.0))
   player.pick("No. 1, finished")
-  expect sources(player, "[role=tab]:first-child canvas") == [2]
+  expect on_garland(player).sources() == [2]
   expect player.book()[0] == "2 finished, 0 started"
   player.tab.reload()
   expect_shut(player, 1, first_answer)
-  expect sources(player, "[role=tab]:first-child canvas") == [2]
+  expect on_garland(player).sources() == [2]
 }
 
 test "a look is open at once with no confetti, and fanning it again by hand cheers and hangs it" {
@@ -87,7 +56,7 @@ test "a look is open at once with no confetti, and fanning it again by hand chee
   expect_open(player, 1)
   for _ in 0..3 {
     wait(700ms)
-    expect not has_confetti(player)
+    expect not player.has_confetti()
   }
 
   player.tab.click("Fold it shut")
@@ -96,12 +65,12 @@ test "a look is open at once with no confetti, and fanning it again by hand chee
   expect player.hung() == second_answer
   player.tab.click("Fan it open")
   wait(2s)
-  expect has_confetti(player) and player.hung() == first_answer
+  expect player.has_confetti() and player.hung() == first_answer
 
   // A look at the puzzle on show ends its confetti.
   player.pick("No. 1, finished")
   expect_open(player, 1)
-  expect not has_confetti(player)
+  expect not player.has_confetti()
 }
 
 test "a look is a visit like any other, and no other route opens a finished puzzle" {
@@ -114,14 +83,12 @@ test "a look is a visit like any other, and no other route opens a finished puzz
   expect tab.is_focused("No. 2, finished")
   tab.press("enter")
   expect_open(player, 2)
-  expect sources(player, "#stage") == [2]
+  expect on_stage(player).sources() == [2]
   tab.back()
   expect_shut(player, 1, first_answer)
   tab.back()
   expect_shut(player, 3, no_marks)
-  tab.click("Book")
-  tab.type("Go to No.", "2")
-  tab.click("Go")
+  player.go_to("2")
   expect_shut(player, 2, second_answer)
   tab.visit("/#pineapple-1")
   expect_shut(player, 1, first_answer)
@@ -140,9 +107,7 @@ test "the garland and Go to No. bring the puzzle that was being looked at up shu
   for ornament in ["Bell", "Pineapple , finished"] { player.tab.click(role(:tab, ornament)) }
   expect_shut(player, 1, first_answer)
   player.pick("No. 1, finished")
-  player.tab.click("Book")
-  player.tab.type("Go to No.", "1")
-  player.tab.click("Go")
+  player.go_to("1")
   expect_shut(player, 1, first_answer)
 }
 
@@ -166,7 +131,7 @@ test "a look shows the glue that finished a puzzle, and every way of folding it 
   for way in ["button", "key", "board", "stage"] {
     player.pick("No. 1, finished")
     expect_open(player, 1)
-    expect sources(player, "#stage") == [1]
+    expect on_stage(player).sources() == [1]
     expect tab.texts(css("#gaps li"))[3].ends_with(". Glue after cell 4. Glue after cell 7.")
     match way {
       "button" => tab.click("Fold it shut")
@@ -236,16 +201,9 @@ test "a hand that's spinning an ornament doesn't hang it if the look ends meanwh
     player.tab.pointer_up()
     expect player.tab.is_visible("Fan it open") and player.hung() == second_answer
     wait(500ms)
-    expect left_half(player).all(pixel => pixel.a == 0)
+    expect player.left_half().all(pixel => pixel.a == 0)
     pause()
   }
-}
-
-fn drag_ornament(player: Player, from: F64, to: F64) {
-  player.tab.point_at(css("#stage"), from, 200.0)
-  player.tab.pointer_down()
-  player.tab.point_at(css("#stage"), to, 200.0)
-  player.tab.pointer_up()
 }
 
 test "pushing a look shut as it folds doesn't hang it, and pulling it open again does" {
@@ -258,14 +216,14 @@ test "pushing a look shut as it folds doesn't hang it, and pulling it open again
       pause()
       if way == "o" { player.tab.press(way) } else { player.tab.click(way) }
       wait(delay)
-      drag_ornament(player, 200.0, 240.0)
+      player.drag_ornament(200.0, 240.0)
       expect player.tab.is_visible("Fan it open") and player.hung() == second_answer
     }
   }
 
   wait(1s)
-  drag_ornament(player, 300.0, 120.0)
-  expect player.status() == finished and player.hung() == first_answer
+  player.drag_ornament(300.0, 120.0)
+  expect player.status() == finished_sentence and player.hung() == first_answer
 }
 
 fn is_stage_in_sight(player: Player) -> Bool {
@@ -285,7 +243,7 @@ test "on a phone, each look brings the ornament into sight" {
     for control in ["Book", entry] { tab.tap(control) }
     expect becomes_true(10s, () => is_stage_in_sight(player))
     wait(1s)
-    expect is_stage_in_sight(player) and player.status() == finished
+    expect is_stage_in_sight(player) and player.status() == finished_sentence
   }
 
   // The focus goes back to Book, which is now off the screen, and that mustn't scroll to it.

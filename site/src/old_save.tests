@@ -1,6 +1,6 @@
 // Saves from before the book. No other tests use one.
 import json
-import test_tabs { becomes_true, css, wait }
+import test_tabs { becomes_true, css }
 import ./links { Number, PuzzleId, last_number }
 import ./ornaments { Ornament }
 import ./playing {
@@ -9,7 +9,7 @@ import ./playing {
 }
 import ./samples { scattered, stack_of }
 import ./shelf { Attempt, OldSave, Shelf, Work }
-import ./tracing { Picture }
+import ./tracing { on_garland }
 
 fn save_of(ornament: Ornament, work: Work) -> OldSave {
   var save = OldSave { latest: ornament.name }
@@ -144,16 +144,9 @@ test "glue that an old save hung is replaced by the next sound ornament, and not
   set_time_limit(120s)
   marks = each(second_answer, one_slip)
   player = with_old_work(Work { number: 2, marks, hung: first_answer }, device: magnified(5.0))
-  picture = Picture {
-    tab: player.tab,
-    canvas: css("[role=tab]:first-child canvas"),
-    ornament: :pineapple,
-  }
-
-  wait(1s)
-  expect picture.is_made_from(first_answer)
+  expect on_garland(player).is_made_from(first_answer)
   player.tab.click("Fan it open")
-  wait(1s)
+  picture = on_garland(player)
   expect picture.is_made_from(marks) == (marks == second_answer)
   expect picture.is_made_from(first_answer) == (marks == one_slip)
 }

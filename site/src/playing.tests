@@ -1,6 +1,6 @@
 // Steps for page tests to share. They work out places on the board for themselves.
 import json
-import test_tabs { BrowserTab, css, open_blank_tab, wait }
+import test_tabs { BrowserTab, TestColor, css, open_blank_tab, wait }
 import ./links { Number, PuzzleId }
 import ./shelf { Shelf }
 
@@ -15,6 +15,8 @@ pub const third_answer = "o.o.o.. .o....o ..oo... .o...o."
 
 // The answer, but with the first spot of the last gap one place too far to the right.
 pub const one_slip = ".o..oo. ..oo... .o...o. ....o.o"
+
+pub const finished_sentence = "Every pocket holds. Your pineapple is finished."
 
 pub fn pineapple(number: Number) -> PuzzleId { PuzzleId { ornament: :pineapple, number } }
 
@@ -138,6 +140,12 @@ pub fn Player.pick(self, entry: Str) {
   for control in ["Book", entry] { @tab.click(control) }
 }
 
+pub fn Player.go_to(self, number: Str) {
+  @tab.click("Book")
+  @tab.type("Go to No.", number)
+  @tab.click("Go")
+}
+
 // Reads the glue and the player's crosses in a gap back from the pixels.
 pub fn Player.drawn(self, gap: Int) -> Text {
   var text = ""
@@ -168,7 +176,30 @@ pub fn Player.greenness(self, gap: Int) -> Text {
   text
 }
 
+pub fn Player.drag_ornament(self, from: F64, to: F64) {
+  @tab.point_at(css("#stage"), from, 380.0)
+  @tab.pointer_down()
+  @tab.point_at(css("#stage"), to, 380.0)
+  @tab.pointer_up()
+}
+
+// Pixels across the left half of the ornament, at a share of the way down its body. They're clear
+// when it's shut.
+pub fn Player.left_half(self, down: F64 = 0.5) -> List<TestColor> {
+  scale = @tab.bounding_box(css("#stage")).width / 460.0
+  List.filled_by(24, i => {
+    @tab.color_at(css("#stage"), (125.0 + 4.0 * F64(i)) * scale, (210.0 + 330.0 * down) * scale)
+  })
+}
+
+pub fn Player.has_confetti(self) -> Bool {
+  beside = List.filled_by(40, i => @tab.color_at(css("#stage"), 72.0, 140.0 + 6.0 * F64(i)))
+  beside.any(pixel => pixel.a > 0)
+}
+
 pub fn Player.status(self) -> Text { @tab.texts(css("#status")).join("") }
+
+pub fn Player.readout(self) -> Text { @tab.texts(css("#readout")).join("") }
 
 pub fn Player.heading(self) -> Text { @tab.texts(css(".title > h2")).join("") }
 
@@ -205,7 +236,7 @@ pub fn Player.unsaved_state(self) -> (List<Text>, Bool, Bool) {
   (@tab.texts(css(".worktop > footer")), @tab.is_enabled("Undo"), @tab.is_enabled("Redo"))
 }
 
-// The tally and then each entry, from a look in the book.
+// The tally and then each entry, read from the book.
 pub fn Player.book(self) -> List<Text> {
   @tab.click("Book")
   lines = @tab.texts(css("#tally, .entries li"))

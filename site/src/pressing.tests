@@ -5,14 +5,12 @@ import test_tabs { BoundingBox, css, role, wait }
 import ./drawing { Point }
 import ./links { Number }
 import ./playing {
-  Device, Player, first_answer, new_player, no_marks, pause, phone, pineapple, second_answer, still,
-  third_answer, with_two_finished,
+  Device, Player, finished_sentence, first_answer, new_player, no_marks, pause, phone, pineapple,
+  second_answer, still, third_answer, with_two_finished,
 }
 import ./shelf { Shelf }
 
 with test_tabs
-
-const finished = "Every pocket holds. Your pineapple is finished."
 
 type Pointer = mouse | finger
 
@@ -80,7 +78,7 @@ test "a double click in the book doesn't press what was behind it" {
 
   tab.click("Book")
   Pointer.mouse.double_press(player, middle(player, "No. 1, finished"))
-  expect player.heading() == "Pineapple No. 1" and player.status() == finished
+  expect player.heading() == "Pineapple No. 1" and player.status() == finished_sentence
 
   tab.click("Book")
   tab.type("Go to No.", "9")
@@ -130,7 +128,7 @@ test "a double tap on Fan it open leaves the finished ornament open" {
   player.glue(first_answer)
   button = middle(player, "Fan it open")
   Pointer.finger.double_press(player, button, apart: each(80ms, 150ms, 250ms))
-  expect player.status() == finished
+  expect player.status() == finished_sentence
 }
 
 test "a double tap on Next leaves the next puzzle blank" {
@@ -256,9 +254,9 @@ test "however a press finishes a puzzle, ends a look or moves on, none just afte
   player.tab.resize(820, 1400)
   var rng = random.new(Int(pointer))
   for target in ["Fan it open", css("#stage")] {
-    if player.status() == finished { player.tab.press("o") }
+    if player.status() == finished_sentence { player.tab.press("o") }
     pointer.expect_no_second_press(player, middle(player, target), edit rng)
-    expect player.status() == finished
+    expect player.status() == finished_sentence
   }
 
   pointer.expect_no_second_press(player, middle(player, "Next: Strawberry"), edit rng)
@@ -297,7 +295,7 @@ test "a key is never dropped, and holds up no press" {
   tab = player.tab
   stage = middle(player, css("#stage"))
   for _ in 0..2 { Pointer.mouse.press(player, stage) }
-  expect player.status() == finished
+  expect player.status() == finished_sentence
   tab.press_in("Fold it shut", "enter")
   expect tab.is_visible("Fan it open")
 

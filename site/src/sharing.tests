@@ -79,7 +79,7 @@ test "no control changes marks that a tab missed, and the player can carry on fr
   expect player.drawn(0) == ".o..ooo"
 }
 
-test "cleared marks can be brought back after another tab has looked at a different ornament" {
+test "cleared marks can be brought back after another tab has visited a different ornament" {
   set_time_limit(120s)
   (one, other) = (new_player(), new_player())
   one.press(0, 2)

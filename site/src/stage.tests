@@ -3,24 +3,12 @@ import ./clues { faults, one_per_pocket }
 import ./links { PuzzleId }
 import ./ornaments { Ornament }
 import ./playing {
-  Player, first_answer, magnified, new_player, one_slip, pineapple, save_with, still,
+  Player, first_answer, magnified, new_player, no_marks, one_slip, pineapple, save_with, still,
 }
 import ./samples { stack_of }
-import ./tracing { Picture, Spread }
+import ./tracing { Picture, on_stage }
 
 with test_tabs
-
-// Pixels across the left half of the ornament, at a share of the way down its body.
-fn left_half(player: Player, down: F64) -> List<TestColor> {
-  scale = player.tab.bounding_box(css("#stage")).width / 460.0
-  List.filled_by(24, i => {
-    player.tab.color_at(
-      css("#stage"),
-      (125.0 + 4.0 * F64(i)) * scale,
-      (210.0 + 330.0 * down) * scale,
-    )
-  })
-}
 
 fn has_purple(pixels: [TestColor]) -> Bool { pixels.any(it => it.b > it.g and it.r > it.g) }
 
@@ -28,14 +16,14 @@ test "the ornament swings round to fill its outline, and folds back" {
   set_time_limit(120s)
   player = new_player()
   player.glue(first_answer)
-  expect left_half(player, 0.5).all(pixel => pixel.a == 0)
+  expect player.left_half().all(pixel => pixel.a == 0)
   player.tab.click("Fan it open")
   wait(5s)
-  expect left_half(player, 0.5).all(pixel => pixel.a == 255)
-  expect not has_purple(left_half(player, 0.2))
+  expect player.left_half().all(pixel => pixel.a == 255)
+  expect not has_purple(player.left_half(down: 0.2))
   player.tab.click("Fold it shut")
   wait(2s)
-  expect left_half(player, 0.5).all(pixel => pixel.a == 0)
+  expect player.left_half().all(pixel => pixel.a == 0)
 }
 
 test "a gaping pocket shows on the ornament at its own height" {
@@ -43,7 +31,7 @@ test "a gaping pocket shows on the ornament at its own height" {
   player.glue(one_slip)
   player.tab.click("Fan it open")
   wait(2s)
-  expect has_purple(left_half(player, 0.2)) and not has_purple(left_half(player, 0.5))
+  expect has_purple(player.left_half(down: 0.2)) and not has_purple(player.left_half())
 }
 
 test "with reduced motion, it opens at once and stays still" {
@@ -52,27 +40,20 @@ test "with reduced motion, it opens at once and stays still" {
   player.glue(first_answer)
   player.tab.click("Fan it open")
   wait(300ms)
-  opened = left_half(player, 0.5)
+  opened = player.left_half()
   wait(1s)
-  expect opened.all(pixel => pixel.a == 255) and left_half(player, 0.5) == opened
-}
-
-fn pull(player: Player, from: F64, to: F64) {
-  player.tab.point_at(css("#stage"), from, 380.0)
-  player.tab.pointer_down()
-  player.tab.point_at(css("#stage"), to, 380.0)
-  player.tab.pointer_up()
+  expect opened.all(pixel => pixel.a == 255) and player.left_half() == opened
 }
 
 test "a short pull springs back, a long one opens it, a spin leaves it open and a tap shuts it" {
   player = new_player()
-  pull(player, 300.0, 270.0)
+  player.drag_ornament(300.0, 270.0)
   expect player.tab.is_visible("Fan it open")
-  pull(player, 300.0, 120.0)
+  player.drag_ornament(300.0, 120.0)
   expect player.tab.is_visible("Fold it shut")
-  pull(player, 120.0, 300.0)
+  player.drag_ornament(120.0, 300.0)
   expect player.tab.is_visible("Fold it shut")
-  pull(player, 200.0, 200.0)
+  player.drag_ornament(200.0, 200.0)
   expect player.tab.is_visible("Fan it open")
 }
 
@@ -80,10 +61,10 @@ test "an open ornament can be spun from the keyboard" {
   player = new_player(saved: save_with(one_slip), device: still)
   player.tab.press("o")
   wait(1s)
-  front = left_half(player, 0.5)
+  front = player.left_half()
   player.tab.press("s")
   wait(1s)
-  expect left_half(player, 0.5) != front and player.tab.is_visible("Fold it shut")
+  expect player.left_half() != front and player.tab.is_visible("Fold it shut")
 }
 
 test "whatever a pointer can do to the ornament, a key can do too" {
@@ -92,10 +73,10 @@ test "whatever a pointer can do to the ornament, a key can do too" {
   is_by_keys = each(false, true)
   steps = [("o", 300.0, 120.0, true), ("s", 200.0, 170.0, true), ("o", 200.0, 200.0, false)]
   for (key, from, to, is_open) in steps {
-    before = left_half(player, 0.5)
-    if is_by_keys { player.tab.press(key) } else { pull(player, from, to) }
+    before = player.left_half()
+    if is_by_keys { player.tab.press(key) } else { player.drag_ornament(from, to) }
     wait(1s)
-    expect left_half(player, 0.5) != before and player.tab.is_visible("Fold it shut") == is_open
+    expect player.left_half() != before and player.tab.is_visible("Fold it shut") == is_open
   }
 }
 
@@ -104,10 +85,10 @@ test "a pull that's interrupted lets the ornament fall shut" {
   player.tab.finger_down(css("#stage"), 330.0, 380.0)
   player.tab.finger_move(css("#stage"), 100.0, 380.0)
   wait(1s)
-  expect left_half(player, 0.5).all(pixel => pixel.a == 255)
+  expect player.left_half().all(pixel => pixel.a == 255)
   player.tab.cancel_touch()
   wait(2s)
-  expect left_half(player, 0.5).all(pixel => pixel.a == 0)
+  expect player.left_half().all(pixel => pixel.a == 0)
 }
 
 test "a new puzzle comes up shut, and doesn't fold from the last one's fan" {
@@ -115,9 +96,9 @@ test "a new puzzle comes up shut, and doesn't fold from the last one's fan" {
   player = new_player()
   player.tab.click("Fan it open")
   wait(5s)
-  expect left_half(player, 0.5).all(pixel => pixel.a == 255)
+  expect player.left_half().all(pixel => pixel.a == 255)
   player.tab.click("New puzzle")
-  expect left_half(player, 0.5).all(pixel => pixel.a == 0)
+  expect player.left_half().all(pixel => pixel.a == 0)
 }
 
 test "Back drops a pull that's under way, so it doesn't finish the puzzle that comes up" {
@@ -131,7 +112,7 @@ test "Back drops a pull that's under way, so it doesn't finish the puzzle that c
   if each(true, false) { player.tab.point_at(css("#stage"), 20.0, 380.0) }
   player.tab.pointer_up()
   expect player.tab.is_visible("Fan it open") and not player.saved().is_finished(pineapple(1))
-  pull(player, 300.0, 120.0)
+  player.drag_ornament(300.0, 120.0)
   expect player.saved().is_finished(pineapple(1))
 }
 
@@ -142,8 +123,7 @@ test "confetti falls beside a finished ornament, but not a flawed one" {
   player.glue(marks)
   player.tab.click("Fan it open")
   wait(2s)
-  beside = List.filled_by(40, i => player.tab.color_at(css("#stage"), 72.0, 140.0 + 6.0 * F64(i)))
-  expect beside.any(pixel => pixel.a > 0) == (marks == first_answer)
+  expect player.has_confetti() == (marks == first_answer)
 }
 
 test "the ornament takes up the player's glue as it's marked, and ignores crosses" {
@@ -160,19 +140,13 @@ fn folded_edges(player: Player) -> List<TestColor> {
   List.filled_by(20, i => player.tab.color_at(css("#stage"), 240.0 + 3.0 * F64(i), 280.0))
 }
 
-const no_glue = "....... ....... ....... ......."
 const wild_guess = "o..o.x. .o...o. xx..... ..o...o"
-
-fn stage_of(player: Player, ornament: Ornament, spread: Spread) -> Picture {
-  wait(1s)
-  Picture { tab: player.tab, canvas: css("#stage"), ornament, spread }
-}
 
 test "the ornament is made from the marks and not the answer, whether folded, held or open" {
   set_time_limit(120s)
-  marks = each(no_glue, wild_guess, one_slip)
+  marks = each(no_marks, wild_guess, one_slip)
   player = new_player(saved: save_with(marks, finished: [pineapple(1)]), device: magnified(3.0))
-  folded = stage_of(player, :pineapple, :folded)
+  folded = on_stage(player, spread: :folded)
   expect folded.is_made_from(marks) and not folded.is_made_from(first_answer)
 
   player.tab.finger_down(css("#stage"), 330.0, 380.0)
@@ -196,7 +170,7 @@ test "every ornament opens with the glue that's marked" {
   saved = save_with(marks, on: PuzzleId { ornament, number: 1 })
   player = new_player(saved: saved, device: magnified(2.0), cells: ornament.cells)
   player.tab.click("Fan it open")
-  stage = stage_of(player, ornament, :fanned)
+  stage = on_stage(player, ornament: ornament)
   expect stage.is_made_from(marks) and not stage.is_made_from(marks.replace("o", "."))
 }
 
@@ -205,6 +179,5 @@ test "just the faulty pockets are tinted on the ornament, each by its flaw" {
   player = new_player(saved: save_with(one_slip), device: magnified(3.0))
   player.tab.click("Fan it open")
   flawed = one_per_pocket(faults(stack_of(one_slip), Ornament.pineapple.puzzle(1).clues))
-  expect stage_of(player, :pineapple, :fanned).tints(one_slip, flawed)
-    == "........ ........ ........ gggggpp."
+  expect on_stage(player).tints(one_slip, flawed) == "........ ........ ........ gggggpp."
 }

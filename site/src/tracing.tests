@@ -1,11 +1,12 @@
 // Checks which glue an ornament was drawn from, by finding its sheets' edges in the pixels.
 import math { pi, tau }
-import test_tabs { BrowserTab }
+import test_tabs { BrowserTab, css, role, wait }
 import ./clues { Fault }
 import ./honeycomb { sheets_of, warped }
 import ./inks { mix, paper }
 import ./ornaments { Ornament }
 import ./outlines { outline_of }
+import ./playing { Player, first_answer, second_answer }
 import ./ring { levels_per_cell, ring_of }
 import ./samples { stack_of }
 
@@ -18,6 +19,31 @@ pub table Spread | sweep: F64 {
 // An ornament that's still, and hasn't been spun.
 pub data Picture { tab: BrowserTab, canvas: Text, ornament: Ornament, spread: Spread = :fanned }
 
+// Each of these waits for the picture to be drawn.
+pub fn on_stage(
+  player: Player,
+  ornament: Ornament = :pineapple,
+  spread: Spread = :fanned,
+) -> Picture {
+  wait(1s)
+  Picture { tab: player.tab, canvas: css("#stage"), ornament, spread }
+}
+
+pub fn on_garland(player: Player, ornament: Ornament = :pineapple) -> Picture {
+  wait(1s)
+  Picture {
+    tab: player.tab,
+    canvas: css("[role=tab]:nth-of-type({Int(ornament) + 1}) canvas"),
+    ornament,
+  }
+}
+
+// Entries count from 1. Their pictures take a frame each, so this waits longer.
+pub fn in_book(player: Player, entry: Int, ornament: Ornament = :pineapple) -> Picture {
+  wait(4s)
+  Picture { tab: player.tab, canvas: css(".entries li:nth-child({entry}) canvas"), ornament }
+}
+
 // On the garland an edge is under a pixel wide, and blurs to as much as 150 from its own color. The
 // inside of a pocket is 280 or more from it.
 const most_blur = 210
@@ -25,6 +51,11 @@ const most_blur = 210
 // Whether the sheets' edges cross each joint just where this glue and these faults would put them.
 pub fn Picture.is_made_from(self, marks: Str, flawed: [Fault] = []) -> Bool {
   @misfit(marks, flawed) <= most_blur
+}
+
+// Which of the first two pineapples' glue it's made from.
+pub fn Picture.sources(self) -> List<Int> {
+  [1, 2].filter(number => @is_made_from([first_answer, second_answer][number - 1]))
 }
 
 // Looks at enough of the front sheets to take in every gap.
