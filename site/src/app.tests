@@ -1,7 +1,8 @@
-import test_tabs { becomes_true, css, role }
+// The page as a whole, and how it fits each screen.
+import test_tabs { css, role }
 import ./links { PuzzleId }
 import ./ornaments { Ornament }
-import ./playing { Device, finished_sentence, first_answer, new_player, save_with, still }
+import ./playing { Device, new_player, save_with, still }
 
 with test_tabs
 
@@ -56,20 +57,4 @@ test "every control fits on every screen, with a mouse or a finger" {
 test "random use breaks nothing" {
   set_time_limit(120s)
   new_player().tab.run_random_steps(50)
-}
-
-test "on a phone, a finished ornament is brought into sight" {
-  player = new_player()
-  player.tab.resize(390, 800)
-  player.glue(first_answer)
-  expect player.tab.bounding_box(css("#stage")).y > 600.0
-  player.tab.click("Fan it open")
-  expect becomes_true(10s, () => player.tab.bounding_box(css("#stage")).y < 330.0)
-}
-
-test "a double click on Fan it open doesn't skip past the finished ornament" {
-  player = new_player()
-  player.glue(first_answer)
-  player.tab.double_click("Fan it open")
-  expect player.status() == finished_sentence
 }

@@ -1,4 +1,5 @@
-import test_tabs { css, wait }
+// What the board draws, and marking it by mouse and keys.
+import test_tabs { css, role, wait }
 import ./clues { Fault, faults, one_per_pocket }
 import ./digits { read_digit }
 import ./honeycomb { sheets_of, steps_per_cell, warped }
@@ -101,6 +102,14 @@ test "a press glues a spot, a second lifts it, and the other button or tool cros
   player.tab.click("Cross out")
   player.press(0, 5)
   expect player.drawn(0) == "o..xx.o"
+}
+
+test "presses reach the corners of the largest board" {
+  player = Player { tab: new_player().tab, cells: 12 }
+  player.tab.click(role(:tab, "Queen pineapple"))
+  player.press(0, 1)
+  player.press(7, 11)
+  expect player.drawn(0) == "o.........." and player.drawn(7) == "..........o"
 }
 
 test "glue below glue is refused, and the page says why" {

@@ -132,17 +132,6 @@ test "Go to No. refuses anything but a puzzle's number, and takes spaces and lea
   expect player.tab.count(css(".book")) == 0 and player.board() == no_marks
 }
 
-test "New puzzle wraps round from the last number to the first that's fresh" {
-  set_time_limit(120s)
-  player = new_player()
-  is_first_marked = each(false, true)
-  if is_first_marked { player.press(0, 2) }
-  player.go_to("4294967295")
-  expect player.heading() == "Pineapple No. 4294967295"
-  player.tab.click("New puzzle")
-  expect player.heading() == "Pineapple No. {if is_first_marked { 2 } else { 1 }}"
-}
-
 test "the book works by keys, and gives the focus back" {
   set_time_limit(120s)
   player = new_player(address: "/#bell-1")

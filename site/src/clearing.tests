@@ -98,16 +98,3 @@ test "marks that have been hung are cleared without asking, and the ornament sta
   expect not player.tab.is_visible("Clear your marks?")
   expect player.tab.has_text(css("[role=tab]:first-child"), ", finished")
 }
-
-test "marks that the browser had no room to save can still be cleared and brought back" {
-  set_time_limit(120s)
-  player = new_player()
-  player.press(0, 2)
-  player.tab.set_storage_full(true)
-  player.press(0, 5)
-  expect player.drawn(0) == ".o..o.."
-  player.clear()
-  expect player.drawn(0) == "......."
-  player.tab.click("Undo")
-  expect player.drawn(0) == ".o..o.."
-}

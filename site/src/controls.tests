@@ -1,4 +1,5 @@
-import test_tabs { css }
+// Keys that are held down.
+import test_tabs
 import ./playing { new_player }
 
 with test_tabs

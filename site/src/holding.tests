@@ -5,6 +5,7 @@ import ./links { PuzzleId }
 import ./ornaments { Ornament }
 import ./playing {
   Device, Player, first_answer, new_player, no_marks, one_spot, phone, pineapple, save_with,
+  two_spots,
 }
 import ./samples { scattered }
 
@@ -187,7 +188,7 @@ test "a hold goes on through a second finger's tap, another tab's save or a ques
   player = new_player(saved: save_with(one_spot), device: sharp_phone)
   touch(player, 3, 2.25)
   wait(1s)
-  newer = ".o..o.. ....... ....... ......."
+  newer = two_spots
   match each("finger", "tab", "question") {
     "finger" => {
       touch(player, 0, 5.0, finger: 2)

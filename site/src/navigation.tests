@@ -1,11 +1,10 @@
-// Links, Back and Forward, and tabs that are on different puzzles.
+// Moving between puzzles: links, Back and Forward, the garland and New puzzle.
 import test_tabs { css, role }
 import ./links { Number }
-import ./playing { Player, new_player, no_marks, one_slip, one_spot, pineapple, second_answer }
+import ./playing { Player, new_player, no_marks, one_slip, one_spot, pineapple }
 
 with test_tabs
 
-const two_spots = ".o..o.. ....... ....... ......."
 const bad_link = "That link doesn't name a puzzle."
 
 fn whereabouts(player: Player) -> (Text, Text) { (player.heading(), player.tab.address()) }
@@ -72,6 +71,51 @@ test "with nothing after the #, the puzzle that any tab visited last comes up" {
   expect player.status().starts_with("Press a dot")
 }
 
+test "each ornament keeps its own marks, and undo doesn't cross between them" {
+  player = new_player()
+  player.press(0, 2)
+  player.tab.click(role(:tab, "Strawberry"))
+  expect player.drawn(0) == "......." and player.tab.is_disabled("Undo")
+  player.press(4, 7)
+  player.tab.reload()
+  expect player.heading() == "Strawberry No. 1" and player.drawn(4) == "......o"
+  player.tab.click(role(:tab, "Pineapple"))
+  expect player.drawn(0) == ".o....."
+}
+
+test "another ornament comes up at the puzzle that any tab visited last" {
+  player = new_player()
+  player.mark_elsewhere(PuzzleId { ornament: :bell, number: 12 }, "", is_heard: each(true, false))
+  player.tab.click("New puzzle")
+  for (ornament, number) in [("Bell", 12), ("Lantern", 1), ("Pineapple", 2)] {
+    player.tab.click(role(:tab, ornament))
+    expect player.heading() == "{ornament} No. {number}"
+  }
+}
+
+test "New puzzle doesn't ask, keeps the marks, and skips puzzles that are marked or finished" {
+  set_time_limit(120s)
+  player = new_player()
+  player.press(0, 2)
+  is_heard = each(true, false)
+  player.mark_elsewhere(pineapple(2), one_slip, is_heard: is_heard)
+  player.finish_elsewhere(pineapple(3), is_heard: is_heard)
+  player.tab.click("New puzzle")
+  expect player.heading() == "Pineapple No. 4" and player.tab.is_disabled("Undo")
+  expect player.board() == no_marks and player.saved_marks(pineapple(1)).starts_with(".o..... ")
+}
+
+test "New puzzle wraps round from the last number to the first that's fresh" {
+  set_time_limit(120s)
+  player = new_player()
+  is_first_marked = each(false, true)
+  if is_first_marked { player.press(0, 2) }
+  player.go_to("4294967295")
+  expect player.heading() == "Pineapple No. 4294967295"
+  player.tab.click("New puzzle")
+  expect player.heading() == "Pineapple No. {if is_first_marked { 2 } else { 1 }}"
+}
+
 test "a puzzle comes up shut, with no hint, faults, Undo or Redo" {
   set_time_limit(120s)
   player = new_player()
@@ -116,47 +160,6 @@ test "Back or a pasted link drops Clear's question, and neither puzzle loses a m
   expect [1, 2].all(number => player.saved_marks(pineapple(Number(number))) == one_spot)
   player.clear()
   expect player.board() == no_marks and player.saved_marks(pineapple(1)) == one_spot
-}
-
-test "two tabs each work on their own puzzle, also through a reload" {
-  set_time_limit(120s)
-  a = new_player()
-  a.press(0, 2)
-  b = new_player(address: "/#pineapple-2")
-  before = a.saved()
-  b.glue(second_answer)
-  b.tab.click("Fan it open")
-
-  // To have missed B's saves, A hears the save as it was, and then doesn't hear it put back.
-  if each(true, false) {
-    after = b.saved()
-    a.save_elsewhere(before)
-    a.save_elsewhere(after, is_heard: false)
-  }
-
-  a.press(0, 5)
-  expect a.board() == two_spots and a.saved().is_finished(pineapple(2))
-  expect a.tab.has_text(css("[role=tab]:first-child"), ", finished")
-  for _ in 0..2 { a.tab.click("Undo") }
-  expect a.board() == no_marks
-  for _ in 0..2 { a.tab.click("Redo") }
-  for player in [a, b] { player.tab.reload() }
-  expect (a.heading(), a.board()) == ("Pineapple No. 1", two_spots)
-  expect (b.heading(), b.board()) == ("Pineapple No. 2", second_answer)
-  a.tab.click("Clear the marks")
-  a.tab.visit("/#pineapple-2")
-  expect not a.tab.is_visible("Clear your marks?") and a.board() == second_answer
-  expect a.saved_marks(pineapple(1)) == two_spots
-}
-
-test "puzzles keep their marks for the visit when nothing can be saved" {
-  set_time_limit(120s)
-  player = new_player()
-  player.tab.set_storage_full(true)
-  player.press(0, 2)
-  player.tab.click("New puzzle")
-  player.tab.back()
-  expect player.board() == one_spot
 }
 
 test "Copy link copies the whole address, which has no marks in it" {

@@ -1,5 +1,8 @@
 import codec
 import sha256 { sha256 }
+import test_tabs { css }
+import ./links { PuzzleId }
+import ./playing { new_player, save_with, still }
 import ./samples { clues_written }
 
 test "every ornament's puzzles can be set, with clues in under half of the cells" {
@@ -41,4 +44,18 @@ test fingerprint {
   "bell"       => "fcb2a24690465578"
   "balloon"    => "d93c902c518a8e44"
   "queen"      => "c8796a53f27f0b00"
+}
+
+// The puzzles are pinned in native code, but the page sets them in JavaScript.
+test "the page gives a saved number the clues that are pinned for it" with test_tabs {
+  set_time_limit(120s)
+  ornament = each(Ornament.all)
+  number = u32.max_value()
+  var expected = List.filled_by(ornament.gaps, gap => "Gap {gap + 1} has {ornament.cells} cells.")
+  for clue in ornament.puzzle(number).clues {
+    expected[clue.gap].add(" Cell {clue.cell + 1}: {clue.what.name} {clue.number}.")
+  }
+
+  saved = save_with("", on: PuzzleId { ornament, number })
+  expect new_player(saved: saved, device: still).tab.texts(css("#gaps li")) == expected
 }

@@ -1,4 +1,5 @@
-import test_tabs { BrowserTab, becomes_true, css }
+// That each canvas is drawn again when it has to be. test/graphics.mjs has a restored one.
+import test_tabs { BrowserTab, becomes_true, css, role }
 import ./playing { new_player }
 
 with test_tabs

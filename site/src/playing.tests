@@ -1,4 +1,4 @@
-// Steps for page tests to share. They work out places on the board for themselves.
+// Setups and steps for page tests to share. They work out places on the board for themselves.
 import json
 import test_tabs { BrowserTab, TestColor, css, open_blank_tab, wait }
 import ./links { Number, PuzzleId }
@@ -6,6 +6,7 @@ import ./shelf { Shelf }
 
 pub const no_marks = "....... ....... ....... ......."
 pub const one_spot = ".o..... ....... ....... ......."
+pub const two_spots = ".o..o.. ....... ....... ......."
 
 // The glue of the puzzle that the page starts with.
 pub const first_answer = ".o..oo. ..oo... .o...o. ...o..o"
@@ -195,6 +196,13 @@ pub fn Player.left_half(self, down: F64 = 0.5) -> List<TestColor> {
 pub fn Player.has_confetti(self) -> Bool {
   beside = List.filled_by(40, i => @tab.color_at(css("#stage"), 72.0, 140.0 + 6.0 * F64(i)))
   beside.any(pixel => pixel.a > 0)
+}
+
+// Whether the first ornament on the garland hangs open.
+pub fn Player.is_first_drawn_open(self) -> Bool {
+  miniature = css("[role=tab]:first-child canvas")
+  box = @tab.bounding_box(miniature)
+  @tab.color_at(miniature, 0.35 * box.width, 0.6 * box.height).a > 200
 }
 
 pub fn Player.status(self) -> Text { @tab.texts(css("#status")).join("") }

@@ -1,4 +1,4 @@
-// The second half of a double click or tap.
+// Presses that mustn't act: the second half of a double one, and a touch on a gliding page.
 import math { tau }
 import random { Rng }
 import test_tabs { BoundingBox, css, role, wait }
@@ -120,6 +120,13 @@ test "a double tap on Got it leaves the garland alone" {
   player.tab.focus("Got it")
   Pointer.finger.double_press(player, middle(player, "Got it"))
   expect player.tab.is_visible("Fan it open") and player.hung() == second_answer
+}
+
+test "a double click on Fan it open doesn't skip past the finished ornament" {
+  player = new_player()
+  player.glue(first_answer)
+  player.tab.double_click("Fan it open")
+  expect player.status() == finished_sentence
 }
 
 test "a double tap on Fan it open leaves the finished ornament open" {

@@ -1,10 +1,10 @@
-// What happens to a player's work while the browser has no room for it, and afterward.
+// The save itself, and what happens to work while the browser has no room for it.
 import random
 import test_tabs { wait }
 import ./links { Number }
 import ./playing {
-  Player, blank_player, first_answer, new_player, one_spot, pineapple, second_answer, shelf_key,
-  third_answer, with_two_finished,
+  Player, blank_player, first_answer, new_player, one_spot, pineapple, save_with, second_answer,
+  shelf_key, still, third_answer, two_spots, with_two_finished,
 }
 import ./shelf { Shelf }
 
@@ -23,6 +23,42 @@ test "a save is read, and written again, in the form that it has always had" {
   expect player.book() == ["1 finished, 1 started", "No. 2, finished", "No. 3, started"]
   player.press(0, 3)
   expect player.tab.stored(:local, shelf_key) == stored_text.replace("ox.....", "oxo....")
+}
+
+test "saved marks that don't fit are ignored" {
+  marks = each("o. .o", "o...... o...... ....... .......", "nonsense")
+  player = new_player(saved: save_with(marks, on: pineapple(7)), device: still)
+  expect player.heading() == "Pineapple No. 7" and player.drawn(0) == "......."
+}
+
+test "it can still be played when nothing can be saved" {
+  player = new_player()
+  player.tab.set_storage_full(true)
+  player.glue(".o..o..")
+  expect player.drawn(0) == ".o..o.."
+}
+
+test "puzzles keep their marks for the visit when nothing can be saved" {
+  set_time_limit(120s)
+  player = new_player()
+  player.tab.set_storage_full(true)
+  player.press(0, 2)
+  player.tab.click("New puzzle")
+  player.tab.back()
+  expect player.board() == one_spot
+}
+
+test "marks that the browser had no room to save can still be cleared and brought back" {
+  set_time_limit(120s)
+  player = new_player()
+  player.press(0, 2)
+  player.tab.set_storage_full(true)
+  player.press(0, 5)
+  expect player.drawn(0) == ".o..o.."
+  player.clear()
+  expect player.drawn(0) == "......."
+  player.tab.click("Undo")
+  expect player.drawn(0) == ".o..o.."
 }
 
 fn is_warned(player: Player) -> Bool {
@@ -169,7 +205,7 @@ test "another tab's marks beat those that were waiting on the same puzzle, but n
   if not is_heard { player.tab.click("Undo") }
   expect player.board() == newer and player.tab.is_disabled("Undo")
   player.press(0, 5)
-  expect player.saved_marks(pineapple(1)) == ".o..o.. ....... ....... ......."
+  expect player.saved_marks(pineapple(1)) == two_spots
   expect player.saved().is_finished(pineapple(1)) and player.hung() == first_answer
 }
 

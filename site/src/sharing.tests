@@ -1,12 +1,52 @@
 // What happens to a player's work when two tabs share one save.
-import test_tabs { role }
+import test_tabs { css, role }
 import ./links { PuzzleId }
 import ./ornaments { Ornament }
-import ./playing { first_answer, new_player, no_marks, one_slip, one_spot, pineapple }
+import ./playing {
+  first_answer, new_player, no_marks, one_slip, one_spot, pineapple, second_answer, two_spots,
+}
 
 with test_tabs
 
 const bell = PuzzleId { ornament: :bell, number: 2 }
+
+test "two tabs share their marks, and neither can undo the other's" {
+  (one, other) = (new_player(), new_player())
+  one.press(0, 2)
+  other.press(0, 5)
+  expect one.drawn(0) == ".o..o.." and one.tab.is_disabled("Undo")
+}
+
+test "two tabs each work on their own puzzle, also through a reload" {
+  set_time_limit(120s)
+  a = new_player()
+  a.press(0, 2)
+  b = new_player(address: "/#pineapple-2")
+  before = a.saved()
+  b.glue(second_answer)
+  b.tab.click("Fan it open")
+
+  // To have missed B's saves, A hears the save as it was, and then doesn't hear it put back.
+  if each(true, false) {
+    after = b.saved()
+    a.save_elsewhere(before)
+    a.save_elsewhere(after, is_heard: false)
+  }
+
+  a.press(0, 5)
+  expect a.board() == two_spots and a.saved().is_finished(pineapple(2))
+  expect a.tab.has_text(css("[role=tab]:first-child"), ", finished")
+  for _ in 0..2 { a.tab.click("Undo") }
+  expect a.board() == no_marks
+  for _ in 0..2 { a.tab.click("Redo") }
+  for player in [a, b] { player.tab.reload() }
+  expect (a.heading(), a.board()) == ("Pineapple No. 1", two_spots)
+  expect (b.heading(), b.board()) == ("Pineapple No. 2", second_answer)
+  a.tab.click("Clear the marks")
+  a.tab.visit("/#pineapple-2")
+  expect not a.tab.is_visible("Clear your marks?") and a.board() == second_answer
+  expect a.saved_marks(pineapple(1)) == two_spots
+}
 
 test "a press in a tab that missed a save brings that work up, and doesn't replace it" {
   player = new_player()
@@ -145,4 +185,12 @@ test "a finish that turns up newer marks is kept, and those marks come up shut" 
   expect player.status().starts_with("Press a dot") and player.tab.is_visible("Fan it open")
   expect player.board() == one_slip and player.tab.is_disabled("Undo")
   expect player.hung() == first_answer
+}
+
+test "a tab that missed another's saves doesn't take its finished ornament down" {
+  player = new_player()
+  player.finish_elsewhere(pineapple(each(1, 2)), is_heard: false)
+  if each(true, false) { player.press(0, 2) } else { player.tab.click("New puzzle") }
+  player.tab.reload()
+  expect player.is_first_drawn_open()
 }

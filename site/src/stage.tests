@@ -1,4 +1,5 @@
-import test_tabs { TestColor, css, wait }
+// The ornament on the stage: what it's made from, and pulling and spinning it.
+import test_tabs { TestColor, becomes_true, css, wait }
 import ./clues { faults, one_per_pocket }
 import ./links { PuzzleId }
 import ./ornaments { Ornament }
@@ -124,6 +125,15 @@ test "confetti falls beside a finished ornament, but not a flawed one" {
   player.tab.click("Fan it open")
   wait(2s)
   expect player.has_confetti() == (marks == first_answer)
+}
+
+test "on a phone, a finished ornament is brought into sight" {
+  player = new_player()
+  player.tab.resize(390, 800)
+  player.glue(first_answer)
+  expect player.tab.bounding_box(css("#stage")).y > 600.0
+  player.tab.click("Fan it open")
+  expect becomes_true(10s, () => player.tab.bounding_box(css("#stage")).y < 330.0)
 }
 
 test "the ornament takes up the player's glue as it's marked, and ignores crosses" {
