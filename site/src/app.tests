@@ -27,12 +27,6 @@ test "the longest title leaves room for Book and Copy link" {
   }
 }
 
-test "New puzzle is on the screen of a phone, where buttons are larger" {
-  tab = new_player(device: Device { width: 360, height: 740, has_touch: true }).tab
-  button = tab.bounding_box("New puzzle")
-  expect button.x + button.width <= 360.0
-}
-
 // With only the Queen pineapple left to make, the buttons under the board are at their longest.
 test "every control fits on every screen, with a mouse or a finger" {
   set_time_limit(120s)
@@ -45,6 +39,7 @@ test "every control fits on every screen, with a mouse or a finger" {
       tab.resize(width, 800)
       expect not tab.overflows_horizontally(css("html, .worktop, .worktop button"))
       card = tab.bounding_box(css(".worktop"))
+      expect card.x + card.width <= F64(width)
       for button in tab.bounding_boxes(css(".worktop button")) {
         expect card.x < button.x and button.x + button.width < card.x + card.width
       }

@@ -36,7 +36,8 @@ fn digit_in(player: Player, gap: Int, cell: Int) -> List<Int> {
 
 fn difference(a: [Int], b: [Int]) -> Int { List.filled_by(a.size, i => (a[i] - b[i]).abs()).sum() }
 
-// Fonts differ between machines, so digits are compared with each other.
+// Fonts differ between machines, so digits are compared with each other. The tests below that read
+// them need a sharper screen, so only this one sees them on an ordinary one.
 test "clues look alike if they have the same number, wherever they are" {
   set_time_limit(120s)
   player = new_player()

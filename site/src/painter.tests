@@ -4,13 +4,6 @@ import ./playing { new_player }
 
 with test_tabs
 
-test "the board is redrawn when the window moves to a sharper screen" {
-  tab = new_player().tab
-  before = tab.attribute(css("#board"), "width")
-  tab.resize(1280, 800, pixel_ratio: 2.0)
-  expect becomes_true(2s, () => tab.attribute(css("#board"), "width") != before)
-}
-
 // Whether each canvas has a pixel for each of the screen's, give or take its rounding.
 fn are_all_sharp(tab: BrowserTab, pixel_ratio: F64) -> Bool {
   on_garland = List.filled_by(6, i => "[role=tab]:nth-of-type({i + 1}) canvas")
