@@ -9,7 +9,7 @@ import ./animation
 import ./edits
 import ./game
 import ./navigation
-import ./presses
+import ./repeats
 import ./strokes { Tool }
 import ./stroking
 
@@ -68,7 +68,7 @@ action copy_link() {
 }
 
 fn move_on() {
-  presses.guard_latest()
+  repeats.guard_latest()
   if game.next_ornament is some(next) { navigation.choose(next) } else { navigation.next_puzzle() }
 }
 
