@@ -27,10 +27,14 @@ live lit = if game.is_open { none } else { @cursor }
 
 // The press that began the stroke. If a second finger lands, it starts a stroke of its own, and the
 // first is ignored.
-var landing = PointerEvent {}
-live stroking_pointer = @landing.id
+var stroke_press = PointerEvent {}
+live stroking_pointer = @stroke_press.id
 
 // For each finger that's on the shut stack and isn't dragging, the time from which it's a hold.
+//
+// The stroke's gesture keeps a hold from marking, and this keeps it from scrolling the page. It
+// takes both, since a finger may go on holding after its stroke has gone: a second finger replaces
+// that, and another tab's save drops it. This also says when the gesture is due to become a hold.
 var holds_from = Map<Int, F64>()
 
 live scene = BoardScene {
@@ -53,7 +57,7 @@ fn point(event: PointerEvent) -> Spot {
 
 fn press(event: PointerEvent) {
   if event.button is not 0 | 2 { return }
-  @landing = event
+  @stroke_press = event
   stroking.begin(if event.button == 2 or event.ctrl { :cross } else { stroking.tool }, point(event))
   if not event.touch or game.is_open { return }
   due = event.time_stamp + F64(hold_ms)
@@ -77,7 +81,7 @@ fn move(event: PointerEvent) {
   spot = point(event)
   if event.id != @stroking_pointer { return }
   notice_hold(event.time_stamp)
-  (right, down) = (event.client_x - @landing.client_x, event.client_y - @landing.client_y)
+  (right, down) = (event.client_x - @stroke_press.client_x, event.client_y - @stroke_press.client_y)
   stroking.extend(spot, event.touch and is_within_slack(right, down))
   if stroking.gesture == :drag { _ = @holds_from.swap_remove(event.id) }
 }
@@ -88,7 +92,7 @@ fn lift(event: PointerEvent) {
   if event.id != @stroking_pointer { return }
 
   // A tap that wobbled leaves the cursor on the spot that it marks.
-  if event.touch and stroking.gesture == :press { _ = point(@landing) }
+  if event.touch and stroking.gesture == :press { _ = point(@stroke_press) }
   edits.end_stroke()
 }
 

@@ -1,12 +1,14 @@
 // How the ornament moves from one frame to the next.
 import math { tau }
-import ./strokes { is_within_slack }
 
 // An open ornament turns at this speed, in radians a second.
 const idle_spin = 0.22
 
 // Without a limit, the cover would swing across the front too quickly to see.
 const fastest_fan = 0.9
+
+// A hand that has pushed to the right has to come back this many CSS pixels for that to be a pull.
+const least_comeback = 10.0
 
 pub data Motion {
   fan: F64 = 0.0,       // This goes from 0 when it's shut to 1 when it's open.
@@ -15,10 +17,11 @@ pub data Motion {
   spin: F64 = 0.0,
   is_held: Bool = false,
 
-  // How many pixels left of its start the hand has gone, and of its furthest push. A spin adds
-  // none.
-  from_start: F64 = 0.0,
-  from_furthest: F64 = 0.0,
+  // How many pixels the hand is to the left of where it took hold, and of the rightmost point that
+  // it has reached. After a push of 40 and a pull of 15, these are -25 and 15. Moves that only spin
+  // an open ornament aren't counted.
+  net_pull: F64 = 0.0,
+  comeback: F64 = 0.0,
 }
 
 pub fn Motion.advance(edit self, seconds: F64, is_open: Bool) {
@@ -56,16 +59,16 @@ pub fn Motion.pull(edit self, right: F64, width: F64, is_open: Bool) {
     @spin += 30.0 * share
   } else {
     @fan = (@fan - 2.2 * share).clamp(0.0, 1.0)
-    @from_start -= right
-    @from_furthest = max(@from_furthest - right, 0.0)
+    @net_pull -= right
+    @comeback = max(@comeback - right, 0.0)
   }
 }
 
 // Returns whether the hand has pulled it far enough open to go the rest of the way. One that's
 // caught as it folds may be that far open already, so a push mustn't count, even if it wobbles.
 pub fn Motion.let_go(edit self) -> Bool {
-  is_pulled = @from_start > 0.0 or not is_within_slack(@from_furthest, 0.0)
-  self = Motion { ..self, is_held: false, from_start: 0.0, from_furthest: 0.0 }
+  is_pulled = @net_pull > 0.0 or @comeback >= least_comeback
+  self = Motion { ..self, is_held: false, net_pull: 0.0, comeback: 0.0 }
   is_pulled and @fan > 0.35
 }
 
