@@ -1,3 +1,4 @@
+// The page, which lays out the other views.
 import widgets/dialog
 import widgets/tabs
 import widgets/toasts

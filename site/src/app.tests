@@ -2,9 +2,22 @@
 import test_tabs { css, role }
 import ./links { PuzzleId }
 import ./ornaments { Ornament }
-import ./playing { Device, new_player, save_with, still }
+import ./playing { Device, finished_sentence, first_answer, new_player, pause, save_with, still }
 
 with test_tabs
+
+test "the first puzzle can be finished by the steps in README.md" {
+  set_time_limit(120s)
+  player = new_player(address: "/#pineapple-1")
+  steps = [(1, 5), (1, 6), (2, 3), (2, 4), (1, 2), (3, 2), (3, 6), (4, 4), (4, 7)]
+  for (gap, after_cell) in steps { player.press(gap - 1, after_cell) }
+  expect player.board() == first_answer
+  player.tab.click("Fan it open")
+  expect player.status() == finished_sentence and player.is_first_drawn_open()
+  pause()
+  player.tab.click("Next: Strawberry")
+  expect player.heading() == "Strawberry No. 1"
+}
 
 test "the largest puzzle fits a phone, a tablet and a laptop" {
   tab = new_player().tab
